@@ -1,0 +1,39 @@
+// A handful of sand, counted grain by grain.
+
+pub type Count = Int where it >= 0
+
+pub data Grains { fine: Count = 0, coarse: Count = 0 }
+
+pub fn Grains.total(self) -> Int { @fine + @coarse }
+
+pub fn Grains.add(edit self, more: Grains) {
+  @fine += more.fine
+  @coarse += more.coarse
+}
+
+// Takes out `wanted` grains, or all that there are, in as nearly the same mix as whole grains
+// allow.
+pub fn Grains.split_off(edit self, wanted: Count) -> Grains {
+  claim result.fine + result.coarse == min(wanted, old @fine + old @coarse)
+  claim @fine + result.fine == old @fine and @coarse + result.coarse == old @coarse
+
+  total = @total()
+  if wanted >= total { return replace(edit self, Grains {}) }
+  coarse = (wanted * @coarse + total / 2) / total
+  part = Grains { fine: wanted - coarse, coarse }
+  @fine -= part.fine
+  @coarse -= part.coarse
+  part
+}
+
+test "a part has the same mix as the whole" {
+  var grains = Grains { fine: 30, coarse: 10 }
+  expect grains.split_off(8) == Grains { fine: 6, coarse: 2 }
+  expect grains == Grains { fine: 24, coarse: 8 }
+}
+
+test "asking for too much takes what there is" {
+  var grains = Grains { fine: 3, coarse: 1 }
+  expect grains.split_off(9) == Grains { fine: 3, coarse: 1 }
+  expect grains.split_off(9) == Grains {}
+}
