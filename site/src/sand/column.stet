@@ -19,6 +19,7 @@ pub type Column {
   pub readonly height: Count = 0,
 }
   claim @height == @surface.fine + @surface.coarse + @buried.fine + @buried.coarse
+  claim @surface.fine + @surface.coarse <= surface_depth
 
 pub fn Column.new() -> Column { Column {} }
 
