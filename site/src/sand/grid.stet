@@ -1,4 +1,5 @@
 // The tray's floor is a grid of square cells, numbered row by row from the top left.
+import ./vector { Vector }
 
 pub const width = 192
 pub const height = 128
@@ -19,6 +20,30 @@ pub fn cell_at(x: Int, y: Int) -> Cell {
 
 pub fn x_of(cell: Cell) -> Int { cell % width }
 pub fn y_of(cell: Cell) -> Int { cell / width }
+
+pub const middle = Vector { x: F64(width) / 2.0, y: F64(height) / 2.0 }
+
+// A point outside the tray gets the nearest cell inside it, as if it had hit the wall.
+pub fn cell_under(point: Vector) -> Cell {
+  cell_at(point.x.to_int_clamped(0, width - 1), point.y.to_int_clamped(0, height - 1))
+}
+
+pub fn center_of(cell: Cell) -> Vector {
+  Vector { x: F64(x_of(cell)) + 0.5, y: F64(y_of(cell)) + 0.5 }
+}
+
+// This is negative outside the tray.
+pub fn distance_to_wall(point: Vector) -> F64 {
+  min(min(point.x, F64(width) - point.x), min(point.y, F64(height) - point.y))
+}
+
+// The nearest point that's at least `margin` from every wall.
+pub fn inside(point: Vector, margin: F64) -> Vector {
+  Vector {
+    x: point.x.clamp(margin, F64(width) - margin),
+    y: point.y.clamp(margin, F64(height) - margin),
+  }
+}
 
 pub spec fn are_near(a: Cell, b: Cell) -> Bool {
   (x_of(a) - x_of(b)).abs() <= reach and (y_of(a) - y_of(b)).abs() <= reach

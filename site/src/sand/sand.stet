@@ -1,0 +1,70 @@
+// All of the sand, whether it's lying in the tray or flying over it. Nothing outside this file can
+// move a grain.
+import ./bed { Bed }
+import ./column { Column }
+import ./grains { Count, Grains }
+import ./grid { cell_under }
+import ./vector { Vector }
+
+// The tray takes no more sand where it's this many grains deep.
+pub const brim = 2400
+
+// A pinch of sand in flight. It lands when its age reaches its flight time, in ticks.
+pub data Clod { grains: Grains, from: Vector, to: Vector, flight_time: Int, age: Int = 0 }
+
+// `stock` is what has been poured in, less what has been scooped out.
+pub type Sand { pub readonly bed: Bed, pub readonly air: List<Clod>, pub readonly stock: Grains }
+  // Every grain of each kind is in the bed or in the air, and there are no others.
+  claim @stock.fine == @bed.fine() + @air.sum(clod => clod.grains.fine)
+  claim @stock.coarse == @bed.coarse() + @air.sum(clod => clod.grains.coarse)
+  claim every method except [pour, scoop] { @stock == old @stock }
+
+pub fn Sand.new() -> Sand { Sand { bed: Bed(), air: [], stock: Grains {} } }
+
+pub fn Sand.column_under(self, point: Vector) -> read Column { @bed.columns[cell_under(point)] }
+
+pub fn Sand.pour(edit self, at: Vector, grains: Grains) {
+  spec has_room = old @column_under(at).height < brim
+  claim @stock.fine == old @stock.fine + (if has_room { grains.fine } else { 0 })
+  claim @stock.coarse == old @stock.coarse + (if has_room { grains.coarse } else { 0 })
+
+  if @column_under(at).height >= brim { return }
+  @bed.add(cell_under(at), grains)
+  @stock.add(grains)
+}
+
+pub fn Sand.scoop(edit self, at: Vector, wanted: Count) {
+  removed = @bed.remove(cell_under(at), wanted)
+  @stock.fine -= removed.fine
+  @stock.coarse -= removed.coarse
+}
+
+// Pushes sand along the ground, as a plowing larva or a scrambling ant does.
+pub fn Sand.shove(edit self, from: Vector, to: Vector, wanted: Count) {
+  @bed.add(cell_under(to), @bed.remove(cell_under(from), wanted))
+}
+
+// Throws sand into the air. What's thrown at a wall drops at the foot of it.
+pub fn Sand.flick(edit self, from: Vector, to: Vector, wanted: Count) {
+  grains = @bed.remove(cell_under(from), wanted)
+  if grains.total() == 0 { return }
+  flight_time = 8 + (from.distance_to(to) / 2.5).to_int_clamped(0, 30)
+  @air.push(Clod { grains, from, to: grid.inside(to, 0.5), flight_time })
+}
+
+// One tick, in which flying sand flies on or lands, and every slope that's too steep gives way.
+pub fn Sand.advance(edit self) {
+  claim Bed.slump called
+
+  for i in reverse 0..@air.size {
+    @air[i].age += 1
+    if @air[i].age >= @air[i].flight_time {
+      clod = @air.swap_remove(i)
+      @bed.add(cell_under(clod.to), clod.grains)
+    }
+  }
+
+  @bed.slump()
+}
+
+pub fn Sand.settle(edit self) { @bed.settle() }
