@@ -1,0 +1,78 @@
+// What a larva remembers of life in its pit, and whether that's enough to make it move.
+import ./pace { ticks_per_second }
+
+// A larva remembers this many ticks.
+pub const span = 40 * ticks_per_second
+
+// It puts up with this many flicks of repair work, and with more for each meal that it remembers.
+const tolerated_repairs = 24
+const repairs_worth_a_meal = 12
+
+pub type Grievance = hunger | repairs
+
+// `meals` and `repairs` hold the time of each, by the clock `now`, which starts with the pit.
+pub type Memory {
+  pub readonly now: Int = 0,
+  pub readonly meals: List<Int> = [],
+  pub readonly repairs: List<Int> = [],
+}
+  // Only what's recent is remembered.
+  claim every time in @meals { @now - span < time <= @now }
+  claim every time in @repairs { @now - span < time <= @now }
+
+pub fn Memory.new() -> Memory { Memory {} }
+
+pub fn Memory.note_meal(edit self) {
+  claim identical(self, Memory { ..old self, meals: @meals }) and @meals == old @meals + [@now]
+
+  @meals.push(@now)
+}
+
+pub fn Memory.note_repair(edit self) {
+  claim identical(self, Memory { ..old self, repairs: @repairs })
+  claim @repairs == old @repairs + [@now]
+
+  @repairs.push(@now)
+}
+
+pub fn Memory.tick(edit self) {
+  // Nothing is forgotten early.
+  claim @now == old @now + 1
+  claim @meals == (old @meals).filter(time => time > @now - span)
+  claim @repairs == (old @repairs).filter(time => time > @now - span)
+
+  @now += 1
+  forgotten = @now - span
+  @meals.retain(time => time > forgotten)
+  @repairs.retain(time => time > forgotten)
+}
+
+// The most flicks of repair work that it will stay for.
+pub fn Memory.tolerance(self) -> Int { tolerated_repairs + repairs_worth_a_meal * @meals.size }
+
+pub fn Memory.ticks_since_meal(self) -> Int { @now - (@meals.last() else 0) }
+
+// Why the larva wants to move, or none if it's content.
+pub fn Memory.grievance(self) -> Grievance? {
+  spec is_overworked = @repairs.size > 24 + 12 * @meals.size
+  spec is_starved = @now >= 40 * ticks_per_second and @meals.size == 0
+  claim (result is none) == not (is_overworked or is_starved)
+  claim (result == some(:repairs)) == is_overworked
+
+  if @repairs.size > @tolerance() { return :repairs }
+  if @meals.is_empty() and @now >= span { return :hunger }
+  none
+}
+
+// Eating more, or being showered less, never drives a larva out of a pit that it would have kept.
+pub proof fn a_better_life_keeps_it_home(worse: Memory, better: Memory) {
+  require better.now == worse.now
+  require better.meals.size >= worse.meals.size and better.repairs.size <= worse.repairs.size
+  claim if worse.grievance() is none { better.grievance() is none }
+}
+
+// A pit that's being left alone gets a fair trial.
+pub proof fn a_quiet_new_pit_is_kept(memory: Memory) {
+  require memory.now < span and memory.repairs.is_empty()
+  claim memory.grievance() is none
+}

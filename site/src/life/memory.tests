@@ -1,0 +1,42 @@
+fn pass(edit memory: Memory, ticks: Int) {
+  for _ in 0..ticks { memory.tick() }
+}
+
+test "a larva that catches nothing leaves after forty seconds" {
+  var memory = Memory()
+  pass(edit memory, 1199)
+  expect memory.grievance() is none
+  memory.tick()
+  expect memory.grievance() == :hunger
+}
+
+test "a meal buys forty seconds from when it was caught" {
+  var memory = Memory()
+  pass(edit memory, 900)
+  memory.note_meal()
+  pass(edit memory, 1199)
+  expect memory.grievance() is none and memory.ticks_since_meal() == 1199
+  memory.tick()
+  expect memory.grievance() == :hunger
+}
+
+test "a fed larva puts up with more repairs, but not with any amount" {
+  var memory = Memory()
+  for _ in 0..25 { memory.note_repair() }
+  expect memory.grievance() == :repairs
+  memory.note_meal()
+  for _ in 25..36 { memory.note_repair() }
+  expect memory.grievance() is none
+  memory.note_repair()
+  expect memory.grievance() == :repairs
+}
+
+test "old repairs are forgiven" {
+  var memory = Memory()
+  for _ in 0..10 {
+    for _ in 0..12 { memory.note_repair() }
+    memory.note_meal()
+    pass(edit memory, 600)
+    expect memory.grievance() is none
+  }
+}
