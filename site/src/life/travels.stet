@@ -1,0 +1,68 @@
+// The record of where a larva has been, from which its drawing is made.
+import ../sand/vector { Vector }
+import ./memory { Grievance }
+import ./pit { Pit }
+
+pub const most_points = 4000
+
+// `left_for` is none for a pit that its owner hasn't given up.
+pub data Home { pit: Pit, meals: Int = 0, left_for: Grievance? = none }
+
+// A point is kept each time that the larva has gone `spacing` cells. `distance` is in cells too.
+pub type Travels {
+  pub readonly path: List<Vector>,
+  pub readonly homes: List<Home> = [],
+  pub readonly distance: F64 = 0.0,
+  spacing: F64 = 0.9,
+}
+  claim 1 <= @path.size <= most_points
+
+pub fn Travels.new(start: Vector) -> Travels { Travels { path: [start] } }
+
+pub fn Travels.visit(edit self, point: Vector) {
+  gap = @path[@path.size - 1].distance_to(point)
+  if gap < @spacing { return }
+
+  // A larva that's never fed roams for ever, so a long path gets coarser and keeps its whole shape.
+  if @path.size == most_points {
+    path = @path
+    @path = List.filled_by(most_points / 2, i => path[2 * i])
+    @spacing *= 2.0
+  }
+
+  @path.push(point)
+  @distance += gap
+}
+
+pub fn Travels.move_in(edit self, pit: Pit) { @homes.push(Home { pit }) }
+
+pub fn Travels.widen(edit self, pit: Pit) { @change_home((edit home) => home.pit = pit) }
+pub fn Travels.note_meal(edit self) { @change_home((edit home) => home.meals += 1) }
+
+pub fn Travels.move_out(edit self, reason: Grievance) {
+  @change_home((edit home) => home.left_for = reason)
+}
+
+fn Travels.change_home(edit self, change: fn(edit Home)) {
+  if not @homes.is_empty() { change(edit @homes[@homes.size - 1]) }
+}
+
+// A cell is two millimeters wide.
+pub fn Travels.centimeters(self) -> Int { (@distance / 5.0).round().to_int_clamped() }
+
+test "a long path is thinned, and keeps its start, its end and its length" {
+  var travels = Travels(Vector {})
+  for step in 1..=5000 { travels.visit(Vector { x: F64(step) }) }
+  expect travels.path.size == 2501 and travels.centimeters() == 1000
+  expect travels.path.first() == Vector {} and travels.path.last() == Vector { x: 5000.0 }
+}
+
+test "meals and the reason for leaving go with the pit that they belong to" {
+  (first, second) = (Pit { center: Vector {}, radius: 1.0 }, Pit { center: Vector {}, radius: 2.0 })
+  var travels = Travels(Vector {})
+  travels.move_in(first)
+  travels.move_out(:hunger)
+  travels.move_in(second)
+  travels.note_meal()
+  expect travels.homes == [Home { pit: first, left_for: :hunger }, Home { pit: second, meals: 1 }]
+}
