@@ -21,6 +21,7 @@ pub type Spiral {
   turn: F64,
   level: F64,
   ticks: Int = 0,
+  is_climbing: Bool = false,
 }
 
 // A spiral that begins on the pit's rim, at this angle from its center.
@@ -28,15 +29,30 @@ pub fn Spiral.new(pit: Pit, angle: F64, turn: F64, sand: Sand) -> Spiral {
   Spiral { pit, radius: pit.radius, angle, turn, level: pit.rim_height(sand) }
 }
 
+// A spiral for widening a pit, which begins with a climb from the bottom to the new rim.
+pub fn Spiral.from_within(pit: Pit, angle: F64, sand: Sand) -> Spiral {
+  Spiral { ..Spiral(pit, angle, 1.0, sand), radius: 0.0, is_climbing: true }
+}
+
 pub fn Spiral.position(self) -> Vector { @pit.center + Vector.polar(@angle, @radius) }
 
 // The larva goes backward, so its head points the way that it came.
-pub fn Spiral.facing(self) -> F64 { @angle - @turn * tau / 4.0 }
+pub fn Spiral.facing(self) -> F64 {
+  if @is_climbing { @angle + tau / 2.0 } else { @angle - @turn * tau / 4.0 }
+}
 
-pub fn Spiral.is_finished(self, sand: Sand) -> Bool { @radius == 0.0 and @pit.is_finished(sand) }
+pub fn Spiral.is_finished(self, sand: Sand) -> Bool {
+  not @is_climbing and @radius == 0.0 and @pit.is_finished(sand)
+}
 
 pub fn Spiral.dig(edit self, edit sand: Sand, edit rng: Rng) {
   claim sand.stock == old sand.stock
+
+  if @is_climbing {
+    @radius = min(@radius + cells_per_second * tick_seconds, @pit.radius)
+    @is_climbing = @radius < @pit.radius
+    return
+  }
 
   @ticks += 1
   if @ticks % ticks_per_flick == 0 { @flick(edit sand, edit rng) }

@@ -1,0 +1,195 @@
+// One antlion, from the moment that it's set down until it flies.
+import math { pi, tau }
+import random { Rng }
+import ../sand/sand { Sand }
+import ../sand/vector { Vector }
+import ./doodle { Doodle }
+import ./memory { Grievance, Memory }
+import ./pace { ticks_per_second }
+import ./pit { Pit }
+import ./site { Surroundings }
+import ./spiral { Spiral }
+import ./travels { Travels }
+
+pub const meals_per_instar = 3
+pub const meals_to_pupate = 3 * meals_per_instar
+pub const meal_ticks = 7 * ticks_per_second
+pub const cocoon_ticks = 15 * ticks_per_second
+
+const jaw_reach = 2.0
+const ticks_per_repair = 9
+
+pub type Stage =
+  | roaming(Doodle)
+  | digging(Spiral)
+  | waiting(Pit)
+  | repairing(Pit)
+  | eating(pit: Pit, ticks: Int)
+  | cocooned(ticks: Int)
+
+pub type News = settled | left(Grievance) | caught | molted | pupated | emerged
+
+// `facing` is the way that its head points, and `age` is in ticks.
+pub type Larva {
+  pub readonly id: Int,
+  pub readonly name: Text,
+  pub readonly stage: Stage,
+  pub readonly position: Vector,
+  pub readonly facing: F64,
+  pub readonly travels: Travels,
+  pub readonly memory: Memory = Memory(),
+  pub readonly meals: Int = 0,
+  pub readonly age: Int = 0,
+}
+
+pub fn Larva.new(id: Int, name: Str, position: Vector, heading: F64) -> Larva {
+  stage = Stage.roaming(Doodle(position, heading))
+  Larva { id, name, stage, position, facing: heading + pi, travels: Travels(position) }
+}
+
+// A larva grows through three sizes, which are numbered from 0 here.
+pub fn Larva.instar(self) -> Int { min(@meals / meals_per_instar, 2) }
+
+fn Larva.pit_radius(self) -> F64 { 9.5 + 2.0 * F64(@instar()) }
+
+pub fn Larva.pit(self) -> Pit? {
+  match @stage {
+    :digging(spiral) => spiral.pit
+    :waiting(pit) | :repairing(pit) | :eating(pit, _) => pit
+    :roaming(_) | :cocooned(_) => none
+  }
+}
+
+pub fn Larva.is_hunting(self) -> Bool { @stage is :waiting(_) | :repairing(_) }
+
+// Seizes an ant at this point, if that's within its jaws and they're free.
+pub fn Larva.try_catch(edit self, ant: Vector) -> Bool {
+  claim if not result { identical(self, old self) }
+  claim if result {
+    old @is_hunting() and not @is_hunting() and @meals == old @meals + 1
+  }
+
+  claim if result { @memory.meals == old @memory.meals + [@memory.now] }
+
+  pit = @pit() else return false
+  if not @is_hunting() or pit.center.distance_to(ant) > jaw_reach { return false }
+  @stage = :eating(pit, 0)
+  @meals += 1
+  @memory.note_meal()
+  @travels.note_meal()
+  true
+}
+
+pub fn Larva.tick(edit self, around: Surroundings, edit sand: Sand, edit rng: Rng) -> News? {
+  claim sand.stock == old sand.stock
+
+  // It gives up a pit exactly when its own memory says to, whatever is going on around it.
+  spec wants_to_move = old @is_hunting() and old @memory.grievance() is not none
+  claim if old @stage is not :roaming(_) { (@stage is :roaming(_)) == wants_to_move }
+
+  // Only repair work counts as effort, and time alone never adds a meal.
+  claim old @stage is :repairing(_) or @memory.repairs.size <= old @memory.repairs.size
+  claim @meals == old @meals and @memory.meals.size <= old @memory.meals.size
+
+  @age += 1
+  if @is_hunting() and @memory.grievance() is some(reason) { return @leave(reason) }
+  match copy @stage {
+    :roaming(doodle) => @roam(doodle, around, edit sand, edit rng)
+    :digging(spiral) => @dig(spiral, edit sand, edit rng)
+    :waiting(pit) => @wait(pit, sand)
+    :repairing(pit) => @repair(pit, edit sand, edit rng)
+    :eating(pit, ticks) => @eat(pit, ticks + 1, sand)
+    :cocooned(ticks) => {
+      @stage = :cocooned(ticks + 1)
+      if ticks + 1 >= cocoon_ticks { :emerged } else { none }
+    }
+  }
+}
+
+fn Larva.move_to(edit self, position: Vector, facing: F64) {
+  (@position, @facing) = (position, facing)
+  @travels.visit(position)
+}
+
+fn Larva.leave(edit self, reason: Grievance) -> News {
+  @travels.move_out(reason)
+  @memory = Memory()
+  @stage = :roaming(Doodle(@position, @facing + pi))
+  :left(reason)
+}
+
+fn Larva.roam(
+  edit self,
+  take doodle: Doodle,
+  around: Surroundings,
+  edit sand: Sand,
+  edit rng: Rng,
+) -> News? {
+  doodle.advance(around.pits, around.nearest_ant(@position, 45.0), edit rng)
+  doodle.plow(edit sand, edit rng)
+  @move_to(doodle.position, doodle.heading + pi)
+  @stage = :roaming(doodle)
+  if not @is_ready_to_settle(doodle.ticks, around) { return none }
+
+  // The spiral carries on from the doodle, so the pit is off to one side.
+  turn = if rng.chance(0.5) { 1.0 } else { -1.0 }
+  inward = doodle.heading + turn * tau / 4.0
+  pit = Pit { center: @position + Vector.polar(inward, @pit_radius()), radius: @pit_radius() }
+  if not around.has_room_for(pit, sand) { return none }
+  @stage = :digging(Spiral(pit, inward + pi, turn, sand))
+  @travels.move_in(pit)
+  :settled
+}
+
+// A newcomer digs in soon. One that has been let down goes further, and holds out for footsteps.
+fn Larva.is_ready_to_settle(self, ticks: Int, around: Surroundings) -> Bool {
+  seconds = ticks / ticks_per_second
+  if @travels.homes.is_empty() { return seconds >= 3 }
+  seconds >= 24 or (seconds >= 11 and around.nearest_ant(@position, 16.0) is not none)
+}
+
+// Its memory stands still while it digs, since it can't catch anything then.
+fn Larva.dig(edit self, take spiral: Spiral, edit sand: Sand, edit rng: Rng) -> News? {
+  spiral.dig(edit sand, edit rng)
+  @move_to(spiral.position(), spiral.facing())
+  @stage = if spiral.is_finished(sand) { :waiting(spiral.pit) } else { :digging(spiral) }
+  none
+}
+
+fn Larva.wait(edit self, pit: Pit, sand: Sand) -> News? {
+  @memory.tick()
+  if pit.needs_repair(sand) { @stage = :repairing(pit) }
+  none
+}
+
+fn Larva.repair(edit self, pit: Pit, edit sand: Sand, edit rng: Rng) -> News? {
+  @memory.tick()
+  @facing += 0.09
+  if pit.is_finished(sand) {
+    @stage = :waiting(pit)
+  } else if @age % ticks_per_repair == 0 {
+    pit.deepen(@facing, edit sand, edit rng)
+    @memory.note_repair()
+  }
+
+  none
+}
+
+fn Larva.eat(edit self, pit: Pit, ticks: Int, sand: Sand) -> News? {
+  @memory.tick()
+  if ticks < meal_ticks {
+    @stage = :eating(pit, ticks)
+  } else if @meals >= meals_to_pupate {
+    @stage = :cocooned(0)
+    return :pupated
+  } else if @pit_radius() > pit.radius {
+    wider = Pit { ..pit, radius: @pit_radius() }
+    @stage = :digging(Spiral.from_within(wider, @facing + pi, sand))
+    @travels.widen(wider)
+    return :molted
+  } else {
+    @stage = :waiting(pit)
+  }
+
+  none
+}

@@ -1,0 +1,83 @@
+import random
+import ../sand/grains { Grains }
+import ../sand/grid
+import ../sand/landscape
+import ./pit { scatter }
+
+// One larva with a tray to itself.
+data Alone { larva: Larva, sand: Sand, rng: Rng = random.new(3), news: List<News> = [] }
+
+fn set_down(depth: Size) -> Alone {
+  Alone { larva: Larva(1, "Moss", grid.middle, 0.0), sand: landscape.level(depth) }
+}
+
+fn Alone.tick(edit self) {
+  if @larva.tick(Surroundings {}, edit @sand, edit @rng) is some(news) { @news.push(news) }
+  @sand.advance()
+}
+
+fn Alone.pass(edit self, seconds: Int) {
+  for _ in 0..seconds * ticks_per_second { @tick() }
+}
+
+fn Alone.await_trap(edit self) {
+  while not @larva.is_hunting() {
+    @tick()
+    expect @larva.age < 20_000
+  }
+}
+
+test "a larva with no ants digs, waits forty seconds, and digs again somewhere else" {
+  var it = set_down(1000)
+  it.await_trap()
+  it.pass(39)
+  expect it.news == [:settled]
+  it.pass(2)
+  expect it.news == [:settled, :left(:hunger)]
+  it.await_trap()
+  [first, second] = it.larva.travels.homes else panic("it has had two homes")
+  expect first.left_for == :hunger and first.pit.center.distance_to(second.pit.center) > 5.0
+}
+
+fn Alone.shower(edit self, grains: Size) {
+  @sand.pour(scatter(@larva.position, 6.0, edit @rng), Grains { fine: grains })
+  @tick()
+}
+
+test "a sprinkle is repaired, and a steady shower drives the larva out" {
+  var it = set_down(1000)
+  it.await_trap()
+  for _ in 0..45 { it.shower(100) }
+  it.pass(8)
+  expect it.larva.stage is :waiting(_) and it.larva.memory.repairs.size > 0
+  for _ in 0..15 * ticks_per_second { it.shower(100) }
+  expect it.news == [:settled, :left(:repairs)]
+}
+
+test "a larva catches only what's in its jaws, and one ant at a time" {
+  var it = set_down(1000)
+  expect not it.larva.try_catch(it.larva.position)
+  it.await_trap()
+  expect not it.larva.try_catch(it.larva.position + Vector { x: 2.1 })
+  expect it.larva.try_catch(it.larva.position + Vector { x: 1.9 })
+  expect not it.larva.try_catch(it.larva.position)
+}
+
+test "nine meals take a larva through two wider pits and a cocoon" {
+  var it = set_down(1000), radii = List<F64>()
+  for _ in 0..9 {
+    it.await_trap()
+    radii.push(it.larva.pit()?.radius else 0.0)
+    expect it.larva.try_catch(it.larva.position)
+  }
+
+  expect radii == [9.5, 9.5, 9.5, 11.5, 11.5, 11.5, 13.5, 13.5, 13.5]
+  it.pass(7 + 15)
+  expect it.news == [:settled, :molted, :molted, :pupated, :emerged]
+}
+
+test "a larva never digs where the sand is too shallow" {
+  var it = set_down(each(0, 300))
+  it.pass(60)
+  expect it.news.is_empty()
+}
