@@ -32,7 +32,7 @@ pub fn Ant.new(position: Vector, bearing: F64) -> Ant {
 }
 
 pub fn Ant.entering(door: Door, edit rng: Rng) -> Ant {
-  Ant(grid.inside(door.position, 0.5), door.bearing() + 0.8 * (rng.float() - 0.5))
+  Ant(grid.inside(door.position, 0.5), door.bearing() + 0.44 * (rng.float() - 0.5))
 }
 
 // An ant that reaches a wall climbs over it.
@@ -60,7 +60,7 @@ pub fn Ant.walk(edit self, edit sand: Sand, edit rng: Rng) {
 
 // A slipping ant turns to scramble uphill. Near a wall, a new one doesn't stray.
 fn Ant.steer(edit self, slope: Vector, edit rng: Rng) {
-  @whim = 0.96 * @whim + 0.12 * rng.normal()
+  @whim = 0.9 * @whim + 0.16 * rng.normal()
   wanted = if @is_slipping and @footing < 0.7 {
     (slope * -1.0).angle() + @whim
   } else {

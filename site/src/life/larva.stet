@@ -11,7 +11,7 @@ import ./site { Surroundings }
 import ./spiral { Spiral }
 import ./travels { Travels }
 
-pub const meals_per_instar = 3
+pub const meals_per_instar = 2
 pub const meals_to_pupate = 3 * meals_per_instar
 pub const meal_ticks = 7 * ticks_per_second
 pub const cocoon_ticks = 15 * ticks_per_second
@@ -62,6 +62,8 @@ pub fn Larva.pit(self) -> Pit? {
 
 pub fn Larva.is_hunting(self) -> Bool { @stage is :waiting(_) | :repairing(_) }
 
+pub fn Larva.has_emerged(self) -> Bool { @stage is :cocooned(ticks) and ticks >= cocoon_ticks }
+
 // Seizes an ant at this point, if that's within its jaws and they're free.
 pub fn Larva.try_catch(edit self, ant: Vector) -> Bool {
   claim if not result { identical(self, old self) }
@@ -101,7 +103,7 @@ pub fn Larva.tick(edit self, around: Surroundings, edit sand: Sand, edit rng: Rn
     :eating(pit, ticks) => @eat(pit, ticks + 1, sand)
     :cocooned(ticks) => {
       @stage = :cocooned(ticks + 1)
-      if ticks + 1 >= cocoon_ticks { :emerged } else { none }
+      if @has_emerged() { :emerged } else { none }
     }
   }
 }
@@ -125,27 +127,34 @@ fn Larva.roam(
   edit sand: Sand,
   edit rng: Rng,
 ) -> News? {
-  doodle.advance(around.pits, around.nearest_ant(@position, 45.0), edit rng)
+  lure = if @is_newcomer() { some(@travels.start()) } else { around.nearest_ant(@position, 45.0) }
+  doodle.advance(around.pits, lure, edit rng)
   doodle.plow(edit sand, edit rng)
   @move_to(doodle.position, doodle.heading + pi)
   @stage = :roaming(doodle)
-  if not @is_ready_to_settle(doodle.ticks, around) { return none }
 
   // The spiral carries on from the doodle, so the pit is off to one side.
   turn = if rng.chance(0.5) { 1.0 } else { -1.0 }
   inward = doodle.heading + turn * tau / 4.0
   pit = Pit { center: @position + Vector.polar(inward, @pit_radius()), radius: @pit_radius() }
+  if not @would_settle_for(pit, doodle.ticks, around) { return none }
   if not around.has_room_for(pit, sand) { return none }
   @stage = :digging(Spiral(pit, inward + pi, turn, sand))
   @travels.move_in(pit)
   :settled
 }
 
-// A newcomer digs in soon. One that has been let down goes further, and holds out for footsteps.
-fn Larva.is_ready_to_settle(self, ticks: Int, around: Surroundings) -> Bool {
+fn Larva.is_newcomer(self) -> Bool { @travels.homes.is_empty() and @age < 12 * ticks_per_second }
+
+// A newcomer tries to dig where it was set down. One that has been let down goes further, and holds
+// out for a place where it can feel footsteps.
+fn Larva.would_settle_for(self, pit: Pit, ticks: Int, around: Surroundings) -> Bool {
   seconds = ticks / ticks_per_second
-  if @travels.homes.is_empty() { return seconds >= 3 }
-  seconds >= 24 or (seconds >= 11 and around.nearest_ant(@position, 16.0) is not none)
+  if @is_newcomer() {
+    return seconds >= 2 and pit.center.distance_to(@travels.start()) < F64(2 + seconds)
+  }
+
+  seconds >= 24 or (seconds >= 11 and around.nearest_ant(pit.center, 12.0) is not none)
 }
 
 // Its memory stands still while it digs, since it can't catch anything then.

@@ -63,15 +63,15 @@ test "a larva catches only what's in its jaws, and one ant at a time" {
   expect not it.larva.try_catch(it.larva.position)
 }
 
-test "nine meals take a larva through two wider pits and a cocoon" {
+test "six meals take a larva through two wider pits and a cocoon" {
   var it = set_down(1000), radii = List<F64>()
-  for _ in 0..9 {
+  for _ in 0..6 {
     it.await_trap()
     radii.push(it.larva.pit()?.radius else 0.0)
     expect it.larva.try_catch(it.larva.position)
   }
 
-  expect radii == [9.5, 9.5, 9.5, 11.5, 11.5, 11.5, 13.5, 13.5, 13.5]
+  expect radii == [9.5, 9.5, 11.5, 11.5, 13.5, 13.5]
   it.pass(7 + 15)
   expect it.news == [:settled, :molted, :molted, :pupated, :emerged]
 }

@@ -19,6 +19,8 @@ pub type Travels {
 
 pub fn Travels.new(start: Vector) -> Travels { Travels { path: [start] } }
 
+pub fn Travels.start(self) -> Vector { @path[0] }
+
 pub fn Travels.visit(edit self, point: Vector) {
   gap = @path[@path.size - 1].distance_to(point)
   if gap < @spacing { return }

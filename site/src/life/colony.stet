@@ -1,0 +1,84 @@
+// The ants, and the doors that they come in by.
+import random { Rng }
+import ../sand/sand { Sand }
+import ../sand/vector { Vector }
+import ./ant { Ant }
+import ./door { Door }
+import ./pace { ticks_per_second }
+
+pub const most_doors = 5
+
+// A door that's asked for within this many cells of another is taken to mean that one.
+const door_spacing = 7.0
+
+// `seconds` is the average time from one ant to the next at each door.
+pub table Traffic | label: Str | seconds: Int {
+  trickle         | "Trickle"  | 12
+  steady          | "Steady"   | 5
+  swarm           | "Swarm"    | 1
+}
+
+pub type Colony {
+  pub traffic: Traffic = :steady,
+  pub readonly doors: List<Door> = [],
+  pub readonly ants: List<Ant> = [],
+  pub readonly entered: Int = 0,
+  pub readonly caught: Int = 0,
+  pub readonly escaped: Int = 0,
+}
+  claim @doors.size <= most_doors
+  // Every ant that came in is still walking, or was caught once, or got away.
+  claim @entered == @ants.size + @caught + @escaped
+
+pub fn Colony.new() -> Colony { Colony {} }
+
+// Which door is already in the wall that's nearest to this point.
+pub fn Colony.find_door(self, point: Vector) -> Size? {
+  wanted = Door.nearest(point)
+  @doors.find_where(door => door.position.distance_to(wanted.position) < door_spacing)
+}
+
+// Closes the door that's there, or opens one. Returns false if there are too many to open another.
+pub fn Colony.toggle_door(edit self, point: Vector) -> ignorable Bool {
+  if @find_door(point) is some(index) {
+    _ = @doors.remove(index)
+  } else if @doors.size < most_doors {
+    @doors.push(Door.nearest(point))
+  } else {
+    return false
+  }
+
+  true
+}
+
+pub fn Colony.tick(edit self, edit sand: Sand, edit rng: Rng) {
+  claim sand.stock == old sand.stock
+
+  @admit(edit rng)
+  for i in reverse 0..@ants.size {
+    @ants[i].walk(edit sand, edit rng)
+    if @ants[i].has_left() {
+      _ = @ants.remove(i)
+      @escaped += 1
+    }
+  }
+}
+
+fn Colony.admit(edit self, edit rng: Rng) {
+  average = @traffic.seconds * ticks_per_second
+  for edit door in @doors {
+    // A long wait is cut short if the traffic has been turned up since it began.
+    door.wait = min(door.wait - 1, average * 3 / 2)
+    if door.wait > 0 { continue }
+    door.wait = rng.between(average / 2, average * 3 / 2)
+    @ants.push(Ant.entering(door, edit rng))
+    @entered += 1
+  }
+}
+
+pub fn Colony.lose(edit self, index: Size) {
+  require index < @ants.size
+
+  _ = @ants.remove(index)
+  @caught += 1
+}

@@ -1,0 +1,91 @@
+// The whole tray: its sand, its larvae and its ants.
+import math { tau }
+import random { Rng }
+import ../sand/grid
+import ../sand/sand { Sand }
+import ../sand/vector { Vector }
+import ./colony { Colony }
+import ./doodle { wall_margin }
+import ./larva { Larva, News }
+import ./names { name_for }
+import ./site { Surroundings }
+
+pub const most_larvae = 12
+
+// Something that has happened to a larva, with the larva as it was just afterward.
+pub data Report { larva: Larva, news: News }
+
+pub type Tray {
+  pub sand: Sand,
+  pub colony: Colony = Colony(),
+  pub readonly larvae: List<Larva> = [],
+  pub readonly ticks: Int = 0,
+  rng: Rng,
+  next_id: Size,
+}
+  claim @larvae.size <= most_larvae
+
+// The larvae are numbered from `first_id`, which also picks their names.
+pub fn Tray.new(take sand: Sand, seed: Int, first_id: Size = 0) -> Tray {
+  Tray { sand, rng: random.new(seed), next_id: first_id }
+}
+
+pub fn Tray.larva(self, id: Int) -> read Larva? { @larvae.first_where(larva => larva.id == id) }
+
+// Returns the new larva's id, or none if the tray is full.
+pub fn Tray.add_larva(edit self, at: Vector) -> ignorable Int? {
+  if @larvae.size >= most_larvae { return none }
+  id = @next_id
+  @larvae.push(Larva(id, name_for(id), grid.inside(at, wall_margin), tau * @rng.float()))
+  @next_id += 1
+  id
+}
+
+pub fn Tray.tick(edit self) -> ignorable List<Report> {
+  // Nothing that the animals do makes or destroys a grain, and the slopes get their turn to fall.
+  claim @sand.stock == old @sand.stock
+  claim Sand.advance called
+
+  var reports = List<Report>()
+  @ticks += 1
+  @colony.tick(edit @sand, edit @rng)
+  for i in 0..@larvae.size {
+    around = @surroundings_of(i)
+    if @larvae[i].tick(around, edit @sand, edit @rng) is some(news) {
+      reports.push(Report { larva: @larvae[i], news })
+    }
+
+    if hunt(edit @larvae[i], edit @colony) {
+      reports.push(Report { larva: @larvae[i], news: :caught })
+    }
+  }
+
+  @larvae.retain(larva => not larva.has_emerged())
+  @sand.advance()
+  reports
+}
+
+fn Tray.surroundings_of(self, index: Size) -> Surroundings {
+  var around = Surroundings { ants: @colony.ants.map(ant => ant.position) }
+  for i, other in @larvae {
+    if i != index and other.pit() is some(pit) { around.pits.push(pit) }
+  }
+
+  around
+}
+
+// Returns whether the larva has caught an ant.
+fn hunt(edit larva: Larva, edit colony: Colony) -> Bool {
+  // Each meal is one ant, which nobody else gets.
+  claim larva.meals - old larva.meals == colony.caught - old colony.caught
+  claim larva.meals - old larva.meals == if result { 1 } else { 0 }
+
+  for i in 0..colony.ants.size {
+    if larva.try_catch(colony.ants[i].position) {
+      colony.lose(i)
+      return true
+    }
+  }
+
+  false
+}

@@ -1,0 +1,86 @@
+import ../sand/grains { Grains }
+import ../sand/landscape
+import ../sand/measures { count_grains, steepest_degrees }
+import ./pace { ticks_per_second }
+
+fn at(x: Int, y: Int) -> Vector { Vector { x: F64(x), y: F64(y) } }
+
+fn pass(edit tray: Tray, seconds: Int) -> List<Report> {
+  var reports = List<Report>()
+  for _ in 0..seconds * ticks_per_second { reports.append(tray.tick()) }
+  reports
+}
+
+fn crowded(seed: Int) -> Tray {
+  var tray =
+    Tray(landscape.lay(point => Grains { fine: 900, coarse: point.x.to_int_clamped(0, 200) }), seed)
+  for i in 0..most_larvae { tray.add_larva(at(50 + 30 * (i % 4), 40 + 24 * (i / 4))) }
+  tray
+}
+
+test "a busy tray keeps every grain, and its slopes come to rest once the animals stop" {
+  var tray = crowded(each(1, 2))
+  tray.colony.traffic = :swarm
+  tray.colony.toggle_door(at(0, 60))
+  before = count_grains(tray.sand)
+  for _ in 0..12 {
+    _ = pass(edit tray, 5)
+    expect count_grains(tray.sand) == before
+  }
+
+  for _ in 0..5 * ticks_per_second { tray.sand.advance() }
+  expect tray.sand.air.is_empty() and steepest_degrees(tray.sand.bed) < 38.7
+}
+
+fn count_driven_out(take tray: Tray) -> Int {
+  pass(edit tray, 200).count(report => report.news == :left(:repairs))
+}
+
+test "neighbors' sand drives larvae out of a crowd, and never troubles one that's alone" {
+  seed = each(1, 2)
+  var alone = Tray(landscape.level(1100), seed)
+  alone.add_larva(grid.middle)
+  expect count_driven_out(alone) == 0
+  expect count_driven_out(crowded(seed)) >= 3
+}
+
+// Counts the meals of a larva on the ants' path, with or without others between it and the door.
+fn meals_downstream(seed: Int, has_rivals: Bool) -> Int {
+  var tray = Tray(landscape.level(1100), seed)
+  tray.add_larva(grid.middle)
+  if has_rivals {
+    for i in 0..6 { tray.add_larva(at(25 + 25 * (i % 2), 44 + 20 * (i / 2))) }
+  }
+
+  _ = pass(edit tray, 25)
+  tray.colony.toggle_door(at(0, 64))
+  pass(edit tray, 50).count(report => report.news == :caught and report.larva.id == 0)
+}
+
+test "pits near the door intercept the meals of a pit behind them" {
+  seeds = [0, 1, 2, 3, 4, 5]
+  expect 2 * seeds.sum(seed => meals_downstream(seed, true))
+    < seeds.sum(seed => meals_downstream(seed, false))
+}
+
+test "a larva that's well fed emerges once, and leaves the tray" {
+  var tray = Tray(landscape.level(1100), 1)
+  tray.add_larva(grid.middle)
+  tray.colony.traffic = :swarm
+  tray.colony.toggle_door(at(96, 0))
+  reports = pass(edit tray, 300)
+  expect reports.count(report => report.news == :emerged) == 1 and tray.larvae.is_empty()
+  expect reports.count(report => report.news == :caught) == 6 and tray.colony.caught == 6
+}
+
+test "a newcomer digs close to where it was set down" {
+  var tray = Tray(landscape.level(1100), each(0..20))
+  tray.add_larva(grid.middle)
+  [report] = pass(edit tray, 12) else panic("it settles once")
+  expect report.larva.travels.homes[0].pit.center.distance_to(grid.middle) < 11.0
+}
+
+test "a thirteenth larva is refused" {
+  var tray = crowded(1)
+  expect tray.add_larva(grid.middle) is none and tray.larvae.size == 12
+}
