@@ -1,0 +1,60 @@
+// What sand looks like close up, as a square of pixels that tiles.
+import random { Rng }
+
+pub const side = 256
+
+const pebbles_across = 64
+const pebble_size = side / pebbles_across
+
+pub data Color { red: F64 = 0.0, green: F64 = 0.0, blue: F64 = 0.0 }
+pub Color is vector
+
+const fine_color = Color { red: 232.0, green: 203.0, blue: 152.0 }
+
+const pebble_colors = [
+  Color { red: 190.0, green: 122.0, blue: 82.0 },
+  Color { red: 176.0, green: 108.0, blue: 74.0 },
+  Color { red: 204.0, green: 146.0, blue: 102.0 },
+  Color { red: 158.0, green: 104.0, blue: 80.0 },
+  Color { red: 196.0, green: 134.0, blue: 90.0 },
+  Color { red: 216.0, green: 172.0, blue: 130.0 },
+]
+
+// A pixel shows its `coarse` color where the surface's coarseness, from 0 to 1, is over its `rank`.
+// A whole pebble has one rank, so mixed sand is speckled and not muddy.
+pub data Texel { fine: Color, coarse: Color, rank: F64 }
+
+data Pebble { x: F64, y: F64, color: Color, rank: F64 }
+
+pub fn texels() -> List<Texel> {
+  var rng = random.new(7)
+  pebbles = List.filled_by(pebbles_across * pebbles_across, _ => random_pebble(edit rng))
+  List.filled_by(side * side, i => texel(pebbles, i % side, i / side, rng.float()))
+}
+
+fn random_pebble(edit rng: Rng) -> Pebble {
+  color = pebble_colors[rng.below(pebble_colors.size)]
+  (x, y) = (rng.float() * F64(pebble_size), rng.float() * F64(pebble_size))
+  Pebble { x, y, color, rank: rng.float() }
+}
+
+// Each pixel belongs to the nearest pebble, which is lit from the top left.
+fn texel(pebbles: [Pebble], x: Int, y: Int, sparkle: F64) -> Texel {
+  var nearest = 0, distance = 999.0, lean = 0.0
+  for row in y / pebble_size - 1..=y / pebble_size + 1 {
+    for column in x / pebble_size - 1..=x / pebble_size + 1 {
+      index = row.floor_mod(pebbles_across) * pebbles_across + column.floor_mod(pebbles_across)
+      dx = F64(x - column * pebble_size) - pebbles[index].x
+      dy = F64(y - row * pebble_size) - pebbles[index].y
+      if dx * dx + dy * dy < distance {
+        (nearest, distance, lean) = (index, dx * dx + dy * dy, dx + dy)
+      }
+    }
+  }
+
+  Texel {
+    fine: fine_color * (0.935 + 0.13 * sparkle),
+    coarse: pebbles[nearest].color * (1.04 - 0.045 * lean - 0.012 * distance),
+    rank: pebbles[nearest].rank,
+  }
+}
