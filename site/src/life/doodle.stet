@@ -23,6 +23,8 @@ pub type Doodle {
 
 pub fn Doodle.new(position: Vector, heading: F64) -> Doodle { Doodle { position, heading } }
 
+pub fn Doodle.distance(self) -> F64 { F64(@ticks) * stride }
+
 // `lure` is where it has felt footsteps, if it has.
 pub fn Doodle.advance(edit self, pits: [Pit], lure: Vector?, edit rng: Rng) {
   @ticks += 1
@@ -68,6 +70,6 @@ pub fn Doodle.plow(self, edit sand: Sand, edit rng: Rng) {
   for i in 0..8 {
     side = if i % 2 == 0 { 1.0 } else { -1.0 }
     bank = @position + Vector.polar(@heading + side * tau / 4.0, 1.5)
-    sand.shove(scatter(@position, 0.7, edit rng), scatter(bank, 0.6, edit rng), 2)
+    sand.shove(scatter(@position, 0.7, edit rng), scatter(bank, 0.6, edit rng), 4)
   }
 }

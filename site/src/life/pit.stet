@@ -41,7 +41,7 @@ pub fn Pit.is_finished(self, sand: Sand) -> Bool { not @is_shallower_than(0.86, 
 pub fn Pit.throw_out(self, from: Vector, direction: F64, edit sand: Sand, edit rng: Rng) {
   claim sand.stock == old sand.stock
 
-  range = @radius * (1.15 + 1.35 * rng.float())
+  range = @radius * (1.1 + 0.6 * rng.float() + 1.5 * rng.float() * rng.float())
   sand.flick(from, @center + Vector.polar(direction + 0.14 * rng.normal(), range), clod_size)
 }
 

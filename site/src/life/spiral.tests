@@ -40,7 +40,7 @@ test "what's dug out lands in a ring around the pit" {
   var sand = landscape.level(1000)
   _ = dig_all(edit sand)
   expect Pit { ..trap, radius: 16.0 }.rim_height(sand) > 1020.0
-  expect Pit { ..trap, radius: 30.0 }.rim_height(sand) == 1000.0
+  expect Pit { ..trap, radius: 35.0 }.rim_height(sand) == 1000.0
 }
 
 test "digging in shallow sand stops at the boards" {

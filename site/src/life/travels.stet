@@ -13,7 +13,7 @@ pub type Travels {
   pub readonly path: List<Vector>,
   pub readonly homes: List<Home> = [],
   pub readonly distance: F64 = 0.0,
-  spacing: F64 = 0.9,
+  pub readonly spacing: F64 = 0.9,
 }
   claim 1 <= @path.size <= most_points
 

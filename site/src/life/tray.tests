@@ -12,8 +12,10 @@ fn pass(edit tray: Tray, seconds: Int) -> List<Report> {
 }
 
 fn crowded(seed: Int) -> Tray {
-  var tray =
-    Tray(landscape.lay(point => Grains { fine: 900, coarse: point.x.to_int_clamped(0, 200) }), seed)
+  var tray = Tray(
+    landscape.lay(point => Grains { fine: 900, coarse: (point.x / 16.0).to_int_clamped(0, 12) }),
+    seed,
+  )
   for i in 0..most_larvae { tray.add_larva(at(50 + 30 * (i % 4), 40 + 24 * (i / 4))) }
   tray
 }

@@ -62,12 +62,15 @@ fn Relief.look_at(self, x: Int, y: Int) -> Look {
   rise_right = (@height(x + 1, y) - @height(x - 1, y)) / run
   rise_down = (@height(x, y + 1) - @height(x, y - 1)) / run
 
-  // The lamp is at the top left, so ground that rises away from it is bright. Hollows are dimmer.
+  // The lamp is at the top left, so ground that rises away from it is bright. Deep places and
+  // creases are dimmer.
   tilt = (1.0 + rise_right * rise_right + rise_down * rise_down).sqrt()
-  lamp = (0.62 + 0.5 * rise_right + 0.6 * rise_down) / tilt
-  openness = (0.7 + @height(x, y) / 3600.0).clamp(0.7, 1.04)
+  lamp = (0.6 + 0.52 * rise_right + 0.6 * rise_down) / tilt
+  openness = (0.25 + @height(x, y) / 1500.0).clamp(0.6, 1.0)
+  around = @height(x - 1, y) + @height(x + 1, y) + @height(x, y - 1) + @height(x, y + 1)
+  crease = ((around - 4.0 * @height(x, y)) / 900.0).clamp(-0.06, 0.16)
   Look {
-    light: (0.5 + 0.74 * max(lamp, 0.0)) * openness,
+    light: (0.44 + 0.9 * max(lamp, 0.0)) * (openness - crease),
     coarseness: F64(@coarseness[cell_at(x, y)]) / 100.0,
     cover: min(@height(x, y) / full_cover, 2.0),
   }
@@ -112,9 +115,9 @@ fn Relief.color_of(self, x: Int, y: Int, look: Look, height: Int) -> read Color 
 
 // Blue falls off fastest, which keeps the shadows warm.
 fn put_pixel(edit pixels: [u8], index: Int, color: Color, light: F64) {
-  pixels[4 * index] = to_byte(color.red * (0.08 + 0.92 * light))
+  pixels[4 * index] = to_byte(color.red * (0.12 + 0.88 * light))
   pixels[4 * index + 1] = to_byte(color.green * light)
-  pixels[4 * index + 2] = to_byte(color.blue * (1.06 * light - 0.06))
+  pixels[4 * index + 2] = to_byte(color.blue * (1.1 * light - 0.1))
   pixels[4 * index + 3] = 255
 }
 

@@ -12,12 +12,12 @@ pub Color is vector
 const fine_color = Color { red: 232.0, green: 203.0, blue: 152.0 }
 
 const pebble_colors = [
-  Color { red: 190.0, green: 122.0, blue: 82.0 },
-  Color { red: 176.0, green: 108.0, blue: 74.0 },
-  Color { red: 204.0, green: 146.0, blue: 102.0 },
-  Color { red: 158.0, green: 104.0, blue: 80.0 },
-  Color { red: 196.0, green: 134.0, blue: 90.0 },
-  Color { red: 216.0, green: 172.0, blue: 130.0 },
+  Color { red: 176.0, green: 128.0, blue: 94.0 },
+  Color { red: 164.0, green: 112.0, blue: 80.0 },
+  Color { red: 190.0, green: 146.0, blue: 108.0 },
+  Color { red: 146.0, green: 114.0, blue: 94.0 },
+  Color { red: 182.0, green: 132.0, blue: 92.0 },
+  Color { red: 202.0, green: 170.0, blue: 136.0 },
 ]
 
 // A pixel shows its `coarse` color where the surface's coarseness, from 0 to 1, is over its `rank`.
@@ -53,7 +53,7 @@ fn texel(pebbles: [Pebble], x: Int, y: Int, sparkle: F64) -> Texel {
   }
 
   Texel {
-    fine: fine_color * (0.935 + 0.13 * sparkle),
+    fine: fine_color * (0.92 + 0.16 * sparkle),
     coarse: pebbles[nearest].color * (1.04 - 0.045 * lean - 0.012 * distance),
     rank: pebbles[nearest].rank,
   }

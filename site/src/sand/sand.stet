@@ -1,5 +1,6 @@
 // All of the sand, whether it's lying in the tray or flying over it. Nothing outside this file can
 // move a grain.
+import math { tau }
 import ./bed { Bed }
 import ./column { Column }
 import ./grains { Count, Grains }
@@ -58,13 +59,24 @@ pub fn Sand.advance(edit self) {
 
   for i in reverse 0..@air.size {
     @air[i].age += 1
-    if @air[i].age >= @air[i].flight_time {
-      clod = @air.swap_remove(i)
-      @bed.add(cell_under(clod.to), clod.grains)
-    }
+    if @air[i].age >= @air[i].flight_time { land(@air.swap_remove(i), edit @bed) }
   }
 
   @bed.slump()
+}
+
+// A clod breaks up as it lands, and is spread over nine cells.
+fn land(clod: Clod, edit bed: Bed) {
+  claim bed.fine() == old bed.fine() + clod.grains.fine
+  claim bed.coarse() == old bed.coarse() + clod.grains.coarse
+
+  var rest = clod.grains
+  for side in 0..8 {
+    share = clod.grains.total() / if side % 2 == 0 { 8 } else { 14 }
+    bed.add(cell_under(clod.to + Vector.polar(tau * F64(side) / 8.0, 1.2)), rest.split_off(share))
+  }
+
+  bed.add(cell_under(clod.to), rest)
 }
 
 pub fn Sand.settle(edit self) { @bed.settle() }

@@ -1,14 +1,15 @@
 import ./measures { count_grains, steepest_degrees }
 
 test "flicked sand is in the air for a while, and then lands where it was thrown" {
-  (from, to) = (Vector { x: 20.0, y: 20.0 }, Vector { x: 45.0, y: 20.0 })
+  (from, to) = (Vector { x: 20.5, y: 20.5 }, Vector { x: 45.5, y: 20.5 })
   var sand = Sand()
   sand.pour(from, Grains { coarse: 50 })
   sand.flick(from, to, 30)
   for _ in 0..17 { sand.advance() }
   expect sand.column_under(from).height == 20 and sand.column_under(to).height == 0
   sand.advance()
-  expect sand.column_under(to).coarse() == 30 and sand.air.is_empty()
+  expect sand.air.is_empty()
+  expect [-1.0, 0.0, 1.0].map(x => sand.column_under(to + Vector { x }).coarse()) == [3, 10, 3]
 }
 
 test "sand that's thrown past the wall stays in the tray" {
@@ -16,7 +17,8 @@ test "sand that's thrown past the wall stays in the tray" {
   sand.pour(grid.middle, Grains { fine: 40 })
   sand.flick(grid.middle, Vector { x: 900.0, y: -900.0 }, 40)
   for _ in 0..60 { sand.advance() }
-  expect sand.bed.columns[grid.cell_at(191, 0)].height == 40
+  corner = [(190, 0), (191, 0), (190, 1), (191, 1)]
+  expect corner.sum(((x, y)) => sand.bed.columns[grid.cell_at(x, y)].height) == 40
 }
 
 test "a column that's up to the brim takes no more" {
