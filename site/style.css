@@ -1,9 +1,55 @@
 @import "stet/look";
 
-@palette { color: #e0a458; gray: warm }
+@palette { color: #e6b566; gray: warm }
+
+:root {
+  --font-heading: "Iowan Old Style", "Palatino Linotype", Palatino, Georgia, "Liberation Serif", serif;
+  --sand: #e8cb98;
+  --gravel: #b0805e;
+  --panel: #261e18;
+  --line: #40342a;
+  background: #1a1410;
+}
+
+body { background: radial-gradient(90rem 50rem at 15% 0, #33271d, #1a1410) no-repeat }
+
+/* The tray is as large as the window's height allows, with the larvae listed beside it. */
+.desk {
+  display: grid;
+  grid-template-columns: minmax(0, max(46rem, (100vh - 12.5rem) * 200 / 136)) 20rem;
+  justify-content: center;
+  gap: 0.75rem 1.5rem;
+  padding: 0.9rem 1.25rem 3rem;
+  background: none;
+}
+
+.desk > header {
+  grid-column: 1 / -1;
+  display: flex;
+  flex-wrap: wrap;
+  align-items: center;
+  justify-content: space-between;
+  gap: 0.5rem 1rem;
+}
+
+.desk hgroup { display: flex; flex-wrap: wrap; align-items: baseline; gap: 0 1rem }
+.desk hgroup p { margin: 0; color: var(--muted-foreground); font-size: 0.9rem }
+h1, h2, h3 { font-family: var(--font-heading); font-weight: 500; letter-spacing: 0; color: var(--sand) }
+h1 { font-size: 1.75rem }
+
+.bench { display: grid; gap: 0.6rem; align-content: start }
 
 #tray {
   display: block;
-  width: min(100%, 1000px);
+  width: 100%;
   aspect-ratio: 200 / 136;
+  border-radius: 6px;
+  box-shadow: 0 14px 40px rgb(0 0 0 / 0.55);
+  cursor: crosshair;
+  touch-action: none;
+  user-select: none;
+}
+
+@media (max-width: 62rem) {
+  .desk { grid-template-columns: minmax(0, 1fr); padding-inline: 0.6rem }
 }

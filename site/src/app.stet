@@ -1,9 +1,21 @@
 // The Antlion Sand Tray.
+import widgets/toasts
 import ./stage { Stage }
+import ./toolbar { Caption, Toolbar }
 
 view Page() {
   <main class="desk dark">
-    <header><h1>"The Antlion Sand Tray"</h1></header>
-    <Stage/>
+    <header>
+      <hgroup>
+        <h1>"The Antlion Sand Tray"</h1>
+        <p>"They dig, they wait, they move house. Feed one six ants, and it flies."</p>
+      </hgroup>
+    </header>
+    <section class="bench" aria-label="The tray">
+      <Toolbar/>
+      <Stage/>
+      <Caption/>
+    </section>
+    <toasts.ToastList/>
   </main>
 }

@@ -1,19 +1,30 @@
-// The tray that's on the page, and the passing of its time.
-import ./life/pace { tick_seconds }
+// The tray that's on the page, and what its keeper does to it.
+import widgets/toasts
+import ./life/colony { Traffic, most_doors }
 import ./life/setup
-import ./life/tray { Tray }
+import ./life/tray { Tray, most_larvae }
+import ./sand/spout { Flow, Spout }
+import ./sand/vector { Vector }
 
 pub var tray: Tray = setup.riverbank(Random.below(1_000_000_000))
 
-// Time that has passed, but doesn't yet make a whole tick. Starting partway keeps the ticks evenly
-// spaced on a screen whose frames divide them exactly.
-var spare_seconds = tick_seconds / 4.0
+// A thirtieth of a second of the keeper's time.
+pub fn tick() { @tray.tick() }
 
-// Returns how many ticks that came to.
-pub fn pass_time(seconds: F64) -> Int {
-  @spare_seconds += seconds
-  ticks = (@spare_seconds / tick_seconds).to_int_clamped(0, 1000)
-  @spare_seconds -= F64(ticks) * tick_seconds
-  for _ in 0..ticks { @tray.tick() }
-  ticks
+pub fn sweep(spout: Spout, flow: Flow, from: Vector, to: Vector) {
+  spout.sweep(flow, from, to, edit @tray.sand)
 }
+
+pub fn add_larva(at: Vector) {
+  if @tray.add_larva(at) is none {
+    toasts.show("The tray has room for only {most_larvae} larvae.")
+  }
+}
+
+pub fn toggle_door(near: Vector) {
+  if not @tray.colony.toggle_door(near) {
+    toasts.show("There can be only {most_doors} doors. Click one to close it.")
+  }
+}
+
+pub fn set_traffic(traffic: Traffic) { @tray.colony.traffic = traffic }

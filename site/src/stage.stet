@@ -1,28 +1,92 @@
-// The canvas that shows the tray.
+// The canvas that shows the tray, and takes the keeper's pointer and keys.
 import browser
+import ./hand { Grip }
 import ./keeper
+import ./life/larva { first_pit_radius }
+import ./life/pace { tick_seconds }
+import ./paint/cursor
 import ./paint/easel { Easel }
+import ./paint/frame { Pen, border, outer_width }
+import ./sand/grid
+import ./sand/vector { Vector }
 
 // A hidden tab gets no frames, and the tray doesn't try to catch up afterward.
 const longest_frame_ms = 100.0
 
+const cells_per_arrow_press = 4.0
+
 fn animate(canvas: HTMLCanvasElement) {
   var easel = Easel.on(canvas) else return
   var last_frame = await Window.next_frame()
-  easel.paint(keeper.tray)
+
+  // The quarter keeps ticks evenly spaced on a screen whose frames divide them exactly.
+  var owed_seconds = 1.25 * tick_seconds
   loop {
+    if owed_seconds >= tick_seconds {
+      while owed_seconds >= tick_seconds {
+        hand.work()
+        keeper.tick()
+        owed_seconds -= tick_seconds
+      }
+
+      easel.paint(keeper.tray)
+      paint_hand(easel.pen, last_frame / 1000.0)
+    }
+
     now = await Window.next_frame()
-    ticks = keeper.pass_time(min(now - last_frame, longest_frame_ms) / 1000.0)
+    owed_seconds += min(now - last_frame, longest_frame_ms) / 1000.0
     last_frame = now
-    if ticks > 0 { easel.paint(keeper.tray) }
   }
+}
+
+fn paint_hand(pen: Pen, seconds: F64) {
+  aim = hand.aim else return
+  match hand.tool {
+    :larva => cursor.paint_ring(pen, aim, first_pit_radius)
+    :door => {
+      cursor.paint_ring(pen, aim, 1.5)
+      cursor.paint_door_preview(pen, keeper.tray.colony, aim)
+    }
+    :fine | :coarse | :scoop => cursor.paint_ring(pen, aim, hand.spout.radius)
+  }
+
+  if hand.is_flowing and hand.tool.flow is some(flow) {
+    cursor.paint_stream(pen, aim, hand.spout.radius, flow, seconds)
+  }
+}
+
+fn place_of(event: PointerEvent) -> Vector {
+  Vector { x: event.x, y: event.y } * (outer_width / event.width) - Vector { x: border, y: border }
+}
+
+fn press_key(event: KeyEvent) {
+  aim = hand.aim else grid.middle
+  match event.key {
+    "ArrowLeft" => hand.move(:key, aim - Vector { x: cells_per_arrow_press })
+    "ArrowRight" => hand.move(:key, aim + Vector { x: cells_per_arrow_press })
+    "ArrowUp" => hand.move(:key, aim - Vector { y: cells_per_arrow_press })
+    "ArrowDown" => hand.move(:key, aim + Vector { y: cells_per_arrow_press })
+    "Enter" | " " => if not event.repeat { hand.press(:key, aim) }
+    else => return
+  }
+
+  event.prevent_default()
 }
 
 pub view Stage() {
   <canvas
     id="tray"
-    role="img"
-    aria-label="The sand tray"
+    role="application"
+    aria-label="The sand tray. Arrow keys aim, and Enter uses the tool."
+    tabindex="0"
     on.mount={await animate(element)}
+    on.pointerdown={if event.button == 0 { hand.press(:pointer(event.id), place_of(event)) }}
+    on.pointermove={hand.move(:pointer(event.id), place_of(event))}
+    on.pointerup={hand.release(:pointer(event.id))}
+    on.pointercancel={hand.withdraw(:pointer(event.id))}
+    on.pointerleave={hand.withdraw(:pointer(event.id))}
+    on.keydown={press_key(event)}
+    on.keyup={if event.key is "Enter" | " " { hand.release(:key) }}
+    on.blur={hand.withdraw(:key)}
   ></canvas>
 }

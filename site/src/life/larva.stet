@@ -16,6 +16,8 @@ pub const meals_to_pupate = 3 * meals_per_instar
 pub const meal_ticks = 7 * ticks_per_second
 pub const cocoon_ticks = 15 * ticks_per_second
 
+pub const first_pit_radius = 9.5
+
 const jaw_reach = 2.0
 const ticks_per_repair = 9
 
@@ -50,7 +52,7 @@ pub fn Larva.new(id: Int, name: Str, position: Vector, heading: F64) -> Larva {
 // A larva grows through three sizes, which are numbered from 0 here.
 pub fn Larva.instar(self) -> Int { min(@meals / meals_per_instar, 2) }
 
-fn Larva.pit_radius(self) -> F64 { 9.5 + 2.0 * F64(@instar()) }
+fn Larva.pit_radius(self) -> F64 { first_pit_radius + 2.0 * F64(@instar()) }
 
 pub fn Larva.pit(self) -> Pit? {
   match @stage {

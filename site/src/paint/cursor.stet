@@ -1,0 +1,58 @@
+// Paints a preview of what a click would do.
+import browser
+import ../life/colony { Colony }
+import ../life/door { Door }
+import ../sand/grid
+import ../sand/spout { Flow }
+import ../sand/vector { Vector }
+import ./ants { paint_door }
+import ./frame { Pen }
+import ./shapes { posed, stroke, stroke_circle }
+
+const ink = "rgb(60 32 10 / 0.6)"
+
+pub fn paint_ring(pen: Pen, center: Vector, radius: F64) {
+  pen.set_line_dash([0.8, 1.0])
+  stroke_circle(pen, center, radius, 0.25, ink)
+  pen.set_line_dash(List<F64>())
+  stroke_circle(pen, center, 0.25, 0.25, ink)
+}
+
+// Grains on their way down from the spout, or up into the scoop.
+pub fn paint_stream(pen: Pen, center: Vector, radius: F64, flow: Flow, seconds: F64) {
+  pen.fill_style = if flow == :coarse { "#8a5634" } else { "#fff8e2" }
+  for i in 0..(22.0 * radius).to_int_clamped(0, 400) {
+    phase = (2.5 * seconds + 0.618 * F64(i)).floor_mod(1.0)
+    fallen = if flow == :out { 1.0 - phase } else { phase }
+    landing = Vector.polar(2.4 * F64(i), 0.8 * radius * (0.377 * F64(i)).floor_mod(1.0))
+    at = center + landing * (0.2 + 0.8 * fallen) - Vector { y: 9.0 * (1.0 - fallen * fallen) }
+    pen.fill_rect(at.x - 0.2, at.y - 0.2, 0.4, 0.4)
+  }
+}
+
+// A cross on the door that would close, or else the door that would open and the way its ants go.
+pub fn paint_door_preview(pen: Pen, colony: Colony, aim: Vector) {
+  if colony.find_door(aim) is some(index) { return paint_cross(pen, colony.doors[index].position) }
+  door = Door.nearest(aim)
+  pen.global_alpha = 0.6
+  paint_door(pen, door)
+  pen.global_alpha = 1.0
+  posed(pen, door.position, door.bearing(), 1.0, () => {
+    pen.set_line_dash([1.0, 1.4])
+    pen.begin_path()
+    pen.move_to(3, 0)
+    pen.line_to(2.0 * door.position.distance_to(grid.middle) - 3.0, 0)
+    stroke(pen, 0.3, ink)
+    pen.set_line_dash(List<F64>())
+  })
+}
+
+fn paint_cross(pen: Pen, at: Vector) {
+  pen.begin_path()
+  for slant in [-1.8, 1.8] {
+    pen.move_to(at.x - 1.8, at.y - slant)
+    pen.line_to(at.x + 1.8, at.y + slant)
+  }
+
+  stroke(pen, 0.7, "#ff6b4a")
+}

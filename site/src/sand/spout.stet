@@ -1,0 +1,57 @@
+// Pouring and scooping over a round patch of the tray.
+import ./grains { Count, Grains }
+import ./grid
+import ./sand { Sand }
+import ./vector { Vector }
+
+pub type Flow = fine | coarse | out
+
+// `rate` is how many grains a tick reach the cell in the middle.
+pub table Spout | label: Str | radius: F64 | rate: F64 {
+  pinch         | "Pinch"    | 3.0         | 48.0
+  cup           | "Cup"      | 8.0         | 26.0
+  bucket        | "Bucket"   | 22.0        | 30.0
+}
+
+// One tick of flow, all along the way that the spout has moved, so a quick stroke has no gaps.
+pub fn Spout.sweep(self, flow: Flow, from: Vector, to: Vector, edit sand: Sand) {
+  stops = (from.distance_to(to) / (0.5 * @radius)).ceil().to_int_clamped(1, 200)
+  rate = max(@rate / F64(stops), 0.5 * @rate)
+  for stop in 1..=stops {
+    @hold(flow, from + (to - from) * (F64(stop) / F64(stops)), rate, edit sand)
+  }
+}
+
+fn Spout.hold(self, flow: Flow, center: Vector, rate: F64, edit sand: Sand) {
+  first = grid.cell_under(center - Vector { x: @radius, y: @radius })
+  last = grid.cell_under(center + Vector { x: @radius, y: @radius })
+  for y in grid.y_of(first)..=grid.y_of(last) {
+    for x in grid.x_of(first)..=grid.x_of(last) {
+      point = grid.center_of(grid.cell_at(x, y))
+      nearness = 1.0 - (point.distance_to(center) / @radius).powi(2)
+      if nearness <= 0.0 { continue }
+      count: Count = (rate * nearness * nearness).round().to_int_clamped(0, 1000)
+      match flow {
+        :fine => sand.pour(point, Grains { fine: count })
+        :coarse => sand.pour(point, Grains { coarse: count })
+        :out => sand.scoop(point, count)
+      }
+    }
+  }
+}
+
+test "a quick stroke leaves an unbroken line, no wider than the spout" {
+  var sand = Sand()
+  Spout.pinch.sweep(:coarse, Vector { x: 10.0, y: 50.5 }, Vector { x: 150.0, y: 50.5 }, edit sand)
+  expect every x in 11..150 { sand.bed.columns[grid.cell_at(x, 50)].coarse() > 0 }
+  expect every x in 0..grid.width { sand.bed.columns[grid.cell_at(x, 53)].height == 0 }
+  expect sand.stock.fine == 0
+}
+
+test "a scoop takes back what the same spout poured, even in a corner" {
+  var sand = Sand()
+  Spout.bucket.sweep(:fine, Vector {}, Vector {}, edit sand)
+  expect sand.stock.fine > 0
+  Spout.bucket.sweep(:out, Vector {}, Vector {}, edit sand)
+  expect sand.stock == Grains {}
+}

@@ -1,0 +1,67 @@
+// The tools above the tray, and the hint and the tallies below it.
+import icons { Icon }
+import ./hand { Tool }
+import ./keeper
+import ./life/colony { Traffic }
+import ./sand/spout { Spout }
+
+pub view Toolbar() {
+  <div class="toolbar">
+    <div class="tools" role="group" aria-label="Tool">
+      for tool in Tool.all {
+        <button aria-pressed={hand.tool == tool} on.click={hand.pick_up(tool)}>
+          <ToolIcon tool={tool}/>
+          {tool.label}
+        </button>
+      }
+    </div>
+    if hand.tool.flow is not none {
+      <div class="segmented" role="group" aria-label="Amount">
+        for spout in Spout.all {
+          <button aria-pressed={hand.spout == spout} on.click={hand.set_spout(spout)}>
+            {spout.label}
+          </button>
+        }
+      </div>
+    } else {
+      <div class="segmented" role="group" aria-label="Ants">
+        <span>"Ants"</span>
+        for traffic in Traffic.all {
+          <button
+            aria-pressed={keeper.tray.colony.traffic == traffic}
+            on.click={keeper.set_traffic(traffic)}
+          >
+            {traffic.label}
+          </button>
+        }
+      </div>
+    }
+  </div>
+}
+
+view ToolIcon(tool: Tool) {
+  match tool {
+    :larva => <Icon name={icons.bug}/>
+    :door => <Icon name={icons.door_open}/>
+    :fine => <span class="swatch fine"></span>
+    :coarse => <span class="swatch coarse"></span>
+    :scoop => <Icon name={icons.shovel}/>
+  }
+}
+
+pub view Caption() {
+  live stock = keeper.tray.sand.stock
+
+  <div class="caption">
+    <p class="hint">{hand.tool.hint}</p>
+    <dl class="tallies">
+      <div><dt>"Fine grains"</dt><dd id="fine">{@stock.fine.with_commas()}</dd></div>
+      <div><dt>"Coarse grains"</dt><dd id="coarse">{@stock.coarse.with_commas()}</dd></div>
+      <div><dt>"Doors"</dt><dd id="doors">{keeper.tray.colony.doors.size}</dd></div>
+      <div>
+        <dt>"Ants caught"</dt>
+        <dd id="caught">"{keeper.tray.colony.caught} of {keeper.tray.colony.entered}"</dd>
+      </div>
+    </dl>
+  </div>
+}

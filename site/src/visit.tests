@@ -1,0 +1,35 @@
+// What the page tests share. Places on the tray are given in cells.
+import test_tabs { BrowserTab, TestColor, css, open_tab, wait }
+
+pub fn canvas() -> Text { css("#tray") }
+
+pub fn open_page() -> BrowserTab {
+  tab = open_tab("/")
+  tab.set_frame_rate(10)
+  wait(200ms)
+  tab
+}
+
+// The canvas is 200 cells wide, of which 4 on each side are its frame.
+pub fn pixels(tab: BrowserTab, cells: Int) -> F64 {
+  F64(cells + 4) * tab.bounding_box(canvas()).width / 200.0
+}
+
+pub fn point_at(tab: BrowserTab, x: Int, y: Int) {
+  tab.point_at(canvas(), pixels(tab, x), pixels(tab, y))
+}
+
+pub fn click_at(tab: BrowserTab, x: Int, y: Int) {
+  point_at(tab, x, y)
+  tab.pointer_down()
+  tab.pointer_up()
+}
+
+pub fn color_at(tab: BrowserTab, x: Int, y: Int) -> TestColor {
+  tab.color_at(canvas(), pixels(tab, x), pixels(tab, y))
+}
+
+// The figure that has this id, without its commas.
+pub fn figure(tab: BrowserTab, id: Str) -> Int {
+  tab.texts(css("#{id}"))[0].replace(",", "").to_int() else panic("that isn't a number")
+}
