@@ -1,5 +1,6 @@
 // The Antlion Sand Tray.
 import widgets/toasts
+import ./clock { ClockControls }
 import ./stage { Stage }
 import ./toolbar { Caption, Toolbar }
 
@@ -10,6 +11,7 @@ view Page() {
         <h1>"The Antlion Sand Tray"</h1>
         <p>"They dig, they wait, they move house. Feed one six ants, and it flies."</p>
       </hgroup>
+      <div class="row"><ClockControls/></div>
     </header>
     <section class="bench" aria-label="The tray">
       <Toolbar/>

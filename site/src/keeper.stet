@@ -1,5 +1,6 @@
 // The tray that's on the page, and what its keeper does to it.
 import widgets/toasts
+import ./clock
 import ./life/colony { Traffic, most_doors }
 import ./life/setup
 import ./life/tray { Tray, most_larvae }
@@ -8,8 +9,11 @@ import ./sand/vector { Vector }
 
 pub var tray: Tray = setup.riverbank(Random.below(1_000_000_000))
 
-// A thirtieth of a second of the keeper's time.
-pub fn tick() { @tray.tick() }
+// One tick of the keeper's own time. A pause stills the animals, but sand goes on falling.
+pub fn tick() {
+  if clock.is_paused { return @tray.sand.advance() }
+  for _ in 0..clock.speed.times { @tray.tick() }
+}
 
 pub fn sweep(spout: Spout, flow: Flow, from: Vector, to: Vector) {
   spout.sweep(flow, from, to, edit @tray.sand)

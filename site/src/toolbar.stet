@@ -3,6 +3,7 @@ import icons { Icon }
 import ./hand { Tool }
 import ./keeper
 import ./life/colony { Traffic }
+import ./life/pace { clock_face }
 import ./sand/spout { Spout }
 
 pub view Toolbar() {
@@ -55,6 +56,7 @@ pub view Caption() {
   <div class="caption">
     <p class="hint">{hand.tool.hint}</p>
     <dl class="tallies">
+      <div><dt>"Time"</dt><dd id="age">{clock_face(keeper.tray.ticks)}</dd></div>
       <div><dt>"Fine grains"</dt><dd id="fine">{@stock.fine.with_commas()}</dd></div>
       <div><dt>"Coarse grains"</dt><dd id="coarse">{@stock.coarse.with_commas()}</dd></div>
       <div><dt>"Doors"</dt><dd id="doors">{keeper.tray.colony.doors.size}</dd></div>

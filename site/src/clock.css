@@ -1,0 +1,1 @@
+.pause { min-width: 6.5rem }

@@ -1,0 +1,42 @@
+import test_tabs { BrowserTab, css, wait }
+import ./visit { color_at, open_page, point_at }
+
+with test_tabs
+
+fn age(tab: BrowserTab) -> Text { tab.texts(css("#age"))[0] }
+
+test "the tray's time passes at the chosen speed, and stops while it's paused" {
+  tab = open_page()
+  expect age(tab) == "0:22"
+  wait(2s)
+  expect age(tab) == "0:24"
+  tab.click("Pause")
+  wait(2s)
+  expect age(tab) == "0:24"
+  tab.click("8×")
+  wait(5s)
+  expect age(tab) == "1:04" and tab.is_visible("Pause")
+}
+
+test "a hidden tab doesn't catch up when it's shown again" {
+  tab = open_page()
+  tab.hide()
+  wait(1m)
+  tab.show()
+  wait(200ms)
+  expect age(tab) == "0:22"
+}
+
+test "sand still slides while the animals are paused" {
+  tab = open_page()
+  tab.click("Pause")
+  tab.click("Coarse sand")
+  tab.click("Pinch")
+  point_at(tab, 90, 14)
+  tab.pointer_down()
+  wait(5s)
+  tab.pointer_up()
+
+  // A pinch is three cells in radius, so sand can only have got this far by sliding.
+  expect color_at(tab, 95, 17).g < 150
+}
