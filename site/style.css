@@ -39,6 +39,9 @@ h1 { font-size: 1.75rem }
 
 .bench { display: grid; gap: 0.6rem; align-content: start }
 
+/* The ledger takes the tray's height, and scrolls within it. */
+.ledger { display: flex; flex-direction: column; gap: 1rem; height: 0; min-height: 100% }
+
 #tray {
   display: block;
   width: 100%;
@@ -52,4 +55,5 @@ h1 { font-size: 1.75rem }
 
 @media (max-width: 62rem) {
   .desk { grid-template-columns: minmax(0, 1fr); padding-inline: 0.6rem }
+  .ledger { height: auto; min-height: 0 }
 }

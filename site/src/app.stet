@@ -1,6 +1,7 @@
 // The Antlion Sand Tray.
 import widgets/toasts
 import ./clock { ClockControls }
+import ./roster { Journal, Roster }
 import ./stage { Stage }
 import ./toolbar { Caption, Toolbar }
 
@@ -18,6 +19,7 @@ view Page() {
       <Stage/>
       <Caption/>
     </section>
+    <aside class="ledger"><Roster/><Journal/></aside>
     <toasts.ToastList/>
   </main>
 }

@@ -3,16 +3,40 @@ import widgets/toasts
 import ./clock
 import ./life/colony { Traffic, most_doors }
 import ./life/setup
-import ./life/tray { Tray, most_larvae }
+import ./life/tray { Report, Tray, most_larvae }
 import ./sand/spout { Flow, Spout }
 import ./sand/vector { Vector }
+import ./wording
+
+const journal_length = 5
+
+pub data Note { key id: Int, ticks: Int, text: Text }
 
 pub var tray: Tray = setup.riverbank(Random.below(1_000_000_000))
+
+// The id of the larva whose trail is shown.
+pub var followed: Int? = none
+
+// The newest note comes first.
+pub var journal: List<Note> = []
 
 // One tick of the keeper's own time. A pause stills the animals, but sand goes on falling.
 pub fn tick() {
   if clock.is_paused { return @tray.sand.advance() }
-  for _ in 0..clock.speed.times { @tray.tick() }
+  for _ in 0..clock.speed.times {
+    for report in @tray.tick() { take_note(report) }
+  }
+}
+
+fn take_note(report: Report) {
+  id = (@journal.first()?.id else 0) + 1
+  text = wording.headline(report.larva.name, report.news)
+  @journal.insert(0, Note { id, ticks: @tray.ticks, text })
+  @journal.truncate(journal_length)
+}
+
+pub fn toggle_following(id: Int) {
+  @followed = if @followed == id { none } else { id }
 }
 
 pub fn sweep(spout: Spout, flow: Flow, from: Vector, to: Vector) {

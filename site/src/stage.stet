@@ -29,7 +29,7 @@ fn animate(canvas: HTMLCanvasElement) {
         owed_seconds -= tick_seconds
       }
 
-      easel.paint(keeper.tray)
+      easel.paint(keeper.tray, keeper.followed)
       paint_hand(easel.pen, last_frame / 1000.0)
     }
 

@@ -7,7 +7,7 @@ import ./doodle { Doodle }
 import ./memory { Grievance, Memory }
 import ./pace { ticks_per_second }
 import ./pit { Pit }
-import ./site { Surroundings }
+import ./site { Surroundings, is_deep_enough }
 import ./spiral { Spiral }
 import ./travels { Travels }
 
@@ -63,6 +63,10 @@ pub fn Larva.pit(self) -> Pit? {
 }
 
 pub fn Larva.is_hunting(self) -> Bool { @stage is :waiting(_) | :repairing(_) }
+
+pub fn Larva.is_on_deep_sand(self, sand: Sand) -> Bool {
+  is_deep_enough(Pit { center: @position, radius: @pit_radius() }, sand)
+}
 
 pub fn Larva.has_emerged(self) -> Bool { @stage is :cocooned(ticks) and ticks >= cocoon_ticks }
 

@@ -48,9 +48,20 @@ pub fn Memory.tick(edit self) {
 }
 
 // The most flicks of repair work that it will stay for.
-pub fn Memory.tolerance(self) -> Int { tolerated_repairs + repairs_worth_a_meal * @meals.size }
+fn Memory.tolerance(self) -> Int { tolerated_repairs + repairs_worth_a_meal * @meals.size }
 
-pub fn Memory.ticks_since_meal(self) -> Int { @now - (@meals.last() else 0) }
+// How near it is to leaving for each reason.
+pub fn Memory.hunger_percent(self) -> Int {
+  claim (result == 100) == (@meals.is_empty() and @now >= span)
+
+  min(100 * (@now - (@meals.last() else 0)) / span, 100)
+}
+
+pub fn Memory.repairs_percent(self) -> Int {
+  claim (result == 100) == (@grievance() == some(:repairs))
+
+  min(100 * @repairs.size / (@tolerance() + 1), 100)
+}
 
 // Why the larva wants to move, or none if it's content.
 pub fn Memory.grievance(self) -> Grievance? {

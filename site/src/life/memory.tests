@@ -15,7 +15,7 @@ test "a meal buys forty seconds from when it was caught" {
   pass(edit memory, 900)
   memory.note_meal()
   pass(edit memory, 1199)
-  expect memory.grievance() is none and memory.ticks_since_meal() == 1199
+  expect memory.grievance() is none and memory.hunger_percent() == 99
   memory.tick()
   expect memory.grievance() == :hunger
 }
@@ -25,6 +25,7 @@ test "a fed larva puts up with more repairs, but not with any amount" {
   for _ in 0..25 { memory.note_repair() }
   expect memory.grievance() == :repairs
   memory.note_meal()
+  expect memory.repairs_percent() == 67
   for _ in 25..36 { memory.note_repair() }
   expect memory.grievance() is none
   memory.note_repair()

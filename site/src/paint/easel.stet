@@ -4,6 +4,7 @@ import ../life/tray { Tray }
 import ../sand/grid
 import ../sand/sand { Sand }
 import ./ants { paint_ant, paint_door }
+import ./labels { paint_name, paint_trail }
 import ./larvae { paint_larva, paint_wake }
 import ./spray { paint_spray }
 import ./frame { Pen, border, lip, outer_height, outer_width, paint_frame }
@@ -26,10 +27,12 @@ pub fn Easel.on(canvas: HTMLCanvasElement) -> Easel? {
   }
 }
 
-pub fn Easel.paint(edit self, tray: Tray) {
+pub fn Easel.paint(edit self, tray: Tray, followed: Int?) {
   fit_to_screen(@pen)
   @paint_sand(tray.sand)
   for larva in tray.larvae { paint_wake(@pen, larva) }
+  if followed is some(id) and tray.larva(id) is some(larva) { paint_trail(@pen, larva) }
+  for larva in tray.larvae { paint_name(@pen, larva, followed == larva.id) }
   for larva in tray.larvae { paint_larva(@pen, larva) }
   for ant in tray.colony.ants { paint_ant(@pen, ant) }
   paint_spray(@pen, tray.sand.air)

@@ -1,0 +1,64 @@
+// The list of larvae beside the tray, and the latest news of them.
+import ./keeper
+import ./life/larva { Larva, meals_to_pupate }
+import ./life/pace { clock_face }
+import ./life/tray { most_larvae }
+import ./wording
+
+pub view Roster() {
+  <section class="roster" aria-label="Larvae">
+    <h2>"Larvae " <small>"{keeper.tray.larvae.size} of {most_larvae}"</small></h2>
+    if keeper.tray.larvae.is_empty() {
+      <p class="muted">"Nobody lives here. Pick the Larva tool, and click the sand."</p>
+    } else {
+      <p class="muted">"A larva moves when either bar fills. Pick one to see where it has been."</p>
+    }
+    <ul tabindex="-1">
+      for larva in keeper.tray.larvae key larva.id { <li><Row larva={larva}/></li> }
+    </ul>
+  </section>
+}
+
+view Row(larva: Larva) {
+  <button
+    class="plain larva"
+    aria-label="Follow {larva.name}"
+    aria-pressed={keeper.followed == larva.id}
+    on.click={keeper.toggle_following(larva.id)}
+  >
+    <strong>{larva.name}</strong>
+    <span class="activity">{wording.activity(larva, keeper.tray.sand)}</span>
+    <span class="meals" role="img" aria-label="{larva.meals} of {meals_to_pupate} meals">
+      for meal in 0..meals_to_pupate { <i class.eaten={meal < larva.meals}></i> }
+    </span>
+  </button>
+  <div class="gauges">
+    <Gauge label="Hunger" percent={larva.memory.hunger_percent()}/>
+    <Gauge label="Repairs" percent={larva.memory.repairs_percent()}/>
+  </div>
+}
+
+view Gauge(label: Str, percent: Int) {
+  <span aria-hidden="true">{label}</span>
+  <span
+    class="gauge"
+    class.high={percent >= 75}
+    role="meter"
+    aria-label={label}
+    aria-valuenow={percent}
+  >
+    <i style.width="{percent}%"></i>
+  </span>
+}
+
+pub view Journal() {
+  <section class="journal" aria-label="Field notes">
+    <h2>"Field notes"</h2>
+    if keeper.journal.is_empty() { <p class="muted">"Nothing has happened yet."</p> }
+    <ol>
+      for note in keeper.journal {
+        <li><time>{clock_face(note.ticks)}</time>" "{note.text}</li>
+      }
+    </ol>
+  </section>
+}

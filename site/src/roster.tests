@@ -1,0 +1,72 @@
+import test_tabs { BrowserTab, becomes_true, css, wait }
+import ./visit { click_at, color_at, open_page, point_at }
+
+with test_tabs
+
+fn first_activity(tab: BrowserTab) -> Text { tab.texts(css(".activity"))[0] }
+
+fn first_gauge(tab: BrowserTab, label: Str) -> Int {
+  gauge = css(".roster li:first-child [aria-label={label}]")
+  (tab.attribute(gauge, "aria-valuenow") else "").to_int() else panic("the gauge has no value")
+}
+
+fn has_note(tab: BrowserTab, text: Str) -> Bool { tab.count(css(".journal li"), showing: text) > 0 }
+
+test "each click sets down a larva, until there are twelve" {
+  tab = open_page()
+  expect tab.texts(css(".roster strong")) == ["Doodle", "Pumice", "Sienna", "Grit", "Loess"]
+  click_at(tab, 90, 20)
+  expect tab.texts(css(".larva")).last() == "Ochre Looking for a spot"
+  for _ in 0..7 { click_at(tab, 90, 20) }
+  expect tab.is_visible("12 of 12") and tab.count(css(".roster li")) == 12
+  expect tab.is_visible("The tray has room for only 12 larvae.")
+}
+
+test "with the doors shut, hunger fills in forty seconds and the larva moves" {
+  tab = open_page()
+  tab.click("Ant door")
+  click_at(tab, 0, 40)
+  click_at(tab, 140, 128)
+  tab.click("8×")
+  expect becomes_true(10s, () => first_gauge(tab, "Hunger") > 50)
+  before = first_gauge(tab, "Hunger")
+  wait(1s)
+  expect first_gauge(tab, "Hunger") - before == 20
+  expect becomes_true(3s, () => first_activity(tab) == "Moving, hungry")
+  expect has_note(tab, "Doodle went hungry, and left its pit.")
+}
+
+test "sand that's poured on a pit is repaired, until its owner has had enough" {
+  tab = open_page()
+  tab.click("Fine sand")
+  tab.click("Bucket")
+  point_at(tab, 42, 48)
+  tab.pointer_down()
+  wait(2s)
+  tab.pointer_up()
+  expect becomes_true(10s, () => first_activity(tab) == "Repairing")
+  expect becomes_true(10s, () => first_gauge(tab, "Repairs") > 50)
+  expect becomes_true(10s, () => first_activity(tab) == "Moving, sick of sand")
+  expect has_note(tab, "Doodle tired of repairs, and left its pit.")
+}
+
+test "the meals that are listed add up to the ants that were caught" {
+  tab = open_page()
+  tab.click("Swarm")
+  tab.click("8×")
+  wait(5s)
+  eaten = tab.count(css(".meals .eaten"))
+  expect eaten > 0 and tab.texts(css("#caught"))[0].starts_with("{eaten} of ")
+  expect tab.count(css(".meals i")) == 5 * 6 and tab.count(css(".journal li")) == 5
+}
+
+test "following a larva draws its trail in red from where it was set down" {
+  tab = open_page()
+  expect color_at(tab, 146, 56).g > 90
+  tab.click("Follow Grit")
+  wait(100ms)
+  expect color_at(tab, 146, 56).g < 90 and color_at(tab, 118, 92).r - color_at(tab, 118, 92).g < 70
+  tab.click("Follow Grit")
+  wait(100ms)
+  expect color_at(tab, 146, 56).g > 90
+}

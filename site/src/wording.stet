@@ -1,0 +1,31 @@
+// The tray's goings-on, in words.
+import ./life/larva { Larva, News }
+import ./sand/sand { Sand }
+
+pub fn activity(larva: Larva, sand: Sand) -> Str {
+  match larva.stage {
+    :roaming(_) if not larva.is_on_deep_sand(sand) => "Needs deeper sand"
+    :roaming(_) => match larva.travels.homes.last()?.left_for {
+      none => "Looking for a spot"
+      some(:hunger) => "Moving, hungry"
+      some(:repairs) => "Moving, sick of sand"
+    }
+    :digging(_) => "Digging"
+    :waiting(_) => "Lying in wait"
+    :repairing(_) => "Repairing"
+    :eating(..) => "Eating"
+    :cocooned(_) => "In its cocoon"
+  }
+}
+
+pub fn headline(name: Str, news: News) -> Text {
+  match news {
+    :settled => "{name} began a pit."
+    :left(:hunger) => "{name} went hungry, and left its pit."
+    :left(:repairs) => "{name} tired of repairs, and left its pit."
+    :caught => "{name} caught an ant."
+    :molted => "{name} grew, and is widening its pit."
+    :pupated => "{name} spun a cocoon."
+    :emerged => "{name} emerged, and flew away."
+  }
+}
