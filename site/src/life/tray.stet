@@ -6,6 +6,7 @@ import ../sand/sand { Sand }
 import ../sand/vector { Vector }
 import ./colony { Colony }
 import ./doodle { wall_margin }
+import ./flier { Flier }
 import ./larva { Larva, News }
 import ./names { name_for }
 import ./site { Surroundings }
@@ -19,6 +20,7 @@ pub type Tray {
   pub sand: Sand,
   pub colony: Colony = Colony(),
   pub readonly larvae: List<Larva> = [],
+  pub readonly fliers: List<Flier> = [],
   pub readonly ticks: Int = 0,
   rng: Rng,
   next_id: Size,
@@ -60,9 +62,19 @@ pub fn Tray.tick(edit self) -> ignorable List<Report> {
     }
   }
 
-  @larvae.retain(larva => not larva.has_emerged())
+  @release_adults()
   @sand.advance()
   reports
+}
+
+fn Tray.release_adults(edit self) {
+  for edit flier in @fliers { flier.ticks += 1 }
+  @fliers.retain(flier => not flier.is_gone())
+  for larva in @larvae {
+    if larva.has_emerged() { @fliers.push(Flier { cocoon: larva.position }) }
+  }
+
+  @larvae.retain(larva => not larva.has_emerged())
 }
 
 fn Tray.surroundings_of(self, index: Size) -> Surroundings {

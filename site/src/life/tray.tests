@@ -70,7 +70,11 @@ test "a larva that's well fed emerges once, and leaves the tray" {
   tray.add_larva(grid.middle)
   tray.colony.traffic = :swarm
   tray.colony.toggle_door(at(96, 0))
-  reports = pass(edit tray, 300)
+  var reports = List<Report>()
+  while not tray.larvae.is_empty() { reports.append(tray.tick()) }
+  expect tray.fliers.size == 1 and tray.ticks < 300 * ticks_per_second
+  reports.append(pass(edit tray, 12))
+  expect tray.fliers.is_empty()
   expect reports.count(report => report.news == :emerged) == 1 and tray.larvae.is_empty()
   expect reports.count(report => report.news == :caught) == 6 and tray.colony.caught == 6
 }

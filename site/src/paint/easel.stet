@@ -4,6 +4,7 @@ import ../life/tray { Tray }
 import ../sand/grid
 import ../sand/sand { Sand }
 import ./ants { paint_ant, paint_door }
+import ./fliers { paint_flier }
 import ./labels { paint_name, paint_trail }
 import ./larvae { paint_larva, paint_wake }
 import ./spray { paint_spray }
@@ -38,6 +39,7 @@ pub fn Easel.paint(edit self, tray: Tray, followed: Int?) {
   paint_spray(@pen, tray.sand.air)
   paint_frame(@pen)
   for door in tray.colony.doors { paint_door(@pen, door) }
+  for flier in tray.fliers { paint_flier(@pen, flier) }
 }
 
 // Gives the canvas one pixel for each of the screen's, and has the pen measure in cells.
