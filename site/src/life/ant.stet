@@ -9,8 +9,8 @@ import ./pace { tick_seconds }
 
 // These are in cells a second.
 const walking_speed = 11.0
-const fine_slip = 19.0
-const coarse_slip = 8.0
+const fine_slip = 21.0
+const coarse_slip = 6.0
 
 // An ant that has been slipping for this long has found its feet, so no empty pit holds one for
 // ever.
@@ -52,16 +52,17 @@ pub fn Ant.walk(edit self, edit sand: Sand, edit rng: Rng) {
   @ticks += 1
   if @is_slipping {
     @footing = min(@footing + tick_seconds / seconds_to_find_footing, 1.0)
-    sand.shove(@position, @position + Vector.polar(slope.angle(), 1.5), 8)
+    sand.shove(@position, @position + Vector.polar(slope.angle(), 1.5), 4)
   } else {
     @footing = max(@footing - 0.3 * tick_seconds / seconds_to_find_footing, 0.0)
   }
 }
 
-// A slipping ant turns to scramble uphill. Near a wall, a new one doesn't stray.
+// A slipping ant blunders on for a moment, and then turns to scramble uphill. A new ant
+// doesn't stray until it's clear of the wall.
 fn Ant.steer(edit self, slope: Vector, edit rng: Rng) {
   @whim = 0.9 * @whim + 0.16 * rng.normal()
-  wanted = if @is_slipping and @footing < 0.7 {
+  wanted = if @is_slipping and 0.08 < @footing < 0.7 {
     (slope * -1.0).angle() + @whim
   } else {
     @bearing + @whim * min(F64(@ticks) / 60.0, 1.0)
@@ -70,8 +71,8 @@ fn Ant.steer(edit self, slope: Vector, edit rng: Rng) {
   @heading += turn_between(@heading, wanted).clamp(-0.14, 0.14)
 }
 
-// Sand begins to give underfoot at a slope of about 15°, and fine sand gives far more than coarse.
+// Sand begins to give underfoot at a slope of about 14°, and fine sand gives far more than coarse.
 fn slip_speed(steepness: F64, coarseness: Int) -> F64 {
-  looseness = ((steepness - 27.0) / 22.0).clamp(0.0, 1.0)
+  looseness = ((steepness - 24.0) / 22.0).clamp(0.0, 1.0)
   looseness * (fine_slip + (coarse_slip - fine_slip) * F64(coarseness) / 100.0)
 }

@@ -7,7 +7,7 @@ import ../sand/vector { Vector, turn_between }
 import ./pace { tick_seconds }
 import ./pit { Pit, scatter }
 
-const stride = 7.5 * tick_seconds
+const stride = 8.5 * tick_seconds
 pub const wall_margin = 3.0
 
 // The path is a chain of arcs. `curl` is the present one's turn in radians for each cell, and
@@ -18,7 +18,7 @@ pub type Doodle {
   pub readonly ticks: Int = 0,
   curl: F64 = 0.0,
   is_looping: Bool = false,
-  arc_left: F64 = 6.0,
+  arc_left: F64 = 12.0,
 }
 
 pub fn Doodle.new(position: Vector, heading: F64) -> Doodle { Doodle { position, heading } }
@@ -28,14 +28,16 @@ pub fn Doodle.distance(self) -> F64 { F64(@ticks) * stride }
 // `lure` is where it has felt footsteps, if it has.
 pub fn Doodle.advance(edit self, pits: [Pit], lure: Vector?, edit rng: Rng) {
   @ticks += 1
-  @arc_left -= stride
   if @arc_left <= 0.0 { @start_arc(edit rng) }
 
   var turn = @curl
   if @way_out(pits) is some(away) {
     turn = turn_between(@heading, away).clamp(-0.3, 0.3)
-  } else if lure is some(footsteps) and not @is_looping {
-    turn += 0.09 * turn_between(@heading, (footsteps - @position).angle())
+  } else {
+    @arc_left -= stride
+    if lure is some(footsteps) and not @is_looping {
+      turn += 0.09 * turn_between(@heading, (footsteps - @position).angle())
+    }
   }
 
   @heading += turn * stride
@@ -44,7 +46,7 @@ pub fn Doodle.advance(edit self, pits: [Pit], lure: Vector?, edit rng: Rng) {
 
 fn Doodle.start_arc(edit self, edit rng: Rng) {
   side = if rng.chance(0.5) { 1.0 } else { -1.0 }
-  @is_looping = not @is_looping and rng.chance(0.6)
+  @is_looping = not @is_looping and rng.chance(0.8)
   if @is_looping {
     radius = 2.6 + 3.0 * rng.float()
     @curl = side / radius

@@ -20,6 +20,7 @@ pub const first_pit_radius = 9.5
 
 const jaw_reach = 2.0
 const ticks_per_repair = 9
+const clods_per_repair = 4
 
 pub type Stage =
   | roaming(Doodle)
@@ -160,7 +161,7 @@ fn Larva.would_settle_for(self, pit: Pit, ticks: Int, around: Surroundings) -> B
     return seconds >= 2 and pit.center.distance_to(@travels.start()) < F64(2 + seconds)
   }
 
-  seconds >= 24 or (seconds >= 11 and around.nearest_ant(pit.center, 12.0) is not none)
+  seconds >= 26 or (seconds >= 13 and around.nearest_ant(pit.center, 12.0) is not none)
 }
 
 // Its memory stands still while it digs, since it can't catch anything then.
@@ -183,7 +184,7 @@ fn Larva.repair(edit self, pit: Pit, edit sand: Sand, edit rng: Rng) -> News? {
   if pit.is_finished(sand) {
     @stage = :waiting(pit)
   } else if @age % ticks_per_repair == 0 {
-    pit.deepen(@facing, edit sand, edit rng)
+    pit.deepen(clods_per_repair, @facing, edit sand, edit rng)
     @memory.note_repair()
   }
 

@@ -5,8 +5,8 @@ import ./pace { ticks_per_second }
 pub const span = 40 * ticks_per_second
 
 // It puts up with this many flicks of repair work, and with more for each meal that it remembers.
-const tolerated_repairs = 24
-const repairs_worth_a_meal = 12
+const tolerated_repairs = 18
+const repairs_worth_a_meal = 9
 
 pub type Grievance = hunger | repairs
 
@@ -65,7 +65,7 @@ pub fn Memory.repairs_percent(self) -> Int {
 
 // Why the larva wants to move, or none if it's content.
 pub fn Memory.grievance(self) -> Grievance? {
-  spec is_overworked = @repairs.size > 24 + 12 * @meals.size
+  spec is_overworked = @repairs.size > 18 + 9 * @meals.size
   spec is_starved = @now >= 40 * ticks_per_second and @meals.size == 0
   claim (result is none) == not (is_overworked or is_starved)
   claim (result == some(:repairs)) == is_overworked

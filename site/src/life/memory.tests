@@ -22,11 +22,11 @@ test "a meal buys forty seconds from when it was caught" {
 
 test "a fed larva puts up with more repairs, but not with any amount" {
   var memory = Memory()
-  for _ in 0..25 { memory.note_repair() }
+  for _ in 0..19 { memory.note_repair() }
   expect memory.grievance() == :repairs
   memory.note_meal()
   expect memory.repairs_percent() == 67
-  for _ in 25..36 { memory.note_repair() }
+  for _ in 19..27 { memory.note_repair() }
   expect memory.grievance() is none
   memory.note_repair()
   expect memory.grievance() == :repairs
@@ -35,7 +35,7 @@ test "a fed larva puts up with more repairs, but not with any amount" {
 test "old repairs are forgiven" {
   var memory = Memory()
   for _ in 0..10 {
-    for _ in 0..12 { memory.note_repair() }
+    for _ in 0..9 { memory.note_repair() }
     memory.note_meal()
     pass(edit memory, 600)
     expect memory.grievance() is none

@@ -34,7 +34,7 @@ fn Pit.is_shallower_than(self, share: F64, sand: Sand) -> Bool {
 }
 
 // The gap between these two keeps a larva from starting work again at every grain that falls in.
-pub fn Pit.needs_repair(self, sand: Sand) -> Bool { @is_shallower_than(0.76, sand) }
+pub fn Pit.needs_repair(self, sand: Sand) -> Bool { @is_shallower_than(0.81, sand) }
 pub fn Pit.is_finished(self, sand: Sand) -> Bool { not @is_shallower_than(0.86, sand) }
 
 // Throws one clod from a point in the pit, in a narrow fan, to land well outside the rim.
@@ -46,10 +46,10 @@ pub fn Pit.throw_out(self, from: Vector, direction: F64, edit sand: Sand, edit r
 }
 
 // One flick from the very bottom, which the walls then slide in to fill.
-pub fn Pit.deepen(self, direction: F64, edit sand: Sand, edit rng: Rng) {
+pub fn Pit.deepen(self, clods: Int, direction: F64, edit sand: Sand, edit rng: Rng) {
   claim sand.stock == old sand.stock
 
-  for _ in 0..(@radius * 0.9).to_int_clamped(1, 20) {
+  for _ in 0..clods {
     @throw_out(scatter(@center, 1.6, edit rng), direction, edit sand, edit rng)
   }
 }

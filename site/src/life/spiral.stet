@@ -69,7 +69,10 @@ fn Spiral.flick(self, edit sand: Sand, edit rng: Rng) {
 
   // The sand goes back over its head, and outward.
   direction = @angle - @turn * 0.7
-  if @radius == 0.0 { return @pit.deepen(direction, edit sand, edit rng) }
+  if @radius == 0.0 {
+    return @pit.deepen(clods_per_flick / 3, direction, edit sand, edit rng)
+  }
+
   for _ in 0..clods_per_flick {
     from = scatter(@position(), @pit.radius / laps, edit rng)
     if @surplus(sand, from) > 20.0 { @pit.throw_out(from, direction, edit sand, edit rng) }
