@@ -1,0 +1,68 @@
+// What's kept of a larva once it has flown. This is saved in the browser, so it has its own types,
+// and they don't change when the tray's do.
+import json { Json }
+import ./life/larva { Larva }
+import ./life/memory { Grievance }
+import ./life/pace { clock_face }
+import ./sand/vector { Vector }
+
+// Lengths are in tenths of a cell.
+pub data Dot { x: u16, y: u16 }
+Dot is Json
+
+pub type Ending = hunger | repairs | cocoon
+Ending is Json
+
+pub data Stay { center: Dot, radius: u16, meals: u8, ending: Ending }
+Stay is Json
+
+pub data Keepsake {
+  name: Text,
+  emerged_at: Moment,
+  lifetime_ticks: u32,
+  centimeters: u32,
+  path: List<Dot>,
+  stays: List<Stay>,
+}
+
+pub Keepsake is Json
+
+pub fn Keepsake.of_larva(larva: Larva, emerged_at: Moment) -> Keepsake {
+  Keepsake {
+    name: larva.name,
+    emerged_at,
+    lifetime_ticks: u32(larva.age),
+    centimeters: u32(larva.travels.centimeters()),
+    path: larva.travels.path.map(dot),
+    stays: larva.travels.homes.map(home => Stay {
+      center: dot(home.pit.center),
+      radius: tenths(home.pit.radius),
+      meals: u8(home.meals),
+      ending: ending(home.left_for),
+    }),
+  }
+}
+
+fn tenths(cells: F64) -> u16 { u16((cells * 10.0).round().to_int_clamped(0, 65_535)) }
+fn dot(point: Vector) -> Dot { Dot { x: tenths(point.x), y: tenths(point.y) } }
+pub fn Dot.point(self) -> Vector { Vector { x: F64(@x), y: F64(@y) } / 10.0 }
+
+table ending(left_for: Grievance?) -> Ending {
+  some(:hunger)  => :hunger
+  some(:repairs) => :repairs
+  none           => :cocoon
+}
+
+pub fn Keepsake.summary(self) -> Text {
+  pits = @stays.size.with_noun("pit", "pits")
+  "{pits} · {@centimeters} cm traveled · flew at {clock_face(@lifetime_ticks)}"
+}
+
+pub fn Stay.story(self) -> Text {
+  catch_size = if @meals == 0 { "nothing" } else { Int(@meals).with_noun("ant", "ants") }
+  match @ending {
+    :hunger => "Caught {catch_size}, and left hungry."
+    :repairs => "Caught {catch_size}, and left tired of repairs."
+    :cocoon => "Caught {catch_size}, and spun its cocoon."
+  }
+}

@@ -1,0 +1,47 @@
+import ./life/setup
+
+// A larva that went right along the top, dug once in vain, and then fed well further down.
+pub fn sample(name: Str, day: Int) -> Keepsake {
+  Keepsake {
+    name,
+    emerged_at: Moment.checked_from_ms(1_800_000_000_000 + day * 86_400_000) else panic("it fits"),
+    lifetime_ticks: 5550,
+    centimeters: 148,
+    path: [
+      Dot { x: 400, y: 300 },
+      Dot { x: 900, y: 300 },
+      Dot { x: 1400, y: 300 },
+      Dot { x: 1400, y: 900 },
+    ],
+    stays: [
+      Stay { center: Dot { x: 900, y: 300 }, radius: 95, meals: 0, ending: :hunger },
+      Stay { center: Dot { x: 1400, y: 900 }, radius: 135, meals: 6, ending: :cocoon },
+    ],
+  }
+}
+
+test "a keepsake tells its story" {
+  keepsake = sample("Moss", 0)
+  expect keepsake.summary() == "2 pits · 148 cm traveled · flew at 3:05"
+  expect keepsake.stays.map(stay => stay.story())
+    == ["Caught nothing, and left hungry.", "Caught 6 ants, and spun its cocoon."]
+  expect Stay { ..keepsake.stays[0], meals: 1, ending: :repairs }.story()
+    == "Caught 1 ant, and left tired of repairs."
+}
+
+test "a real life's keepsake has all of its path and meals, and reads back as it was saved" {
+  var tray = setup.riverbank(4), flown = 0
+  while flown < 3 {
+    for report in tray.tick() {
+      if report.news != :emerged { continue }
+      flown += 1
+      keepsake = Keepsake.of_larva(report.larva, Clock.now())
+      path = report.larva.travels.path
+      expect keepsake.path.size == path.size
+      expect every i in 0..path.size { keepsake.path[i].point().distance_to(path[i]) < 0.08 }
+      expect keepsake.stays.sum(stay => Int(stay.meals)) == 6
+      expect keepsake.stays.find_where(stay => stay.ending == :cocoon) == keepsake.stays.size - 1
+      expect json.try_decode<Keepsake>(json.encode(keepsake)) == keepsake
+    }
+  }
+}
