@@ -1,5 +1,6 @@
 // The Antlion Sand Tray.
 import widgets/toasts
+import ./album { Album }
 import ./clock { ClockControls }
 import ./roster { Journal, Roster }
 import ./stage { Stage }
@@ -20,6 +21,7 @@ view Page() {
       <Caption/>
     </section>
     <aside class="ledger"><Roster/><Journal/></aside>
+    <Album/>
     <toasts.ToastList/>
   </main>
 }

@@ -1,5 +1,6 @@
 // The tray that's on the page, and what its keeper does to it.
 import widgets/toasts
+import ./album
 import ./clock
 import ./life/colony { Traffic, most_doors }
 import ./life/setup
@@ -33,6 +34,7 @@ fn take_note(report: Report) {
   text = wording.headline(report.larva.name, report.news)
   @journal.insert(0, Note { id, ticks: @tray.ticks, text })
   @journal.truncate(journal_length)
+  if report.news == :emerged { album.keep(report.larva) }
 }
 
 pub fn toggle_following(id: Int) {

@@ -3,7 +3,7 @@
 import json { Json }
 import ./life/larva { Larva }
 import ./life/memory { Grievance }
-import ./life/pace { clock_face }
+import ./life/pace { ticks_per_second }
 import ./sand/vector { Vector }
 
 // Lengths are in tenths of a cell.
@@ -55,7 +55,8 @@ table ending(left_for: Grievance?) -> Ending {
 
 pub fn Keepsake.summary(self) -> Text {
   pits = @stays.size.with_noun("pit", "pits")
-  "{pits} · {@centimeters} cm traveled · flew at {clock_face(@lifetime_ticks)}"
+  seconds = Int(@lifetime_ticks) / ticks_per_second
+  "{pits} and {@centimeters} cm of trail in {seconds / 60} min {seconds % 60} s"
 }
 
 pub fn Stay.story(self) -> Text {

@@ -1,0 +1,116 @@
+// The saved drawings of the larvae that have flown.
+import browser
+import icons { Icon }
+import page
+import storage
+import widgets/dialog
+import widgets/toasts
+import ./keepsake { Keepsake }
+import ./life/larva { Larva }
+import ./paint/plate { paint_plate }
+
+// Each drawing on show is a canvas, so a large album is shown a page at a time.
+const page_size = 12
+
+data Entry { key id: Text, keepsake: Keepsake }
+
+live saved = storage.records<Keepsake>("keepsakes")
+
+live newest_first = @saved.all
+  .map((id, keepsake) => Entry { id, keepsake })
+  .sorted_by(entry => (-entry.keepsake.emerged_at.ms(), entry.id[..]))
+
+var opened: Text? = none
+
+pub action keep(larva: Larva) {
+  overlap if running
+
+  id = page.uuid()
+  @saved.set(id, Keepsake.of_larva(larva, Clock.now()))
+  if await toasts.show_with_button("{larva.name} has flown.", "See its drawing") { @opened = id }
+}
+
+action discard(id: Text) {
+  overlap if running
+
+  keepsake = copy @saved.all.get(id) else return
+  @opened = none
+  @saved.remove(id)
+  if await toasts.show_with_button("{keepsake.name}'s drawing was discarded.", "Undo") {
+    @saved.set(id, keepsake)
+  }
+}
+
+fn download(name: Text) {
+  canvas = document.element("canvas#plate")
+  picture = await canvas.blob("image/png") else return
+  Files.download(File([picture], "The travels of {name}.png", type: "image/png"))
+}
+
+fn paint_thumbnail(canvas: HTMLCanvasElement, keepsake: Keepsake) {
+  canvas.width = max(F64(canvas.client_width) * window.device_pixel_ratio, 280.0)
+  canvas.height = canvas.width * 3 / 4
+  paint_plate(canvas, keepsake)
+}
+
+pub view Album() {
+  var shown = page_size
+
+  <section class="album" aria-label="Drawings">
+    <h2>"Those who flew"</h2>
+    if @newest_first.is_empty() and not @saved.is_loading {
+      <p class="muted">
+        "When a larva has eaten six ants, it spins a cocoon and comes out with wings. "
+        "A drawing of everywhere that it went is kept here."
+      </p>
+    }
+    <ul tabindex="-1">
+      for entry in @newest_first[..min(@shown, @newest_first.size)] {
+        <li>
+          <button
+            class="plain"
+            aria-label="The travels of {entry.keepsake.name}"
+            on.click={@opened = entry.id}
+          >
+            <canvas on.mount={paint_thumbnail(element, entry.keepsake)}></canvas>
+          </button>
+        </li>
+      }
+    </ul>
+    if @newest_first.size > @shown {
+      <button on.click={@shown += page_size}>"Show more"</button>
+    }
+    if @opened is some(id) and @saved.all.get(id) is some(keepsake) {
+      <Plate key={id} id={id} keepsake={keepsake}/>
+    }
+  </section>
+}
+
+view Plate(id: Text, keepsake: Keepsake) {
+  <dialog.Dialog class="plate" aria-label="{keepsake.name}'s drawing" on.close={@opened = none}>
+    <canvas
+      id="plate"
+      width="1600"
+      height="1200"
+      role="img"
+      aria-label="{keepsake.name}: {keepsake.summary()}"
+      on.mount={paint_plate(element, keepsake)}
+    ></canvas>
+    <div class="story">
+      <h2>{keepsake.name}</h2>
+      <p class="muted">
+        "The ink is blue where it was set down, and rust where it flew. These were its pits."
+      </p>
+      <ol>
+        for i, stay in keepsake.stays key i { <li>{stay.story()}</li> }
+      </ol>
+      <button class="primary" on.click={await download(keepsake.name)}>
+        <Icon name={icons.download}/>"Download"
+      </button>
+      <div class="row">
+        <button class="ghost" on.click={discard(id)}>"Discard"</button>
+        <button class="end" autofocus on.click={@opened = none}>"Close"</button>
+      </div>
+    </div>
+  </dialog.Dialog>
+}

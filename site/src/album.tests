@@ -1,0 +1,81 @@
+import json
+import test_tabs { BrowserTab, becomes_true, css, wait }
+import ./samples { sample }
+import ./visit { open_page }
+
+with test_tabs
+
+fn open_with(names: [Str]) -> BrowserTab {
+  tab = open_page()
+  for day, name in names {
+    tab.store_file("keepsakes/{name}", json.encode(sample(name, day)).bytes)
+  }
+
+  tab.reload()
+  wait(500ms)
+  tab
+}
+
+fn count_drawings(tab: BrowserTab) -> Int { tab.count(css(".album li canvas")) }
+
+test "a larva that flies leaves the list, and its drawing is still there after a reload" {
+  set_time_limit(120s)
+  tab = open_page()
+  expect tab.has_text(css(".album"), "is kept here") and count_drawings(tab) == 0
+  tab.click("8×")
+  expect becomes_true(30s, () => count_drawings(tab) == 1)
+  tab.click("Pause")
+  title = tab.name_of(css(".album li button"))
+  name = title.strip_prefix("The travels of ") else panic("the title has another form")
+  expect not tab.texts(css(".roster strong")).has(name) and tab.is_visible("4 of 12")
+  tab.click("See its drawing")
+  expect tab.texts(css(".story h2")) == [name]
+  wait(1s)
+  tab.reload()
+  wait(500ms)
+  expect tab.is_visible(title) and not tab.has_text(css(".album"), "is kept here")
+}
+
+test "a drawing shows the path, from blue ink, and tells of each pit" {
+  tab = open_with(["Moss"])
+  tab.click("The travels of Moss")
+  expect tab.texts(css(".story li"))
+    == ["Caught nothing, and left hungry.", "Caught 6 ants, and spun its cocoon."]
+
+  // The travels span 40 to 158.5 across and 15.5 to 108.5 down, so they're scaled by 216 / 93.
+  plate = css("#plate")
+  unit = tab.bounding_box(plate).width / 400.0
+  on_path = tab.color_at(plate, 108.8 * unit, 55.7 * unit)
+  expect on_path.r < 60 and on_path.b > on_path.r
+  expect tab.color_at(plate, 108.8 * unit, 70.0 * unit).b > 190
+  expect tab.color_at(plate, 280.0 * unit, 200.0 * unit).b < 180
+}
+
+test "the newest drawing comes first, twelve at a time" {
+  tab = open_with(["A", "B", "C", "D", "E", "F", "G", "H", "I", "J", "K", "L", "M"])
+  expect tab.name_of(css(".album li:first-child button")) == "The travels of M"
+  expect count_drawings(tab) == 12
+  tab.click("Show more")
+  expect count_drawings(tab) == 13 and not tab.is_visible("Show more")
+}
+
+test "a drawing downloads as a picture" {
+  tab = open_with(["Moss"])
+  tab.click("The travels of Moss")
+  tab.click("Download")
+  expect becomes_true(5s, () => tab.downloads().size == 1)
+  expect tab.downloads()[0].name == "The travels of Moss.png"
+  expect tab.downloads()[0].body[1..4] == "PNG".bytes
+}
+
+test "discarding takes just that drawing, and can be undone" {
+  tab = open_with(["Moss", "Fern"])
+  tab.click("The travels of Moss")
+  tab.click("Discard")
+  expect count_drawings(tab) == 1 and tab.is_visible("The travels of Fern")
+  tab.click("Undo")
+  wait(1s)
+  tab.reload()
+  wait(500ms)
+  expect count_drawings(tab) == 2
+}
