@@ -12,6 +12,14 @@ fn first_gauge(tab: BrowserTab, label: Str) -> Int {
 
 fn has_note(tab: BrowserTab, text: Str) -> Bool { tab.count(css(".journal li"), showing: text) > 0 }
 
+fn open_with_doors_shut() -> BrowserTab {
+  tab = open_page()
+  tab.click("Ant door")
+  click_at(tab, 0, 40)
+  click_at(tab, 140, 128)
+  tab
+}
+
 test "each click sets down a larva, until there are twelve" {
   tab = open_page()
   expect tab.texts(css(".roster strong")) == ["Doodle", "Pumice", "Sienna", "Grit", "Loess"]
@@ -23,10 +31,7 @@ test "each click sets down a larva, until there are twelve" {
 }
 
 test "with the doors shut, hunger fills in forty seconds and the larva moves" {
-  tab = open_page()
-  tab.click("Ant door")
-  click_at(tab, 0, 40)
-  click_at(tab, 140, 128)
+  tab = open_with_doors_shut()
   tab.click("8×")
   expect becomes_true(10s, () => first_gauge(tab, "Hunger") > 50)
   before = first_gauge(tab, "Hunger")
@@ -37,7 +42,10 @@ test "with the doors shut, hunger fills in forty seconds and the larva moves" {
 }
 
 test "sand that's poured on a pit is repaired, until its owner has had enough" {
-  tab = open_page()
+  tab = open_with_doors_shut()
+  tab.click("8×")
+  expect becomes_true(10s, () => first_gauge(tab, "Hunger") > 30)
+  tab.click("1×")
   tab.click("Fine sand")
   tab.click("Bucket")
   point_at(tab, 42, 48)

@@ -28,16 +28,17 @@ pub fn Doodle.distance(self) -> F64 { F64(@ticks) * stride }
 // `lure` is where it has felt footsteps, if it has.
 pub fn Doodle.advance(edit self, pits: [Pit], lure: Vector?, edit rng: Rng) {
   @ticks += 1
+  @arc_left -= stride
   if @arc_left <= 0.0 { @start_arc(edit rng) }
 
   var turn = @curl
   if @way_out(pits) is some(away) {
     turn = turn_between(@heading, away).clamp(-0.3, 0.3)
-  } else {
-    @arc_left -= stride
-    if lure is some(footsteps) and not @is_looping {
-      turn += 0.09 * turn_between(@heading, (footsteps - @position).angle())
-    }
+
+    // It keeps turning the same way for a little, or it would skirt the obstacle in a dull line.
+    (@curl, @arc_left, @is_looping) = (0.7 * turn, 4.0, true)
+  } else if lure is some(footsteps) and not @is_looping {
+    turn += 0.09 * turn_between(@heading, (footsteps - @position).angle())
   }
 
   @heading += turn * stride

@@ -42,3 +42,11 @@ test "plowing leaves a furrow with a bank on each side" {
   expect sand.column_under(Vector { x: 55.0, y: 50.5 }).height < 480
   expect sand.column_under(Vector { x: 55.0, y: each(48.5, 52.5) }).height > 500
 }
+
+test "a doodle that meets a wall turns away, and doesn't run along it" {
+  var run = 0
+  for step in wander(each(0..20), [], none, 6000) {
+    run = if grid.distance_to_wall(step.position) < 7.0 { run + 1 } else { 0 }
+    expect run < 120
+  }
+}

@@ -197,6 +197,7 @@ fn Larva.eat(edit self, pit: Pit, ticks: Int, sand: Sand) -> News? {
     @stage = :eating(pit, ticks)
   } else if @meals >= meals_to_pupate {
     @stage = :cocooned(0)
+    @memory = Memory()
     return :pupated
   } else if @pit_radius() > pit.radius {
     wider = Pit { ..pit, radius: @pit_radius() }

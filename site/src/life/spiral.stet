@@ -9,6 +9,7 @@ import ./pit { Pit, scatter }
 
 const laps = 4.0
 const cells_per_second = 11.0
+const climbing_ticks = 60
 const ticks_per_flick = 5
 const clods_per_flick = 30
 
@@ -38,7 +39,8 @@ pub fn Spiral.position(self) -> Vector { @pit.center + Vector.polar(@angle, @rad
 
 // The larva goes backward, so its head points the way that it came.
 pub fn Spiral.facing(self) -> F64 {
-  if @is_climbing { @angle + tau / 2.0 } else { @angle - @turn * tau / 4.0 }
+  outward = if @is_climbing { 1.0 - F64(@ticks) / F64(climbing_ticks) } else { 0.0 }
+  @angle - @turn * (1.0 + outward) * tau / 4.0
 }
 
 pub fn Spiral.is_finished(self, sand: Sand) -> Bool {
@@ -48,13 +50,8 @@ pub fn Spiral.is_finished(self, sand: Sand) -> Bool {
 pub fn Spiral.dig(edit self, edit sand: Sand, edit rng: Rng) {
   claim sand.stock == old sand.stock
 
-  if @is_climbing {
-    @radius = min(@radius + cells_per_second * tick_seconds, @pit.radius)
-    @is_climbing = @radius < @pit.radius
-    return
-  }
-
   @ticks += 1
+  if @is_climbing { return @climb() }
   if @ticks % ticks_per_flick == 0 { @flick(edit sand, edit rng) }
 
   // Deep sand is slow going.
@@ -62,6 +59,14 @@ pub fn Spiral.dig(edit self, edit sand: Sand, edit rng: Rng) {
   swept = pace * cells_per_second * tick_seconds / max(@radius, 2.5)
   @angle += @turn * swept
   @radius = max(@radius - @pit.radius * swept / (laps * tau), 0.0)
+}
+
+// The climb curves round until it runs along the rim.
+fn Spiral.climb(edit self) {
+  progress = min(F64(@ticks) / F64(climbing_ticks), 1.0)
+  @radius = @pit.radius * (progress * tau / 4.0).sin()
+  @angle += @turn * 0.035
+  @is_climbing = progress < 1.0
 }
 
 fn Spiral.flick(self, edit sand: Sand, edit rng: Rng) {

@@ -92,7 +92,9 @@ fn paint_path(pen: Pen, path: [Vector], weight: F64) {
     stroke(pen, weight, "rgb({30.0 + 140.0 * age} {52.0 + 4.0 * age} {84.0 - 62.0 * age})")
   }
 
-  if path.first() is some(start) { stroke_circle(pen, start, weight, 2.0 * weight, "rgb(30 52 84)") }
+  if path.first() is some(start) {
+    stroke_circle(pen, start, weight, 2.0 * weight, "rgb(30 52 84)")
+  }
 }
 
 // A pit's number goes above it, and the ants that it caught go round below.

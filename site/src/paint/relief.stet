@@ -69,8 +69,10 @@ fn Relief.look_at(self, x: Int, y: Int) -> Look {
   openness = (0.25 + @height(x, y) / 1500.0).clamp(0.6, 1.0)
   around = @height(x - 1, y) + @height(x + 1, y) + @height(x, y - 1) + @height(x, y + 1)
   crease = ((around - 4.0 * @height(x, y)) / 900.0).clamp(-0.06, 0.16)
+  light = (0.44 + 0.9 * max(lamp, 0.0)) * (openness - crease)
   Look {
-    light: (0.44 + 0.9 * max(lamp, 0.0)) * (openness - crease),
+    // The brightest slopes are held back, or they would burn out to yellow.
+    light: min(light, 0.55 + 0.45 * light),
     coarseness: F64(@coarseness[cell_at(x, y)]) / 100.0,
     cover: min(@height(x, y) / full_cover, 2.0),
   }
