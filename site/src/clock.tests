@@ -1,5 +1,5 @@
 import test_tabs { BrowserTab, css, wait }
-import ./visit { color_at, open_page, point_at }
+import ./visit { color_at, hold_at, open_page }
 
 with test_tabs
 
@@ -32,10 +32,7 @@ test "sand still slides while the animals are paused" {
   tab.click("Pause")
   tab.click("Coarse sand")
   tab.click("Pinch")
-  point_at(tab, 90, 14)
-  tab.pointer_down()
-  wait(5s)
-  tab.pointer_up()
+  hold_at(tab, 90, 14, 5s)
 
   // A pinch is three cells in radius, so sand can only have got this far by sliding.
   expect color_at(tab, 95, 17).g < 150

@@ -10,6 +10,7 @@ pub table Tool | label: Str    | flow: Flow?   | hint: Str {
   fine         | "Fine sand"   | some(:fine)   | "Hold to pour. Fine sand slumps easily, and ants can't grip it."
   coarse       | "Coarse sand" | some(:coarse) | "Hold to pour. Coarse sand stands steeper, and ants can climb it."
   scoop        | "Scoop"       | some(:out)    | "Hold to take sand out of the tray."
+  brush        | "Brush"       | some(:level)  | "Hold to smooth old pits and trails away. No sand is added or lost."
 }
 
 // What's holding the tool down. Only the same finger or key lets it go.

@@ -1,5 +1,5 @@
 import test_tabs { wait }
-import ./visit { canvas, click_at, color_at, figure, open_page, pixels, point_at }
+import ./visit { canvas, click_at, color_at, figure, hold_at, open_page, pixels, point_at }
 
 with test_tabs
 
@@ -14,10 +14,7 @@ test "coarse sand pours under the pointer for as long as it's held" {
   tab = open_page()
   (fine, coarse) = (figure(tab, "fine"), figure(tab, "coarse"))
   tab.click("Coarse sand")
-  point_at(tab, 90, 14)
-  tab.pointer_down()
-  wait(1s)
-  tab.pointer_up()
+  hold_at(tab, 90, 14, 1s)
 
   // A cup pours a third of 26 grains on each of 201 cells, 31 times.
   poured = figure(tab, "coarse") - coarse
@@ -44,12 +41,22 @@ test "the scoop digs down to the boards" {
   before = figure(tab, "fine")
   tab.click("Scoop")
   tab.click("Bucket")
-  point_at(tab, 90, 10)
-  tab.pointer_down()
-  wait(4s)
-  tab.pointer_up()
+  hold_at(tab, 90, 10, 4s)
   wait(100ms)
   expect figure(tab, "fine") < before and color_at(tab, 88, 7).g < 80
+}
+
+test "the brush fills in a hole, and the grains stay the same in number" {
+  tab = open_page()
+  tab.click("Pause")
+  tab.click("Scoop")
+  hold_at(tab, 90, 16, 3s)
+  before = figure(tab, "fine")
+  expect color_at(tab, 86, 12).g < 140
+  tab.click("Brush")
+  tab.click("Bucket")
+  hold_at(tab, 90, 16, 2s)
+  expect color_at(tab, 86, 12).g > 160 and figure(tab, "fine") == before
 }
 
 test "pouring stops when it's interrupted" {

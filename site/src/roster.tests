@@ -1,5 +1,5 @@
 import test_tabs { BrowserTab, becomes_true, css, wait }
-import ./visit { click_at, color_at, open_page, point_at }
+import ./visit { click_at, color_at, hold_at, open_page }
 
 with test_tabs
 
@@ -48,10 +48,7 @@ test "sand that's poured on a pit is repaired, until its owner has had enough" {
   tab.click("1×")
   tab.click("Fine sand")
   tab.click("Bucket")
-  point_at(tab, 42, 48)
-  tab.pointer_down()
-  wait(2s)
-  tab.pointer_up()
+  hold_at(tab, 42, 48, 2s)
   expect becomes_true(10s, () => first_activity(tab) == "Repairing")
   expect becomes_true(10s, () => first_gauge(tab, "Repairs") > 50)
   expect becomes_true(10s, () => first_activity(tab) == "Moving, sick of sand")

@@ -47,10 +47,10 @@ fn paint_hand(pen: Pen, seconds: F64) {
       cursor.paint_ring(pen, aim, 1.5)
       cursor.paint_door_preview(pen, keeper.tray.colony, aim)
     }
-    :fine | :coarse | :scoop => cursor.paint_ring(pen, aim, hand.spout.radius)
+    :fine | :coarse | :scoop | :brush => cursor.paint_ring(pen, aim, hand.spout.radius)
   }
 
-  if hand.is_flowing and hand.tool.flow is some(flow) {
+  if hand.is_flowing and hand.tool.flow is some(flow) and flow != :level {
     cursor.paint_stream(pen, aim, hand.spout.radius, flow, seconds)
   }
 }

@@ -47,6 +47,7 @@ view ToolIcon(tool: Tool) {
     :fine => <span class="swatch fine"></span>
     :coarse => <span class="swatch coarse"></span>
     :scoop => <Icon name={icons.shovel}/>
+    :brush => <Icon name={icons.paintbrush}/>
   }
 }
 

@@ -25,6 +25,13 @@ pub fn click_at(tab: BrowserTab, x: Int, y: Int) {
   tab.pointer_up()
 }
 
+pub fn hold_at(tab: BrowserTab, x: Int, y: Int, time: Duration) {
+  point_at(tab, x, y)
+  tab.pointer_down()
+  wait(time)
+  tab.pointer_up()
+}
+
 pub fn color_at(tab: BrowserTab, x: Int, y: Int) -> TestColor {
   tab.color_at(canvas(), pixels(tab, x), pixels(tab, y))
 }

@@ -1,10 +1,10 @@
-// Pouring and scooping over a round patch of the tray.
+// Pouring, scooping and smoothing over a round patch of the tray.
 import ./grains { Count, Grains }
 import ./grid
 import ./sand { Sand }
 import ./vector { Vector }
 
-pub type Flow = fine | coarse | out
+pub type Flow = fine | coarse | out | level
 
 // `rate` is how many grains a tick reach the cell in the middle.
 pub table Spout | label: Str | radius: F64 | rate: F64 {
@@ -35,7 +35,26 @@ fn Spout.hold(self, flow: Flow, center: Vector, rate: F64, edit sand: Sand) {
         :fine => sand.pour(point, Grains { fine: count })
         :coarse => sand.pour(point, Grains { coarse: count })
         :out => sand.scoop(point, count)
+        :level => smooth(point, @radius, nearness, edit sand)
       }
+    }
+  }
+}
+
+// Pushes sand to lower ground, both near at hand and further off.
+fn smooth(point: Vector, radius: F64, strength: F64, edit sand: Sand) {
+  claim sand.stock == old sand.stock
+
+  for reach in [(0.5 * radius).round(), (0.2 * radius).ceil(), 1.0] {
+    for step in [
+      Vector { x: reach },
+      Vector { x: -reach },
+      Vector { y: reach },
+      Vector { y: -reach },
+    ] {
+      drop = sand.column_under(point).height - sand.column_under(point + step).height
+      count = (0.12 * strength * F64(drop)).round().to_int_clamped(0, 100)
+      if count > 0 { sand.shove(point, point + step, count) }
     }
   }
 }
@@ -54,4 +73,17 @@ test "a scoop takes back what the same spout poured, even in a corner" {
   expect sand.stock.fine > 0
   Spout.bucket.sweep(:out, Vector {}, Vector {}, edit sand)
   expect sand.stock == Grains {}
+}
+
+test "smoothing flattens a heap, and keeps its grains" {
+  var sand = Sand()
+  sand.pour(grid.middle, Grains { fine: 20_000 })
+  sand.settle()
+  peak = sand.column_under(grid.middle).height
+  for _ in 0..30 {
+    Spout.bucket.sweep(:level, grid.middle, grid.middle, edit sand)
+  }
+
+  expect sand.column_under(grid.middle).height < peak / 10
+  expect sand.bed.columns.sum(column => column.height) == 20_000
 }
