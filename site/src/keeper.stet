@@ -3,7 +3,7 @@ import widgets/toasts
 import ./album
 import ./clock
 import ./life/colony { Traffic, most_doors }
-import ./life/setup
+import ./life/setup { Setup }
 import ./life/tray { Report, Tray, most_larvae }
 import ./sand/spout { Flow, Spout }
 import ./sand/vector { Vector }
@@ -13,13 +13,20 @@ const journal_length = 5
 
 pub data Note { key id: Int, ticks: Int, text: Text }
 
-pub var tray: Tray = setup.riverbank(Random.below(1_000_000_000))
+pub var tray: Tray = Setup.riverbank.make(new_seed())
 
 // The id of the larva whose trail is shown.
 pub var followed: Int? = none
 
 // The newest note comes first.
 pub var journal: List<Note> = []
+
+fn new_seed() -> Int { Random.below(1_000_000_000) }
+
+pub fn start_over(setup: Setup) {
+  @tray = setup.make(new_seed(), first_id: @tray.next_id)
+  @journal = []
+}
 
 // One tick of the keeper's own time. A pause stills the animals, but sand goes on falling.
 pub fn tick() {

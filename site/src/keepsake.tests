@@ -1,4 +1,4 @@
-import ./life/setup
+import ./life/setup { Setup }
 import ./samples { sample }
 
 test "a keepsake tells its story" {
@@ -11,7 +11,7 @@ test "a keepsake tells its story" {
 }
 
 test "a real life's keepsake has all of its path and meals, and reads back as it was saved" {
-  var tray = setup.riverbank(4), flown = 0
+  var tray = Setup.riverbank.make(4), flown = 0
   while flown < 3 {
     for report in tray.tick() {
       if report.news != :emerged { continue }

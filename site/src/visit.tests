@@ -10,6 +10,11 @@ pub fn open_page() -> BrowserTab {
   tab
 }
 
+pub fn start_over(tab: BrowserTab, setup: Str) {
+  tab.click("New tray")
+  tab.click(setup)
+}
+
 // The canvas is 200 cells wide, of which 4 on each side are its frame.
 pub fn pixels(tab: BrowserTab, cells: Int) -> F64 {
   F64(cells + 4) * tab.bounding_box(canvas()).width / 200.0

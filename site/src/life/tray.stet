@@ -23,7 +23,7 @@ pub type Tray {
   pub readonly fliers: List<Flier> = [],
   pub readonly ticks: Int = 0,
   rng: Rng,
-  next_id: Size,
+  pub readonly next_id: Size,
 }
   claim @larvae.size <= most_larvae
 
