@@ -1,19 +1,22 @@
 // The tray that's on the page, and what its keeper does to it.
+import json
 import widgets/toasts
 import ./album
 import ./clock
 import ./life/colony { Traffic, most_doors }
 import ./life/setup { Setup }
+import ./life/snapshot { Snapshot }
 import ./life/tray { Report, Tray, most_larvae }
 import ./sand/spout { Flow, Spout }
 import ./sand/vector { Vector }
 import ./wording
 
 const journal_length = 5
+const storage_key = "tray"
 
 pub data Note { key id: Int, ticks: Int, text: Text }
 
-pub var tray: Tray = Setup.riverbank.make(new_seed())
+pub var tray: Tray = (saved_tray() else Setup.riverbank.make(new_seed()))
 
 // The id of the larva whose trail is shown.
 pub var followed: Int? = none
@@ -21,7 +24,44 @@ pub var followed: Int? = none
 // The newest note comes first.
 pub var journal: List<Note> = []
 
+var has_unsaved_changes = true
+var has_warned = false
+
 fn new_seed() -> Int { Random.below(1_000_000_000) }
+
+fn saved_tray() -> Tray? {
+  snapshot = try json.try_decode<Snapshot>(try Storage.get(:local, storage_key))
+  snapshot.restore(new_seed())
+}
+
+// Time stands still in a hidden tab, so one that was forgotten doesn't save over one that's in use.
+fn save() {
+  if not @has_unsaved_changes { return }
+  @has_unsaved_changes = false
+  is_saved = Storage.set(:local, storage_key, json.encode(Snapshot.of_tray(@tray)))
+  if not is_saved and not @has_warned {
+    toasts.show(
+      "This browser won't save the tray, so it will be lost when you leave.",
+      kind: :warning,
+    )
+    @has_warned = true
+  }
+}
+
+task save_on_leaving {
+  loop {
+    await Window.wait_for(["visibilitychange", "pagehide"])
+    save()
+  }
+}
+
+// This is in case the browser crashes.
+task save_now_and_then {
+  loop {
+    await sleep(30s)
+    save()
+  }
+}
 
 pub fn start_over(setup: Setup) {
   @tray = setup.make(new_seed(), first_id: @tray.next_id)
@@ -30,6 +70,7 @@ pub fn start_over(setup: Setup) {
 
 // One tick of the keeper's own time. A pause stills the animals, but sand goes on falling.
 pub fn tick() {
+  @has_unsaved_changes = true
   if clock.is_paused { return @tray.sand.advance() }
   for _ in 0..clock.speed.times {
     for report in @tray.tick() { take_note(report) }

@@ -10,7 +10,7 @@ pub fn open_page() -> BrowserTab {
   tab
 }
 
-pub fn start_over(tab: BrowserTab, setup: Str) {
+pub fn choose_tray(tab: BrowserTab, setup: Str) {
   tab.click("New tray")
   tab.click(setup)
 }

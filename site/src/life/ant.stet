@@ -1,4 +1,5 @@
 // An ant on its way across the tray. It knows nothing of pits, and only feels the slope underfoot.
+import json { Json }
 import random { Rng }
 import ../sand/grid
 import ../sand/ground { downhill }
@@ -26,6 +27,7 @@ pub type Ant {
   whim: F64 = 0.0,
   footing: F64 = 0.0,
 }
+pub Ant is Json
 
 pub fn Ant.new(position: Vector, bearing: F64) -> Ant {
   Ant { position, heading: bearing, bearing }

@@ -1,9 +1,11 @@
 // A hole in the tray's wall that ants come in by.
+import json { Json }
 import ../sand/grid
 import ../sand/vector { Vector }
 
 // `wait` is the number of ticks until its next ant.
 pub data Door { position: Vector, wait: Int = 0 }
+pub Door is Json
 
 // The door in the wall that's nearest to a point. It's kept out of the corners.
 pub fn Door.nearest(point: Vector) -> Door {

@@ -1,4 +1,5 @@
 // One antlion, from the moment that it's set down until it flies.
+import json { Json }
 import math { pi, tau }
 import random { Rng }
 import ../sand/sand { Sand }
@@ -29,6 +30,7 @@ pub type Stage =
   | repairing(Pit)
   | eating(pit: Pit, ticks: Int)
   | cocooned(ticks: Int)
+pub Stage is Json
 
 pub type News = settled | left(Grievance) | caught | molted | pupated | emerged
 
@@ -44,6 +46,7 @@ pub type Larva {
   pub readonly meals: Int = 0,
   pub readonly age: Int = 0,
 }
+pub Larva is Json
 
 pub fn Larva.new(id: Int, name: Str, position: Vector, heading: F64) -> Larva {
   stage = Stage.roaming(Doodle(position, heading))

@@ -1,4 +1,5 @@
 // What a larva remembers of life in its pit, and whether that's enough to make it move.
+import json { Json }
 import ./pace { ticks_per_second }
 
 // A larva remembers this many ticks.
@@ -9,6 +10,7 @@ const tolerated_repairs = 18
 const repairs_worth_a_meal = 9
 
 pub type Grievance = hunger | repairs
+pub Grievance is Json
 
 // `meals` and `repairs` hold the time of each, by the clock `now`, which starts with the pit.
 pub type Memory {
@@ -19,6 +21,7 @@ pub type Memory {
   // Only what's recent is remembered.
   claim every time in @meals { @now - span < time <= @now }
   claim every time in @repairs { @now - span < time <= @now }
+pub Memory is Json
 
 pub fn Memory.new() -> Memory { Memory {} }
 

@@ -1,4 +1,5 @@
 // A pitfall trap. It has no shape of its own: that's always measured from the sand.
+import json { Json }
 import math { tau }
 import random { Rng }
 import ../sand/column { fine_repose }
@@ -10,6 +11,7 @@ import ../sand/vector { Vector }
 const clod_size = 60
 
 pub data Pit { center: Vector, radius: F64 }
+pub Pit is Json
 
 // The depth in grains at which the walls would be as steep as fine sand can stand.
 pub fn Pit.full_depth(self) -> F64 { @radius * F64(fine_repose) }

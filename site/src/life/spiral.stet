@@ -1,4 +1,5 @@
 // How a pit is dug: by backing around in shrinking circles, and flicking sand out over the head.
+import json { Json }
 import math { tau }
 import random { Rng }
 import ../sand/column { fine_repose }
@@ -24,6 +25,7 @@ pub type Spiral {
   ticks: Int = 0,
   is_climbing: Bool = false,
 }
+pub Spiral is Json
 
 // A spiral that begins on the pit's rim, at this angle from its center.
 pub fn Spiral.new(pit: Pit, angle: F64, turn: F64, sand: Sand) -> Spiral {

@@ -1,4 +1,5 @@
 // The record of where a larva has been, from which its drawing is made.
+import json { Json }
 import ../sand/vector { Vector }
 import ./memory { Grievance }
 import ./pit { Pit }
@@ -7,6 +8,7 @@ pub const most_points = 4000
 
 // `left_for` is none for a pit that its owner hasn't given up.
 pub data Home { pit: Pit, meals: Int = 0, left_for: Grievance? = none }
+pub Home is Json
 
 // A point is kept each time that the larva has gone `spacing` cells. `distance` is in cells too.
 pub type Travels {
@@ -16,6 +18,7 @@ pub type Travels {
   pub readonly spacing: F64 = 0.9,
 }
   claim 1 <= @path.size <= most_points
+pub Travels is Json
 
 pub fn Travels.new(start: Vector) -> Travels { Travels { path: [start] } }
 

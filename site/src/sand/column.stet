@@ -14,8 +14,8 @@ const surface_depth = 60
 // The top grains are kept apart from the rest, so that what was poured last is what shows, what
 // slides first, and what sets the slope.
 pub type Column {
-  surface: Grains = Grains {},
-  buried: Grains = Grains {},
+  pub readonly surface: Grains = Grains {},
+  pub readonly buried: Grains = Grains {},
   pub readonly height: Count = 0,
 }
   claim @height == @surface.fine + @surface.coarse + @buried.fine + @buried.coarse

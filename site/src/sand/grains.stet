@@ -1,8 +1,10 @@
 // A handful of sand, counted grain by grain.
+import json { Json }
 
 pub type Count = Int where it >= 0
 
 pub data Grains { fine: Count = 0, coarse: Count = 0 }
+pub Grains is Json
 
 pub fn Grains.total(self) -> Int { @fine + @coarse }
 

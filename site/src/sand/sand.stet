@@ -1,5 +1,6 @@
 // All of the sand, whether it's lying in the tray or flying over it. Nothing outside this file can
 // move a grain.
+import json { Json }
 import math { tau }
 import ./bed { Bed }
 import ./column { Column }
@@ -12,6 +13,7 @@ pub const brim = 2400
 
 // A pinch of sand in flight. It lands when its age reaches its flight time, in ticks.
 pub data Clod { grains: Grains, from: Vector, to: Vector, flight_time: Int, age: Int = 0 }
+pub Clod is Json
 
 // `stock` is what has been poured in, less what has been scooped out.
 pub type Sand { pub readonly bed: Bed, pub readonly air: List<Clod>, pub readonly stock: Grains }
@@ -21,6 +23,16 @@ pub type Sand { pub readonly bed: Bed, pub readonly air: List<Clod>, pub readonl
   claim every method except [pour, scoop] { @stock == old @stock }
 
 pub fn Sand.new() -> Sand { Sand { bed: Bed(), air: [], stock: Grains {} } }
+
+// Takes stock of sand that's already in place, as when a saved tray is put back.
+pub fn Sand.of_parts(take bed: Bed, take air: List<Clod>) -> Sand {
+  stock = Grains {
+    fine: bed.columns.sum(column => column.fine()) + air.sum(clod => clod.grains.fine),
+    coarse: bed.columns.sum(column => column.coarse()) + air.sum(clod => clod.grains.coarse),
+  }
+
+  Sand { bed, air, stock }
+}
 
 pub fn Sand.column_under(self, point: Vector) -> read Column { @bed.columns[cell_under(point)] }
 

@@ -1,7 +1,9 @@
 // A place on the tray or a step across it, measured in cells, with y pointing down.
+import json { Json }
 import math { pi, tau }
 
 pub data Vector { x: F64 = 0.0, y: F64 = 0.0 }
+pub Vector is Json
 pub Vector is vector
 
 pub fn Vector.polar(angle: F64, length: F64) -> Vector {

@@ -1,0 +1,51 @@
+import test_tabs { css, open_blank_tab, wait }
+import ./visit { click_at, color_at, figure, hold_at, open_page, choose_tray }
+
+with test_tabs
+
+test "the tray is as it was left after a reload" {
+  tab = open_page()
+  choose_tray(tab, "Level sand")
+  click_at(tab, 40, 90)
+  tab.click("Ant door")
+  click_at(tab, 60, 2)
+  tab.click("Coarse sand")
+  hold_at(tab, 150, 30, 1s)
+  coarse = figure(tab, "coarse")
+  tab.reload()
+  wait(200ms)
+  expect figure(tab, "coarse") == coarse and figure(tab, "fine") == 192 * 128 * 1100
+  expect tab.texts(css(".roster strong")) == ["Ochre"] and figure(tab, "doors") == 1
+  expect color_at(tab, 152, 32).g < 150
+}
+
+test "closing a forgotten tab doesn't overwrite the tray that's in use" {
+  forgotten = open_page()
+  forgotten.hide()
+  tab = open_page()
+  choose_tray(tab, "Bare tray")
+  tab.close()
+  wait(40s)
+  forgotten.close()
+  expect figure(open_page(), "fine") == 0
+}
+
+test "a saved tray that can't be read gives way to a fresh one" {
+  tab = open_blank_tab()
+  tab.store(:local, "tray", each("\{", `{"columns":[]}`))
+  tab.visit("/")
+  expect tab.is_visible("5 of 12")
+}
+
+test "the keeper is told, just once, if the tray can't be saved" {
+  tab = open_page()
+  tab.set_storage_full(true)
+  warning = "This browser won't save the tray, so it will be lost when you leave."
+  tab.hide()
+  tab.show()
+  expect tab.is_visible(warning)
+  wait(7s)
+  tab.hide()
+  tab.show()
+  expect not tab.is_visible(warning)
+}
