@@ -2,19 +2,20 @@
 import widgets/toasts
 import ./album { Album }
 import ./clock { ClockControls }
+import ./guide { Guide, press_shortcut }
 import ./new_tray { NewTray }
 import ./roster { Journal, Roster }
 import ./stage { Stage }
 import ./toolbar { Caption, Toolbar }
 
 view Page() {
-  <main class="desk dark">
+  <main class="desk dark" on.keydown={press_shortcut(event)}>
     <header>
       <hgroup>
         <h1>"The Antlion Sand Tray"</h1>
         <p>"They dig, they wait, they move house. Feed one six ants, and it flies."</p>
       </hgroup>
-      <div class="row"><ClockControls/><NewTray/></div>
+      <div class="row"><ClockControls/><NewTray/><Guide/></div>
     </header>
     <section class="bench" aria-label="The tray">
       <Toolbar/>

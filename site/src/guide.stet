@@ -1,0 +1,75 @@
+// The field guide, and the keyboard's shortcuts.
+import icons { Icon }
+import widgets/dialog
+import widgets/shortcuts { Command }
+import ./clock
+import ./hand { Tool }
+
+type Shortcut = pick_up(Tool) | pause | help
+
+const commands: List<Command<Shortcut>> = [
+  Command { id: :pick_up(:larva), label: "Larva", keys: "1" },
+  Command { id: :pick_up(:door), label: "Ant door", keys: "2" },
+  Command { id: :pick_up(:fine), label: "Fine sand", keys: "3" },
+  Command { id: :pick_up(:coarse), label: "Coarse sand", keys: "4" },
+  Command { id: :pick_up(:scoop), label: "Scoop", keys: "5" },
+  Command { id: :pick_up(:brush), label: "Brush", keys: "6" },
+  Command { id: :pause, label: "Pause or resume", keys: "p" },
+  Command { id: :help, label: "This guide", keys: "?" },
+]
+
+var listener = shortcuts.Listener()
+var is_open = false
+
+pub fn press_shortcut(event: KeyEvent) {
+  match @listener.press(event, commands) {
+    some(:pick_up(tool)) => hand.pick_up(tool)
+    some(:pause) => clock.toggle_pause()
+    some(:help) => @is_open = true
+    none => {}
+  }
+}
+
+pub view Guide() {
+  <button on.click={@is_open = true}><Icon name={icons.book_open}/>"Guide"</button>
+  if @is_open {
+    <dialog.Dialog class="guide" aria-label="Field guide" on.close={@is_open = false}>
+      <header>
+        <h2>"Keeping antlions"</h2>
+        <button on.click={@is_open = false}>"Close"</button>
+      </header>
+      <div class="pages">
+        <section>
+          <h3>"Digging"</h3>
+          <p>
+            "A larva backs around in shrinking circles and flicks sand over its head. Then it waits "
+            "at the bottom with its jaws open. The sand has to land somewhere, and that may be in a "
+            "neighbor's pit."
+          </p>
+          <h3>"Moving house"</h3>
+          <p>
+            "Each larva remembers its last forty seconds in its pit. It leaves if they held no meal, "
+            "or too much repair work. The better it has eaten, the more repairs it puts up with."
+          </p>
+          <h3>"Growing up"</h3>
+          <p>
+            "After two ants and again after four, it grows and widens its pit. After six it spins a "
+            "cocoon and flies, and you keep a drawing of its travels. The hardest lives make the "
+            "best drawings."
+          </p>
+        </section>
+        <section>
+          <h3>"Sand and ants"</h3>
+          <p>
+            "Fine sand slides at 31°, and takes ants down with it. Coarse sand holds until 39°, and "
+            "gives them a footing. Ants head from their door across the middle of the tray, so a pit "
+            "near the door robs those behind it."
+          </p>
+          <h3>"Keys"</h3>
+          <shortcuts.Sheet commands={commands}/>
+          <p>"On the tray, the arrow keys aim, and Enter uses the tool."</p>
+        </section>
+      </div>
+    </dialog.Dialog>
+  }
+}
