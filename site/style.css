@@ -57,3 +57,8 @@ h1 { font-size: 1.75rem }
   .desk { grid-template-columns: minmax(0, 1fr); padding-inline: 0.6rem }
   .ledger { height: auto; min-height: 0 }
 }
+
+@media (max-width: 28rem) {
+  .desk > header > .row { --gap: 0.35rem; width: 100%; justify-content: space-between }
+  .desk > header > .row > button > svg { display: none }
+}

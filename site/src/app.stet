@@ -13,7 +13,7 @@ view Page() {
     <header>
       <hgroup>
         <h1>"The Antlion Sand Tray"</h1>
-        <p>"They dig, they wait, they move house. Feed one six ants, and it flies."</p>
+        <p>"They dig, they wait, they move house. After six ants, they fly."</p>
       </hgroup>
       <div class="row"><ClockControls/><NewTray/><Guide/></div>
     </header>

@@ -11,7 +11,7 @@ import ./sand/spout { Flow, Spout }
 import ./sand/vector { Vector }
 import ./wording
 
-const journal_length = 5
+const journal_length = 12
 const storage_key = "tray"
 
 pub data Note { key id: Int, ticks: Int, text: Text }

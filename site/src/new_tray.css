@@ -1,8 +1,11 @@
 .stack { --gap: 0.6rem }
 h2, p { margin: 0 }
+h2 { font-size: 1.5rem }
 
 .choice {
   display: grid;
+  justify-content: start;
+  gap: 0.1rem;
   width: 100%;
   padding: 0.6rem 0.9rem;
   border: 1px solid var(--line);

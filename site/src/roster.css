@@ -4,7 +4,6 @@ h2 small { font: 0.8rem var(--font-sans); color: var(--muted-foreground) }
 p { margin: 0; font-size: 0.8rem }
 ul, ol { list-style: none; margin: 0; padding: 0 }
 
-.roster { flex: 1 }
 .roster ul { display: grid; gap: 0.35rem; overflow-y: auto; scrollbar-width: thin; outline: none }
 .roster li {
   position: relative;
@@ -39,6 +38,7 @@ ul, ol { list-style: none; margin: 0; padding: 0 }
 .gauge i { display: block; height: 100%; background: #c9a25e }
 .gauge.high i { background: #f0734c }
 
-.journal { min-height: 9.6rem; flex: none }
+.journal { flex: 1 0 9.6rem }
+.journal ol { overflow-y: auto; scrollbar-width: thin }
 .journal li { margin: 0; font-size: 0.8rem; line-height: 1.5rem; white-space: nowrap; overflow: hidden; text-overflow: ellipsis }
 .journal time { color: var(--muted-foreground); font-variant-numeric: tabular-nums; margin-inline-end: 0.25rem }

@@ -54,7 +54,7 @@ view Gauge(label: Str, percent: Int) {
 pub view Journal() {
   <section class="journal" aria-label="Field notes">
     <h2>"Field notes"</h2>
-    if keeper.journal.is_empty() { <p class="muted">"Nothing has happened yet."</p> }
+    if keeper.journal.is_empty() { <p class="muted">"No news yet."</p> }
     <ol>
       for note in keeper.journal {
         <li><time>{clock_face(note.ticks)}</time>" "{note.text}</li>

@@ -62,7 +62,7 @@ test "the meals that are listed add up to the ants that were caught" {
   wait(5s)
   eaten = tab.count(css(".meals .eaten"))
   expect eaten > 0 and tab.texts(css("#caught"))[0].starts_with("{eaten} of ")
-  expect tab.count(css(".meals i")) == 5 * 6 and tab.count(css(".journal li")) == 5
+  expect tab.count(css(".meals i")) == 5 * 6 and tab.count(css(".journal li")) == 12
 }
 
 test "following a larva draws its trail in red from where it was set down" {

@@ -2,6 +2,10 @@
 .toolbar { justify-content: space-between }
 .tools button { background: var(--panel); border-color: var(--line); padding-inline: 0.65rem }
 .tools button[aria-pressed="true"] { background: var(--sand); border-color: var(--sand); color: #2a1a0b }
+
+/* Both groups are one width, so that the tray doesn't jump when the tool changes. */
+.segmented { width: 15.75rem }
+.segmented button { flex: 1; padding-inline: 0.5rem }
 .segmented > span { align-self: center; padding-inline: 0.5rem; font-size: 0.8rem; color: var(--muted-foreground) }
 
 .swatch { width: 1rem; height: 1rem; border-radius: 50%; box-shadow: 0 0 0 1px rgb(0 0 0 / 0.5) }
@@ -14,3 +18,8 @@
 .tallies div { display: flex; gap: 0.4rem }
 .tallies dt { color: var(--muted-foreground); font-weight: 400 }
 .tallies dd { margin: 0; font-variant-numeric: tabular-nums }
+
+@media (max-width: 42rem) {
+  .tools { display: grid; grid-template-columns: repeat(3, auto); width: 100% }
+  .segmented { width: 100% }
+}

@@ -17,7 +17,8 @@ pub view Toolbar() {
       }
     </div>
     if hand.tool.flow is not none {
-      <div class="segmented" role="group" aria-label="Amount">
+      <div class="segmented" role="group" aria-label="Size">
+        <span>"Size"</span>
         for spout in Spout.all {
           <button aria-pressed={hand.spout == spout} on.click={hand.set_spout(spout)}>
             {spout.label}

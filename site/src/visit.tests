@@ -35,6 +35,9 @@ pub fn hold_at(tab: BrowserTab, x: Int, y: Int, time: Duration) {
   tab.pointer_down()
   wait(time)
   tab.pointer_up()
+
+  // The next frame paints over the falling grains.
+  wait(100ms)
 }
 
 pub fn color_at(tab: BrowserTab, x: Int, y: Int) -> TestColor {

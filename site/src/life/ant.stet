@@ -27,6 +27,7 @@ pub type Ant {
   whim: F64 = 0.0,
   footing: F64 = 0.0,
 }
+
 pub Ant is Json
 
 pub fn Ant.new(position: Vector, bearing: F64) -> Ant {

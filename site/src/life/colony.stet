@@ -18,6 +18,7 @@ pub table Traffic | label: Str | seconds: Int {
   steady          | "Steady"   | 5
   swarm           | "Swarm"    | 1
 }
+
 pub Traffic is Json
 
 pub type Colony {
@@ -31,6 +32,7 @@ pub type Colony {
   claim @doors.size <= most_doors
   // Every ant that came in is still walking, or was caught once, or got away.
   claim @entered == @ants.size + @caught + @escaped
+
 pub Colony is Json
 
 pub fn Colony.new() -> Colony { Colony {} }

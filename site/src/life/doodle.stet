@@ -21,6 +21,7 @@ pub type Doodle {
   is_looping: Bool = false,
   arc_left: F64 = 12.0,
 }
+
 pub Doodle is Json
 
 pub fn Doodle.new(position: Vector, heading: F64) -> Doodle { Doodle { position, heading } }

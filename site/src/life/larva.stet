@@ -30,6 +30,7 @@ pub type Stage =
   | repairing(Pit)
   | eating(pit: Pit, ticks: Int)
   | cocooned(ticks: Int)
+
 pub Stage is Json
 
 pub type News = settled | left(Grievance) | caught | molted | pupated | emerged
@@ -46,6 +47,7 @@ pub type Larva {
   pub readonly meals: Int = 0,
   pub readonly age: Int = 0,
 }
+
 pub Larva is Json
 
 pub fn Larva.new(id: Int, name: Str, position: Vector, heading: F64) -> Larva {

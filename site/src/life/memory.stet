@@ -21,6 +21,7 @@ pub type Memory {
   // Only what's recent is remembered.
   claim every time in @meals { @now - span < time <= @now }
   claim every time in @repairs { @now - span < time <= @now }
+
 pub Memory is Json
 
 pub fn Memory.new() -> Memory { Memory {} }

@@ -5,11 +5,11 @@ import ../sand/vector { Vector }
 import ./pace { ticks_per_second }
 import ./tray { Tray }
 
-pub table Setup | title: Str | description: Str {
-  riverbank | "Riverbank" | "Five larvae, two doors, and drifts of coarse sand."
-  crowd | "Crowded house" | "Twelve larvae and one door. There will be sand everywhere."
-  level | "Level sand" | "Smooth, fine sand, with nobody in it yet."
-  bare | "Bare tray" | "Just the boards. Pour it yourself, by the bucket."
+pub table Setup | title: Str      | description: Str {
+  riverbank     | "Riverbank"     | "Five larvae, two doors, and drifts of coarse sand."
+  crowd         | "Crowded house" | "Twelve larvae and one door. There will be sand everywhere."
+  level         | "Level sand"    | "Smooth, fine sand, with nobody in it yet."
+  bare          | "Bare tray"     | "Just the boards. Pour it yourself, by the bucket."
 }
 
 // The larvae are numbered from `first_id`, so that a new tray can have new names.
@@ -50,6 +50,8 @@ fn stock_riverbank(edit tray: Tray) {
 fn stock_crowd(edit tray: Tray) {
   tray.colony.toggle_door(at(0, 64))
   for row in 0..3 {
-    for column in 0..4 { tray.add_larva(at(50 + 28 * column + 10 * (row % 2), 38 + 26 * row)) }
+    for column in 0..4 {
+      tray.add_larva(at(50 + 28 * column + 10 * (row % 2), 38 + 26 * row))
+    }
   }
 }

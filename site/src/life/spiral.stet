@@ -25,6 +25,7 @@ pub type Spiral {
   ticks: Int = 0,
   is_climbing: Bool = false,
 }
+
 pub Spiral is Json
 
 // A spiral that begins on the pit's rim, at this angle from its center.

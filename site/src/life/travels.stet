@@ -18,6 +18,7 @@ pub type Travels {
   pub readonly spacing: F64 = 0.9,
 }
   claim 1 <= @path.size <= most_points
+
 pub Travels is Json
 
 pub fn Travels.new(start: Vector) -> Travels { Travels { path: [start] } }

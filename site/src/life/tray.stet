@@ -32,7 +32,14 @@ pub fn Tray.new(take sand: Sand, seed: Int, first_id: Size = 0) -> Tray {
   Tray { sand, rng: random.new(seed), next_id: first_id }
 }
 
-pub fn Tray.resume(take sand: Sand, take colony: Colony, take larvae: List<Larva>, ticks: Int, next_id: Size, seed: Int) -> Tray {
+pub fn Tray.resume(
+  take sand: Sand,
+  take colony: Colony,
+  take larvae: List<Larva>,
+  ticks: Int,
+  next_id: Size,
+  seed: Int,
+) -> Tray {
   require larvae.size <= most_larvae
 
   Tray { sand, colony, larvae, ticks, next_id, rng: random.new(seed) }

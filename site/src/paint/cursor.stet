@@ -1,5 +1,7 @@
 // Paints a preview of what a click would do.
 import browser
+import math { tau }
+import random
 import ../life/colony { Colony }
 import ../life/door { Door }
 import ../sand/grid
@@ -12,6 +14,8 @@ import ./shapes { posed, stroke, stroke_circle }
 const ink = "rgb(60 32 10 / 0.6)"
 
 pub fn paint_ring(pen: Pen, center: Vector, radius: F64) {
+  // It's both light and dark, to show on sand and on bare boards.
+  stroke_circle(pen, center, radius, 0.3, "rgb(255 245 220 / 0.55)")
   pen.set_line_dash([0.8, 1.0])
   stroke_circle(pen, center, radius, 0.25, ink)
   pen.set_line_dash(List<F64>())
@@ -20,11 +24,14 @@ pub fn paint_ring(pen: Pen, center: Vector, radius: F64) {
 
 // Grains on their way down from the spout, or up into the scoop.
 pub fn paint_stream(pen: Pen, center: Vector, radius: F64, flow: Flow, seconds: F64) {
-  pen.fill_style = if flow == :coarse { "#8a5634" } else { "#fff8e2" }
-  for i in 0..(22.0 * radius).to_int_clamped(0, 400) {
-    phase = (2.5 * seconds + 0.618 * F64(i)).floor_mod(1.0)
+  pen.fill_style = if flow == :coarse { "#e0a878" } else { "#fff8e2" }
+
+  // The same seed in every frame gives each grain its own steady course.
+  var rng = random.new(1)
+  for _ in 0..(22.0 * radius).to_int_clamped(0, 400) {
+    phase = (2.5 * seconds + rng.float()).floor_mod(1.0)
     fallen = if flow == :out { 1.0 - phase } else { phase }
-    landing = Vector.polar(2.4 * F64(i), 0.8 * radius * (0.377 * F64(i)).floor_mod(1.0))
+    landing = Vector.polar(tau * rng.float(), 0.8 * radius * rng.float())
     at = center + landing * (0.2 + 0.8 * fallen) - Vector { y: 9.0 * (1.0 - fallen * fallen) }
     pen.fill_rect(at.x - 0.2, at.y - 0.2, 0.4, 0.4)
   }

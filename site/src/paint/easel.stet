@@ -58,7 +58,7 @@ fn fit_to_screen(pen: Pen) {
 }
 
 fn Easel.paint_sand(edit self, sand: Sand) {
-  if @relief.survey(sand.bed.columns) {
+  if @relief.survey(sand) {
     @pixels.data.update((edit bytes) => @relief.paint(edit bytes))
     @sand_pen.put_image_data(@pixels, 0, 0)
   }

@@ -85,8 +85,8 @@ fn paint_abdomen(pen: Pen) {
 
 // Only the head shows above the sand.
 fn paint_lurking(pen: Pen, gape: F64) {
-  fill_oval(pen, -0.3, 0.0, 1.7, 1.5, "rgb(50 28 8 / 0.2)")
-  posed(pen, Vector { x: -0.7 }, 0.0, 1.15, () => paint_head(pen, gape))
+  fill_oval(pen, -0.3, 0.0, 1.5, 1.3, "rgb(255 232 185 / 0.4)")
+  posed(pen, Vector { x: -0.7 }, 0.0, 1.3, () => paint_head(pen, gape))
 }
 
 // `gape` is how wide its jaws are, from 0 to 1.

@@ -1,6 +1,7 @@
 // Turns the bed's heights into a picture of sand under a low lamp. Only what has changed is redone.
-import ../sand/column { Column, grains_per_cell }
+import ../sand/column { grains_per_cell }
 import ../sand/grid { cell_at, cell_count, x_of, y_of }
+import ../sand/sand { Sand }
 import ./texture { Color, Texel }
 
 // The picture runs from the center of the first cell to the center of the last. It's made of
@@ -9,19 +10,18 @@ const patch_size = 6
 pub const picture_width = (grid.width - 1) * patch_size
 pub const picture_height = (grid.height - 1) * patch_size
 
-const board_color = Color { red: 112.0, green: 78.0, blue: 52.0 }
-
 // Sand that's fewer grains deep than this lets the boards show through.
 const full_cover = 45.0
 
 data Look { light: F64 = 0.0, coarseness: F64 = 0.0, cover: F64 = 0.0 }
 Look is vector
 
-// `heights` and `coarseness` are as they were last painted.
+// `heights` and `coarseness` are as they were last painted. `level` is about the average depth.
 pub type Relief {
   texels: List<Texel> = texture.texels(),
   heights: List<Int> = List.filled(cell_count, -1),
   coarseness: List<Int> = List.filled(cell_count, 0),
+  level: Int = 0,
   looks: List<Look> = List.filled(cell_count, Look {}),
   is_stale: List<Bool> = List.filled(cell_count, false),
 }
@@ -29,10 +29,13 @@ pub type Relief {
 pub fn Relief.new() -> Relief { Relief {} }
 
 // Takes in the bed as it is now. Returns whether there's anything to repaint.
-pub fn Relief.survey(edit self, columns: [Column]) -> Bool {
-  var has_changed = false
-  @is_stale.fill(false)
-  for cell, column in columns {
+pub fn Relief.survey(edit self, sand: Sand) -> Bool {
+  // A new level changes every shade, so it's rounded to make that rare.
+  level = sand.stock.total() / cell_count / 40 * 40
+  var has_changed = level != @level
+  @level = level
+  @is_stale.fill(has_changed)
+  for cell, column in sand.bed.columns {
     if column.height == @heights[cell] and column.coarseness() == @coarseness[cell] { continue }
     (@heights[cell], @coarseness[cell]) = (column.height, column.coarseness())
     @mark_around(x_of(cell), y_of(cell))
@@ -66,13 +69,13 @@ fn Relief.look_at(self, x: Int, y: Int) -> Look {
   // creases are dimmer.
   tilt = (1.0 + rise_right * rise_right + rise_down * rise_down).sqrt()
   lamp = (0.6 + 0.52 * rise_right + 0.6 * rise_down) / tilt
-  openness = (0.25 + @height(x, y) / 1500.0).clamp(0.6, 1.0)
+  openness = (0.97 + (@height(x, y) - F64(@level)) / 1750.0).clamp(0.6, 1.0)
   around = @height(x - 1, y) + @height(x + 1, y) + @height(x, y - 1) + @height(x, y + 1)
   crease = ((around - 4.0 * @height(x, y)) / 900.0).clamp(-0.06, 0.16)
   light = (0.44 + 0.9 * max(lamp, 0.0)) * (openness - crease)
   Look {
     // The brightest slopes are held back, or they would burn out to yellow.
-    light: min(light, 0.55 + 0.45 * light),
+    light: min(light, 0.38 + 0.62 * light),
     coarseness: F64(@coarseness[cell_at(x, y)]) / 100.0,
     cover: min(@height(x, y) / full_cover, 2.0),
   }
@@ -108,7 +111,7 @@ fn Relief.paint_patch(self, x: Int, y: Int, edit pixels: [u8]) {
 fn Relief.color_of(self, x: Int, y: Int, look: Look, height: Int) -> read Color {
   row = y % texture.side * texture.side
   texel = @texels[row + x % texture.side]
-  if look.cover <= texel.rank { return board_color }
+  if look.cover <= texel.rank { return texel.board }
   if look.coarseness > texel.rank { return texel.coarse }
 
   // Each height has its own scatter of fine grains, so sand that's moving seems to trickle.

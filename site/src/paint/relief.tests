@@ -6,7 +6,7 @@ import ../sand/vector { Vector }
 fn blank() -> List<u8> { List.filled(4 * picture_width * picture_height, u8(0)) }
 
 fn repaint(edit relief: Relief, sand: Sand, edit pixels: List<u8>) {
-  if relief.survey(sand.bed.columns) { relief.paint(edit pixels) }
+  if relief.survey(sand) { relief.paint(edit pixels) }
 }
 
 fn green_at(pixels: [u8], x: Int, y: Int) -> Int {
@@ -14,7 +14,7 @@ fn green_at(pixels: [u8], x: Int, y: Int) -> Int {
 }
 
 test "repainting only the changes gives the same picture as painting it all" {
-  var sand = landscape.level(300), relief = Relief(), pixels = blank()
+  var sand = landscape.level(319), relief = Relief(), pixels = blank()
   repaint(edit relief, sand, edit pixels)
   for point in [grid.middle, Vector {}, Vector { x: 500.0, y: 500.0 }] {
     sand.pour(point, Grains { coarse: 9000 })
@@ -28,7 +28,7 @@ test "repainting only the changes gives the same picture as painting it all" {
   var fresh = Relief(), whole = blank()
   repaint(edit fresh, sand, edit whole)
   expect pixels == whole
-  expect not relief.survey(sand.bed.columns)
+  expect not relief.survey(sand)
 }
 
 test "a heap is bright on the lamp's side, and dark on the other" {

@@ -1,4 +1,5 @@
 // What sand looks like close up, as a square of pixels that tiles.
+import math { tau }
 import random { Rng }
 
 pub const side = 256
@@ -11,6 +12,8 @@ pub Color is vector
 
 const fine_color = Color { red: 232.0, green: 203.0, blue: 152.0 }
 
+const board_color = Color { red: 120.0, green: 86.0, blue: 58.0 }
+
 const pebble_colors = [
   Color { red: 176.0, green: 128.0, blue: 94.0 },
   Color { red: 164.0, green: 112.0, blue: 80.0 },
@@ -22,7 +25,7 @@ const pebble_colors = [
 
 // A pixel shows its `coarse` color where the surface's coarseness, from 0 to 1, is over its `rank`.
 // A whole pebble has one rank, so mixed sand is speckled and not muddy.
-pub data Texel { fine: Color, coarse: Color, rank: F64 }
+pub data Texel { fine: Color, coarse: Color, board: Color, rank: F64 }
 
 data Pebble { x: F64, y: F64, color: Color, rank: F64 }
 
@@ -55,6 +58,14 @@ fn texel(pebbles: [Pebble], x: Int, y: Int, sparkle: F64) -> Texel {
   Texel {
     fine: fine_color * (0.92 + 0.16 * sparkle),
     coarse: pebbles[nearest].color * (1.04 - 0.045 * lean - 0.012 * distance),
+    board: board_color * (wood_grain(x, y) + 0.05 * sparkle),
     rank: pebbles[nearest].rank,
   }
+}
+
+// Two planks to a tile, with a dark seam between them.
+fn wood_grain(x: Int, y: Int) -> F64 {
+  if y % (side / 2) < 2 { return 0.6 }
+  wave = 2.5 * (tau * F64(x) / F64(side) + 0.05 * F64(y)).sin()
+  0.95 + 0.04 * (0.9 * F64(y) + wave).sin() + 0.03 * (0.23 * F64(y)).sin()
 }
