@@ -121,8 +121,8 @@ pub fn Larva.tick(edit self, around: Surroundings, edit sand: Sand, edit rng: Rn
 }
 
 fn Larva.move_to(edit self, position: Vector, facing: F64) {
+  @travels.note_step(@position, position)
   (@position, @facing) = (position, facing)
-  @travels.visit(position)
 }
 
 fn Larva.leave(edit self, reason: Grievance) -> News {

@@ -25,9 +25,9 @@ pub fn Travels.new(start: Vector) -> Travels { Travels { path: [start] } }
 
 pub fn Travels.start(self) -> Vector { @path[0] }
 
-pub fn Travels.visit(edit self, point: Vector) {
-  gap = @path[@path.size - 1].distance_to(point)
-  if gap < @spacing { return }
+pub fn Travels.note_step(edit self, from: Vector, to: Vector) {
+  @distance += from.distance_to(to)
+  if @path[@path.size - 1].distance_to(to) < @spacing { return }
 
   // A larva that's never fed roams for ever, so a long path gets coarser and keeps its whole shape.
   if @path.size == most_points {
@@ -36,8 +36,7 @@ pub fn Travels.visit(edit self, point: Vector) {
     @spacing *= 2.0
   }
 
-  @path.push(point)
-  @distance += gap
+  @path.push(to)
 }
 
 pub fn Travels.move_in(edit self, pit: Pit) { @homes.push(Home { pit }) }
@@ -58,9 +57,22 @@ pub fn Travels.centimeters(self) -> Int { (@distance / 5.0).round().to_int_clamp
 
 test "a long path is thinned, and keeps its start, its end and its length" {
   var travels = Travels(Vector {})
-  for step in 1..=5000 { travels.visit(Vector { x: F64(step) }) }
+  for step in 1..=5000 {
+    travels.note_step(Vector { x: F64(step - 1) }, Vector { x: F64(step) })
+  }
+
   expect travels.path.size == 2501 and travels.centimeters() == 1000
   expect travels.path.first() == Vector {} and travels.path.last() == Vector { x: 5000.0 }
+}
+
+test "steps that are too small to draw still count toward the distance" {
+  var travels = Travels(Vector {})
+  for _ in 0..50 {
+    travels.note_step(Vector {}, Vector { y: 0.5 })
+    travels.note_step(Vector { y: 0.5 }, Vector {})
+  }
+
+  expect travels.path.size == 1 and travels.centimeters() == 10
 }
 
 test "meals and the reason for leaving go with the pit that they belong to" {
