@@ -1,5 +1,5 @@
-import test_tabs { css }
-import ./visit { color_at, open_page }
+import test_tabs { css, wait }
+import ./visit { choose_tray, click_at, color_at, open_page, point_at }
 
 with test_tabs
 
@@ -7,6 +7,29 @@ test "the page opens on a framed tray of fine sand, with coarse sand in a corner
   tab = open_page()
   expect color_at(tab, 96, -2).r < 150
   expect color_at(tab, 96, 8).g > 170 and color_at(tab, 184, 8).g < 170
+}
+
+test "a larva is drawn where it was set down" {
+  tab = open_page()
+  choose_tray(tab, "Level sand")
+  tab.click("Pause")
+  click_at(tab, 50, 90)
+  point_at(tab, 150, 20)
+  wait(100ms)
+  expect color_at(tab, 50, 90).r < 190 and color_at(tab, 90, 50).r > 200
+}
+
+test "ants that cross an empty tray are counted, at the chosen rate, and none is caught" {
+  (traffic, fewest, most) = each(("Trickle", 2, 4), ("Swarm", 20, 29))
+  tab = open_page()
+  choose_tray(tab, "Level sand")
+  tab.click("Ant door")
+  tab.click(traffic)
+  click_at(tab, 2, 64)
+  tab.click("8×")
+  wait(3s)
+  entered = tab.texts(css("#caught"))[0].strip_prefix("0 of ")?.to_int() else 0
+  expect fewest <= entered <= most
 }
 
 test "the page fits a phone" {
