@@ -77,6 +77,33 @@ test "pouring stops when it's interrupted" {
   expect before < stopped and figure(tab, "fine") == stopped
 }
 
+test "pouring stops when the tool is changed, or the window is left, with the button still down" {
+  tab = open_page()
+  tab.click("Fine sand")
+  point_at(tab, 90, 14)
+  tab.pointer_down()
+  if each(true, false) {
+    tab.press("4")
+  } else {
+    tab.hide()
+    tab.show()
+  }
+
+  stopped = (figure(tab, "fine"), figure(tab, "coarse"))
+  wait(500ms)
+  expect (figure(tab, "fine"), figure(tab, "coarse")) == stopped
+}
+
+test "a right click sets down no larva, and a held key just one" {
+  tab = open_page()
+  tab.right_click(canvas())
+  expect tab.is_visible("5 of 12")
+  tab.focus(canvas())
+  tab.key_down("enter")
+  for _ in 0..3 { tab.key_repeat("enter") }
+  expect tab.is_visible("6 of 12")
+}
+
 test "a second finger neither moves nor ends the first one's stream" {
   tab = open_page()
   tab.click("Coarse sand")

@@ -10,6 +10,10 @@ test "a keepsake tells its story" {
     == "Caught 1 ant, and left tired of repairs."
 }
 
+test "a stay ends for the reason that its larva left" {
+  expect [some(Grievance.hunger), some(:repairs), none].map(ending) == [:hunger, :repairs, :cocoon]
+}
+
 test "a real life's keepsake has all of its path and meals, and reads back as it was saved" {
   var tray = Setup.riverbank.make(4), flown = 0
   while flown < 3 {
@@ -19,6 +23,9 @@ test "a real life's keepsake has all of its path and meals, and reads back as it
       keepsake = Keepsake.of_larva(report.larva, Clock.now())
       path = report.larva.travels.path
       expect keepsake.path.size == path.size
+
+      // The larvae were set down five seconds apart.
+      expect Int(keepsake.lifetime_ticks) == tray.ticks - 150 * report.larva.id
       expect every i in 0..path.size { keepsake.path[i].point().distance_to(path[i]) < 0.08 }
       expect keepsake.stays.sum(stay => Int(stay.meals)) == 6
       expect keepsake.stays.find_where(stay => stay.ending == :cocoon) == keepsake.stays.size - 1

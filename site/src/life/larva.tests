@@ -37,6 +37,10 @@ test "a larva with no ants digs, waits forty seconds, and digs again somewhere e
   it.await_trap()
   [first, second] = it.larva.travels.homes else panic("it has had two homes")
   expect first.left_for == :hunger and first.pit.center.distance_to(second.pit.center) > 5.0
+
+  // The new pit gets its own forty seconds.
+  it.pass(39)
+  expect it.news == [:settled, :left(:hunger), :settled]
 }
 
 fn Alone.shower(edit self, grains: Size) {
