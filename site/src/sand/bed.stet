@@ -82,10 +82,6 @@ fn Bed.find_slide(self, cell: Cell) -> Slide? {
   (top, repose) = (@columns[cell].height, @columns[cell].repose())
   var lowest = cell, worst = 0
   for y in max(center_y - reach, 0)..min(center_y + reach + 1, grid.height) {
-    invariant every other: Cell {
-      if worst == 0 and y_of(other) < y { not is_too_steep(@columns, cell, other) }
-    }
-
     for x in max(center_x - reach, 0)..min(center_x + reach + 1, grid.width) {
       invariant every other: Cell {
         if worst == 0 and other < y * grid.width + x { not is_too_steep(@columns, cell, other) }
