@@ -42,28 +42,29 @@ pub view Guide() {
         <section>
           <h3>"Digging"</h3>
           <p>
-            "A larva backs around in shrinking circles and flicks sand over its head. Then it waits "
-            "at the bottom with its jaws open. The sand has to land somewhere, and that may be in a "
-            "neighbor's pit."
+            "A larva backs around in shrinking circles and flicks sand over its head. Then it "
+            "waits at the bottom with its jaws open. The sand has to land somewhere, and that may "
+            "be in a neighbor's pit."
           </p>
           <h3>"Moving house"</h3>
           <p>
-            "Each larva remembers its last forty seconds in its pit. It leaves if they held no meal, "
-            "or too much repair work. The better it has eaten, the more repairs it puts up with."
+            "Each larva remembers its last forty seconds in its pit. It leaves if they held no "
+            "meal, or too much repair work. The better it has eaten, the more repairs it puts up "
+            "with."
           </p>
           <h3>"Growing up"</h3>
           <p>
-            "After two ants and again after four, it grows and widens its pit. After six it spins a "
-            "cocoon and flies, and you keep a drawing of its travels. The hardest lives make the "
-            "best drawings."
+            "After two ants and again after four, it grows and widens its pit. After six it spins "
+            "a cocoon and flies, and you keep a drawing of its travels. The hardest lives make "
+            "the best drawings."
           </p>
         </section>
         <section>
           <h3>"Sand and ants"</h3>
           <p>
-            "Fine sand slides at 31°, and takes ants down with it. Coarse sand holds until 39°, and "
-            "gives them a footing. Ants head from their door across the middle of the tray, so a pit "
-            "near the door robs those behind it."
+            "Fine sand slides at 31°, and takes ants down with it. Coarse sand holds until 39°, "
+            "and gives them a footing. Ants head from their door across the middle of the tray, "
+            "so a pit near the door robs those behind it."
           </p>
           <h3>"Keys"</h3>
           <shortcuts.Sheet commands={commands}/>

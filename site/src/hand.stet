@@ -4,13 +4,13 @@ import ./sand/grid
 import ./sand/spout { Flow, Spout }
 import ./sand/vector { Vector }
 
-pub table Tool | label: Str    | flow: Flow?   | hint: Str {
-  larva        | "Larva"       | none          | "Click the sand to set a larva down. It will dig close by."
-  door         | "Ant door"    | none          | "Click near a wall to open a door for ants, or click a door to close it."
-  fine         | "Fine sand"   | some(:fine)   | "Hold to pour. Fine sand slumps easily, and ants can't grip it."
-  coarse       | "Coarse sand" | some(:coarse) | "Hold to pour. Coarse sand stands steeper, and ants can climb it."
-  scoop        | "Scoop"       | some(:out)    | "Hold to take sand out of the tray."
-  brush        | "Brush"       | some(:level)  | "Hold to smooth old pits and trails away. No sand is added or lost."
+pub table Tool | label: Str    | flow: Flow? {
+  larva        | "Larva"       | none
+  door         | "Ant door"    | none
+  fine         | "Fine sand"   | some(:fine)
+  coarse       | "Coarse sand" | some(:coarse)
+  scoop        | "Scoop"       | some(:out)
+  brush        | "Brush"       | some(:level)
 }
 
 // What's holding the tool down. Only the same finger or key lets it go.
