@@ -57,9 +57,11 @@ pub fn Column.remove(edit self, wanted: Count) -> Grains {
   claim result.fine + result.coarse == min(wanted, old @height)
   claim @fine() + result.fine == old @fine() and @coarse() + result.coarse == old @coarse()
 
+  // What lies just under the surface is taken to be more of the same, until that kind runs out.
+  top = copy @surface
   var removed = @surface.split_off(wanted)
-  removed.add(@buried.split_off(wanted - removed.total()))
-  @surface.add(@buried.split_off(max(surface_depth - @surface.total(), 0)))
+  removed.add(@buried.split_off_like(wanted - removed.total(), top))
+  @surface.add(@buried.split_off_like(max(surface_depth - @surface.total(), 0), top))
   @height -= removed.total()
   removed
 }

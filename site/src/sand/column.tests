@@ -20,6 +20,13 @@ test "digging takes the surface first, and uncovers what was buried" {
   expect column.coarseness() == 0 and column.height == 960
 }
 
+test "a thick layer stays pure until it has been dug through" {
+  var column = coarse_over_fine()
+  column.add(Grains { coarse: 440 })
+  expect column.remove(400) == Grains { coarse: 400 } and column.coarseness() == 100
+  expect column.remove(70) == Grains { coarse: 70 } and column.coarseness() == 50
+}
+
 test "a bare column gives nothing" {
   var column = Column()
   expect column.remove(5) == Grains {}

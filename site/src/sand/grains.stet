@@ -28,6 +28,20 @@ pub fn Grains.split_off(edit self, wanted: Count) -> Grains {
   part
 }
 
+// The same, but in the mix of `sample` for as long as there's enough of each kind.
+pub fn Grains.split_off_like(edit self, wanted: Count, sample: Grains) -> Grains {
+  claim result.fine + result.coarse == min(wanted, old @fine + old @coarse)
+  claim @fine + result.fine == old @fine and @coarse + result.coarse == old @coarse
+
+  if wanted >= @total() or sample.total() == 0 { return @split_off(wanted) }
+  ideal = (wanted * sample.coarse + sample.total() / 2) / sample.total()
+  coarse = min(max(ideal, wanted - @fine), @coarse)
+  part = Grains { fine: wanted - coarse, coarse }
+  @fine -= part.fine
+  @coarse -= part.coarse
+  part
+}
+
 test "a part has the same mix as the whole" {
   var grains = Grains { fine: 30, coarse: 10 }
   expect grains.split_off(8) == Grains { fine: 6, coarse: 2 }
