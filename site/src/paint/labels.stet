@@ -24,6 +24,11 @@ pub fn paint_name(pen: Pen, larva: Larva, is_followed: Bool) {
   pen.font =
     "italic {if pixel > 0.35 { 10 } else { 14 }}px Palatino, Georgia, 'Liberation Serif', serif"
   pen.text_align = :center
+
+  // A sandy outline keeps the name readable over coarse sand, shadows and boards.
+  pen.line_width = 3
+  pen.stroke_style = "rgb(236 208 158 / 0.75)"
+  pen.stroke_text(larva.name, 0, 0)
   pen.fill_style = if is_followed { red_ink } else { "rgb(66 38 12 / 0.85)" }
   pen.fill_text(larva.name, 0, 0)
   pen.restore()
