@@ -47,10 +47,22 @@ pub type Larva {
   pub readonly meals: Int = 0,
   pub readonly age: Int = 0,
 }
+  // Between ticks, nothing changes what a larva remembers but a meal, which is added to it.
+  claim every pub method except [tick] {
+    @memory.now == old @memory.now
+      and @memory.repairs == old @memory.repairs
+      and if @meals == old @meals {
+        @memory.meals == old @memory.meals
+      } else {
+        @memory.meals == old @memory.meals + [@memory.now]
+      }
+  }
 
 pub Larva is Json
 
 pub fn Larva.new(id: Int, name: Str, position: Vector, heading: F64) -> Larva {
+  claim result.memory.is_blank() and result.meals == 0
+
   stage = Stage.roaming(Doodle(position, heading))
   Larva { id, name, stage, position, facing: heading + pi, travels: Travels(position) }
 }
@@ -104,6 +116,19 @@ pub fn Larva.tick(edit self, around: Surroundings, edit sand: Sand, edit rng: Rn
   // Only repair work counts as effort, and time alone never adds a meal.
   claim old @stage is :repairing(_) or @memory.repairs.size <= old @memory.repairs.size
   claim @meals == old @meals and @memory.meals.size <= old @memory.meals.size
+
+  // It forgets a pit when it's done with it, and at no other time. Until then, every tick counts
+  // unless it's spent digging, and so does every flick of repair work.
+  claim match old @stage {
+    :roaming(_) | :digging(_) | :cocooned(_) => identical(@memory, old @memory)
+    :waiting(_) | :repairing(_) | :eating(..) => if @stage is :roaming(_) | :cocooned(_) {
+      @memory.is_blank()
+    } else {
+      @memory.follows(old @memory, Pit.deepen called)
+    }
+  }
+
+  claim if old @stage is not :digging(_) { Pit.deepen.calls.size <= 1 }
 
   @age += 1
   if @is_hunting() and @memory.grievance() is some(reason) { return @leave(reason) }

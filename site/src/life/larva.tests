@@ -85,3 +85,25 @@ test "a larva never digs where the sand is too shallow" {
   it.pass(60)
   expect it.news.is_empty()
 }
+
+test "the forty seconds after a meal take in eating and repairs, but not the digging at a molt" {
+  meals = each(1, 2)
+  var it = set_down(1000)
+  for _ in 0..meals {
+    it.await_trap()
+    it.pass(25)
+    expect it.larva.try_catch(it.larva.position)
+  }
+
+  var counted = 0, has_repaired = false
+  while counted < 1200 {
+    expect it.larva.pit() is not none
+    if it.larva.stage is not :digging(_) { counted += 1 }
+    if it.larva.stage is :repairing(_) { has_repaired = true }
+    if counted >= 900 and not has_repaired { it.shower(100) } else { it.tick() }
+  }
+
+  expect has_repaired and it.larva.stage is :waiting(_)
+  it.tick()
+  expect it.news.last() == :left(:hunger) and it.news.has(:molted) == (meals == 2)
+}

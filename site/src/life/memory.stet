@@ -26,6 +26,20 @@ pub Memory is Json
 
 pub fn Memory.new() -> Memory { Memory {} }
 
+pub spec fn Memory.is_blank(self) -> Bool {
+  @now == 0 and @meals.is_empty() and @repairs.is_empty()
+}
+
+// Whether this is `earlier` one tick on, when that tick held no meal, and perhaps a flick of repair
+// work. Just what has turned forty seconds old is gone.
+pub spec fn Memory.follows(self, earlier: Memory, has_flicked: Bool) -> Bool {
+  too_old = @now - 40 * ticks_per_second
+  recent_repairs = earlier.repairs.filter(time => time > too_old)
+  @now == earlier.now + 1
+    and @meals == earlier.meals.filter(time => time > too_old)
+    and @repairs == if has_flicked { recent_repairs + [@now] } else { recent_repairs }
+}
+
 pub fn Memory.note_meal(edit self) {
   claim identical(self, Memory { ..old self, meals: @meals }) and @meals == old @meals + [@now]
 
