@@ -1,4 +1,4 @@
-import test_tabs { css, open_blank_tab, wait }
+import test_tabs { BrowserTab, css, open_blank_tab, wait }
 import ./visit { click_at, color_at, figure, hold_at, open_page, choose_tray }
 
 with test_tabs
@@ -17,6 +17,39 @@ test "the tray is as it was left after a reload" {
   expect figure(tab, "coarse") == coarse and figure(tab, "fine") == 192 * 128 * 1100
   expect tab.texts(css(".roster strong")) == ["Ochre"] and figure(tab, "doors") == 1
   expect color_at(tab, 152, 32).g < 150
+}
+
+// A page that crashes has no chance to save, so this opens another browser on just what's stored.
+fn reopen_as_if_crashed(tab: BrowserTab, browser: Str) -> BrowserTab {
+  reopened = open_blank_tab(browser: browser)
+  reopened.store(:local, "tray", tab.stored(:local, "tray"))
+  reopened.visit("/")
+  reopened
+}
+
+test "a crash loses no more than the last thirty seconds, however long the visit" {
+  set_time_limit(120s)
+  tab = open_page()
+  choose_tray(tab, "Bare tray")
+  tab.set_frame_rate(1)
+  tab.click("Fine sand")
+  if each(false, true) { tab.click("Pause") }
+  for round in 0..3 {
+    before = figure(tab, "fine")
+    click_at(tab, 40 + 50 * round, 60)
+    wait(30s)
+    reopened = reopen_as_if_crashed(tab, "after crash {round}")
+    expect figure(reopened, "fine") == figure(tab, "fine") and figure(tab, "fine") > before
+    reopened.close()
+  }
+}
+
+// A phone may kill a hidden tab without another word to it.
+test "the tray is saved as soon as its tab is hidden" {
+  tab = open_page()
+  choose_tray(tab, "Crowded house")
+  tab.hide()
+  expect reopen_as_if_crashed(tab, "after the kill").is_visible("12 of 12")
 }
 
 test "closing a forgotten tab doesn't overwrite the tray that's in use" {
