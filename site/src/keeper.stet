@@ -24,7 +24,8 @@ pub var followed: Int? = none
 // The newest note comes first.
 pub var journal: List<Note> = []
 
-var has_unsaved_changes = true
+// A tab that opens in the background has nothing to save until it has run.
+var has_unsaved_changes = false
 var has_warned = false
 
 fn new_seed() -> Int { Random.below(1_000_000_000) }
@@ -64,6 +65,7 @@ task save_now_and_then {
 }
 
 pub fn start_over(setup: Setup) {
+  @has_unsaved_changes = true
   @tray = setup.make(new_seed(), first_id: @tray.next_id)
   @journal = []
 }
@@ -90,19 +92,25 @@ pub fn toggle_following(id: Int) {
 }
 
 pub fn sweep(spout: Spout, flow: Flow, from: Vector, to: Vector) {
+  @has_unsaved_changes = true
   spout.sweep(flow, from, to, edit @tray.sand)
 }
 
 pub fn add_larva(at: Vector) {
+  @has_unsaved_changes = true
   if @tray.add_larva(at) is none {
     toasts.show("The tray has room for only {most_larvae} larvae.")
   }
 }
 
 pub fn toggle_door(near: Vector) {
+  @has_unsaved_changes = true
   if not @tray.colony.toggle_door(near) {
     toasts.show("There can be only {most_doors} doors. Click one to close it.")
   }
 }
 
-pub fn set_traffic(traffic: Traffic) { @tray.colony.traffic = traffic }
+pub fn set_traffic(traffic: Traffic) {
+  @has_unsaved_changes = true
+  @tray.colony.traffic = traffic
+}

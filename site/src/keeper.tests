@@ -63,6 +63,43 @@ test "closing a forgotten tab doesn't overwrite the tray that's in use" {
   expect figure(open_page(), "fine") == 0
 }
 
+test "a tab that opens in the background, and is never looked at, doesn't overwrite it either" {
+  set_time_limit(120s)
+  tab = open_page()
+  unseen = open_blank_tab()
+  unseen.hide()
+  unseen.visit("/")
+  choose_tray(tab, "Bare tray")
+  tab.close()
+  wait(40s)
+  expect unseen.texts(css("#age")) == ["0:22"]
+  unseen.close()
+  expect figure(open_page(), "fine") == 0
+}
+
+test "what's done just after a save is kept, even if the page is left before its next frame" {
+  set_time_limit(120s)
+  tab = open_page()
+  tab.set_frame_rate(1)
+  tab.hide()
+  tab.show()
+  choose_tray(tab, "Bare tray")
+  tab.reload()
+  expect figure(tab, "fine") == 0
+}
+
+test "a save that was refused is made up for once there's room" {
+  tab = open_page()
+  choose_tray(tab, "Bare tray")
+  tab.set_storage_full(true)
+  tab.hide()
+  tab.show()
+  tab.set_storage_full(false)
+  wait(200ms)
+  tab.reload()
+  expect figure(tab, "fine") == 0
+}
+
 test "a saved tray that can't be read gives way to a fresh one" {
   tab = open_blank_tab()
   tab.store(:local, "tray", each("\{", `{"columns":[]}`))
