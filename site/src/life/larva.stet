@@ -90,6 +90,11 @@ pub fn Larva.has_emerged(self) -> Bool { @stage is :cocooned(ticks) and ticks >=
 
 // Seizes an ant at this point, if that's within its jaws and they're free.
 pub fn Larva.try_catch(edit self, ant: Vector) -> Bool {
+  claim result == match old @stage {
+    :waiting(home) | :repairing(home) => not home.center.distance_to(ant) > jaw_reach
+    else => false
+  }
+
   claim if not result { identical(self, old self) }
   claim if result {
     old @is_hunting() and not @is_hunting() and @meals == old @meals + 1
@@ -110,8 +115,30 @@ pub fn Larva.tick(edit self, around: Surroundings, edit sand: Sand, edit rng: Rn
   claim sand.stock == old sand.stock
 
   // It gives up a pit exactly when its own memory says to, whatever is going on around it.
-  spec wants_to_move = old @is_hunting() and old @memory.grievance() is not none
+  spec wants_to_move =
+    old @stage is :waiting(_) | :repairing(_) and old @memory.grievance() is not none
   claim if old @stage is not :roaming(_) { (@stage is :roaming(_)) == wants_to_move }
+  claim (result is some(:left(_))) == wants_to_move
+  claim if result is some(:left(given)) { old @memory.grievance() == given }
+
+  // One that stays starts repairs when its pit needs them, and stops when they're done.
+  claim wants_to_move or match old @stage {
+    :waiting(home) => (@stage is :repairing(_)) == home.needs_repair(old sand)
+    :repairing(home) => (@stage is :waiting(_)) == home.is_finished(old sand)
+    else => true
+  }
+
+  // It can't put off the choice to move by digging again, eating on and on, or pupating early.
+  claim match @stage {
+    :digging(_) => match old @stage {
+      :eating(home, _) => @pit_radius() > home.radius
+      else => old @stage is :roaming(_) | :digging(_)
+    }
+    :eating(_, ticks) =>
+      old @stage is :eating(_, fewer) and ticks == fewer + 1 and ticks < meal_ticks
+    :cocooned(_) => old @stage is :cocooned(_) or @meals >= 6
+    else => true
+  }
 
   // Only repair work counts as effort, and time alone never adds a meal.
   claim old @stage is :repairing(_) or @memory.repairs.size <= old @memory.repairs.size

@@ -71,12 +71,14 @@ fn Memory.tolerance(self) -> Int { tolerated_repairs + repairs_worth_a_meal * @m
 // How near it is to leaving for each reason.
 pub fn Memory.hunger_percent(self) -> Int {
   claim (result == 100) == (@meals.is_empty() and @now >= span)
+  claim result <= 100
 
   min(100 * (@now - (@meals.last() else 0)) / span, 100)
 }
 
 pub fn Memory.repairs_percent(self) -> Int {
   claim (result == 100) == (@grievance() == some(:repairs))
+  claim 0 <= result <= 100
 
   min(100 * @repairs.size / (@tolerance() + 1), 100)
 }
