@@ -83,6 +83,7 @@ fn Colony.admit(edit self, edit rng: Rng) {
 
 pub fn Colony.lose(edit self, index: Size) {
   require index < @ants.size
+  claim identical(@ants, old @ants[..index] + old @ants[index + 1..])
 
   _ = @ants.remove(index)
   @caught += 1

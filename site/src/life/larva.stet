@@ -157,6 +157,10 @@ pub fn Larva.tick(edit self, around: Surroundings, edit sand: Sand, edit rng: Rn
 
   claim if old @stage is not :digging(_) { Pit.deepen.calls.size <= 1 }
 
+  // It's the same larva a tick older, and if it has emerged, it says so.
+  claim @id == old @id and @age == old @age + 1
+  claim (result == some(:emerged)) == @has_emerged()
+
   @age += 1
   if @is_hunting() and @memory.grievance() is some(reason) { return @leave(reason) }
   match copy @stage {

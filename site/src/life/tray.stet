@@ -61,9 +61,38 @@ pub fn Tray.tick(edit self) -> ignorable List<Report> {
   claim @sand.stock == old @sand.stock
   claim Sand.advance called
 
-  var reports = List<Report>()
+  // Each larva lives through just one tick. None dies: it leaves the tray only by emerging, and
+  // that's reported, so that it gets its drawing.
+  claim every larva in old @larvae {
+    (any later in @larvae { is_a_tick_older(later, larva) }) or tells_of_flight(result, larva.id)
+  }
+
+  claim every larva in @larvae { not larva.has_emerged() }
+
   @ticks += 1
   @colony.tick(edit @sand, edit @rng)
+  reports = @tick_larvae()
+  @release_adults()
+  @sand.advance()
+  reports
+}
+
+spec fn is_a_tick_older(later: Larva, larva: Larva) -> Bool {
+  later.id == larva.id and later.age == larva.age + 1
+}
+
+spec fn tells_of_flight(reports: [Report], id: Int) -> Bool {
+  any report in reports { report.news == :emerged and report.larva.id == id }
+}
+
+fn Tray.tick_larvae(edit self) -> List<Report> {
+  claim @sand.stock == old @sand.stock and @larvae.size == old @larvae.size
+  claim every i, larva in @larvae { is_a_tick_older(larva, old @larvae[i]) }
+  claim every larva in @larvae {
+    if larva.has_emerged() { tells_of_flight(result, larva.id) }
+  }
+
+  var reports = List<Report>()
   for i in 0..@larvae.size {
     around = @surroundings_of(i)
     if @larvae[i].tick(around, edit @sand, edit @rng) is some(news) {
@@ -75,12 +104,12 @@ pub fn Tray.tick(edit self) -> ignorable List<Report> {
     }
   }
 
-  @release_adults()
-  @sand.advance()
   reports
 }
 
 fn Tray.release_adults(edit self) {
+  claim identical(@larvae, (old @larvae).filter(larva => not larva.has_emerged()))
+
   for edit flier in @fliers { flier.ticks += 1 }
   @fliers.retain(flier => not flier.is_gone())
   for larva in @larvae {
@@ -104,6 +133,8 @@ fn hunt(edit larva: Larva, edit colony: Colony) -> Bool {
   // Each meal is one ant, which nobody else gets.
   claim larva.meals - old larva.meals == colony.caught - old colony.caught
   claim larva.meals - old larva.meals == if result { 1 } else { 0 }
+  claim larva.id == old larva.id and larva.age == old larva.age
+  claim larva.has_emerged() == old larva.has_emerged()
 
   for i in 0..colony.ants.size {
     if larva.try_catch(colony.ants[i].position) {

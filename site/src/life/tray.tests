@@ -79,6 +79,22 @@ test "a larva that's well fed emerges once, and leaves the tray" {
   expect reports.count(report => report.news == :caught) == 6 and tray.colony.caught == 6
 }
 
+test "nobody in a full tray gets stuck: each larva eats six ants, and emerges once" {
+  set_time_limit(120s)
+  var tray = crowded(1), reports = List<Report>()
+  tray.colony.traffic = :swarm
+  for door in [at(0, 64), at(96, 0)] { tray.colony.toggle_door(door) }
+  while not tray.larvae.is_empty() {
+    reports.append(tray.tick())
+    expect tray.ticks < 20 * 60 * ticks_per_second
+  }
+
+  for id in 0..12 {
+    news = reports.filter(report => report.larva.id == id).map(report => report.news)
+    expect news.count(it => it == :caught) == 6 and news.find(:emerged) == news.size - 1
+  }
+}
+
 test "a newcomer digs close to where it was set down" {
   var tray = Tray(landscape.level(1100), each(0..20))
   tray.add_larva(grid.middle)
