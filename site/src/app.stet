@@ -3,10 +3,17 @@ import widgets/toasts
 import ./album { Album }
 import ./clock { ClockControls }
 import ./guide { Guide, press_shortcut }
+import ./hand
 import ./new_tray { NewTray }
 import ./roster { Journal, Roster }
+import ./sand/landscape
+import ./sand/sand { Sand }
 import ./stage { Stage }
 import ./toolbar { Caption, Toolbar }
+
+// Nothing on the page adds sand or takes it away but the keeper's hand, and laying a new tray.
+claim never uses Sand.pour except [hand.work, landscape.lay]
+claim never uses Sand.scoop except [hand.work]
 
 view Page() {
   <main class="desk dark" on.keydown={press_shortcut(event)}>

@@ -73,7 +73,7 @@ pub fn start_over(setup: Setup) {
 // One tick of the keeper's own time. A pause stills the animals, but sand goes on falling.
 pub fn tick() {
   @has_unsaved_changes = true
-  if clock.is_paused { return @tray.sand.advance() }
+  if clock.is_paused { return @tray.let_sand_fall() }
   for _ in 0..clock.speed.times {
     for report in @tray.tick() { take_note(report) }
   }
@@ -93,7 +93,7 @@ pub fn toggle_following(id: Int) {
 
 pub fn sweep(spout: Spout, flow: Flow, from: Vector, to: Vector) {
   @has_unsaved_changes = true
-  spout.sweep(flow, from, to, edit @tray.sand)
+  @tray.sweep(spout, flow, from, to)
 }
 
 pub fn add_larva(at: Vector) {

@@ -3,6 +3,7 @@ import math { tau }
 import random { Rng }
 import ../sand/grid
 import ../sand/sand { Sand }
+import ../sand/spout { Flow, Spout }
 import ../sand/vector { Vector }
 import ./colony { Colony }
 import ./doodle { wall_margin }
@@ -17,7 +18,7 @@ pub const most_larvae = 12
 pub data Report { larva: Larva, news: News }
 
 pub type Tray {
-  pub sand: Sand,
+  pub readonly sand: Sand,
   pub colony: Colony = Colony(),
   pub readonly larvae: List<Larva> = [],
   pub readonly fliers: List<Flier> = [],
@@ -26,6 +27,8 @@ pub type Tray {
   pub readonly next_id: Size,
 }
   claim @larvae.size <= most_larvae
+  // Only the keeper's tools add sand or take it away.
+  claim every pub method except [sweep] { @sand.stock == old @sand.stock }
 
 // The larvae are numbered from `first_id`, which also picks their names.
 pub fn Tray.new(take sand: Sand, seed: Int, first_id: Size = 0) -> Tray {
@@ -54,6 +57,20 @@ pub fn Tray.add_larva(edit self, at: Vector) -> ignorable Int? {
   @larvae.push(Larva(id, name_for(id), grid.inside(at, wall_margin), tau * @rng.float()))
   @next_id += 1
   id
+}
+
+pub fn Tray.sweep(edit self, spout: Spout, flow: Flow, from: Vector, to: Vector) {
+  claim flow.allows(old @sand.stock, @sand.stock)
+
+  spout.sweep(flow, from, to, edit @sand)
+}
+
+// A tick for the sand alone, while the animals are paused.
+pub fn Tray.let_sand_fall(edit self) {
+  claim identical(self, Tray { ..old self, sand: @sand })
+  claim Sand.advance called
+
+  @sand.advance()
 }
 
 pub fn Tray.tick(edit self) -> ignorable List<Report> {

@@ -30,7 +30,7 @@ test "a busy tray keeps every grain, and its slopes come to rest once the animal
     expect count_grains(tray.sand) == before
   }
 
-  for _ in 0..5 * ticks_per_second { tray.sand.advance() }
+  for _ in 0..5 * ticks_per_second { tray.let_sand_fall() }
   expect tray.sand.air.is_empty() and steepest_degrees(tray.sand.bed) < 38.7
 }
 

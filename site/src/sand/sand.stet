@@ -37,7 +37,7 @@ pub fn Sand.of_parts(take bed: Bed, take air: List<Clod>) -> Sand {
 pub fn Sand.column_under(self, point: Vector) -> read Column { @bed.columns[cell_under(point)] }
 
 pub fn Sand.pour(edit self, at: Vector, grains: Grains) {
-  spec has_room = old @column_under(at).height < brim
+  spec has_room = old @column_under(at).height < 2400
   claim @stock.fine == old @stock.fine + (if has_room { grains.fine } else { 0 })
   claim @stock.coarse == old @stock.coarse + (if has_room { grains.coarse } else { 0 })
 
@@ -47,6 +47,10 @@ pub fn Sand.pour(edit self, at: Vector, grains: Grains) {
 }
 
 pub fn Sand.scoop(edit self, at: Vector, wanted: Count) {
+  spec taken = min(wanted, old @column_under(at).height)
+  claim @stock.fine + @stock.coarse == old @stock.fine + old @stock.coarse - taken
+  claim @stock.fine <= old @stock.fine and @stock.coarse <= old @stock.coarse
+
   removed = @bed.remove(cell_under(at), wanted)
   @stock.fine -= removed.fine
   @stock.coarse -= removed.coarse

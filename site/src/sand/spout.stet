@@ -6,6 +6,16 @@ import ./vector { Vector }
 
 pub type Flow = fine | coarse | out | level
 
+// Whether this flow may change the tray's stock of grains in this way.
+pub spec fn Flow.allows(self, before: Grains, after: Grains) -> Bool {
+  match self {
+    :fine => after.fine >= before.fine and after.coarse == before.coarse
+    :coarse => after.fine == before.fine and after.coarse >= before.coarse
+    :out => after.fine <= before.fine and after.coarse <= before.coarse
+    :level => after == before
+  }
+}
+
 // `rate` is how many grains a tick reach the cell in the middle.
 pub table Spout | label: Str | radius: F64 | rate: F64 {
   pinch         | "Pinch"    | 3.0         | 48.0
@@ -15,6 +25,8 @@ pub table Spout | label: Str | radius: F64 | rate: F64 {
 
 // One tick of flow, all along the way that the spout has moved, so a quick stroke has no gaps.
 pub fn Spout.sweep(self, flow: Flow, from: Vector, to: Vector, edit sand: Sand) {
+  claim flow.allows(old sand.stock, sand.stock)
+
   stops = (from.distance_to(to) / (0.5 * @radius)).ceil().to_int_clamped(1, 200)
   rate = max(@rate / F64(stops), 0.5 * @rate)
   for stop in 1..=stops {
