@@ -68,7 +68,7 @@ pub fn Tray.sweep(edit self, spout: Spout, flow: Flow, from: Vector, to: Vector)
 // A tick for the sand alone, while the animals are paused.
 pub fn Tray.let_sand_fall(edit self) {
   claim identical(self, Tray { ..old self, sand: @sand })
-  claim Sand.advance called
+  claim any Sand.advance(advanced) returned _ { identical(advanced, @sand) }
 
   @sand.advance()
 }
@@ -76,7 +76,7 @@ pub fn Tray.let_sand_fall(edit self) {
 pub fn Tray.tick(edit self) -> ignorable List<Report> {
   // Nothing that the animals do makes or destroys a grain, and the slopes get their turn to fall.
   claim @sand.stock == old @sand.stock
-  claim Sand.advance called
+  claim any Sand.advance(advanced) returned _ { identical(advanced, @sand) }
 
   // Each larva lives through just one tick. None dies: it leaves the tray only by emerging, and
   // that's reported, so that it gets its drawing.

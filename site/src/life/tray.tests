@@ -1,6 +1,6 @@
 import ../sand/grains { Grains }
 import ../sand/landscape
-import ../sand/measures { count_grains, steepest_degrees }
+import ../sand/measures { count_grains, is_at_rest, steepest_degrees }
 import ./pace { ticks_per_second }
 
 fn at(x: Int, y: Int) -> Vector { Vector { x: F64(x), y: F64(y) } }
@@ -32,6 +32,21 @@ test "a busy tray keeps every grain, and its slopes come to rest once the animal
 
   for _ in 0..5 * ticks_per_second { tray.let_sand_fall() }
   expect tray.sand.air.is_empty() and steepest_degrees(tray.sand.bed) < 38.7
+  expect is_at_rest(tray.sand.bed)
+}
+
+test "a heap up to the brim, or a hole down to the boards, comes to rest in twenty seconds" {
+  set_time_limit(120s)
+  (depth, flow) = each((0, Flow.fine), (0, Flow.coarse), (2400, Flow.out))
+  var tray = Tray(landscape.level(depth), 1)
+  for _ in 0..10 * ticks_per_second {
+    tray.sweep(:bucket, flow, grid.middle, grid.middle)
+    tray.tick()
+  }
+
+  expect not is_at_rest(tray.sand.bed)
+  _ = pass(edit tray, 20)
+  expect is_at_rest(tray.sand.bed)
 }
 
 fn count_driven_out(take tray: Tray) -> Int {

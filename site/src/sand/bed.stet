@@ -74,6 +74,7 @@ data Slide { to: Cell, count: Count }
 // Finds where a cell's slope is furthest over its limit, and how much sand has to go there.
 fn Bed.find_slide(self, cell: Cell) -> Slide? {
   claim (result is none) == stands(@columns, cell)
+  claim if result is some(slide) { are_near(cell, slide.to) }
   claim if result is some(slide) {
     0 < slide.count < @columns[cell].height - @columns[slide.to].height
   }

@@ -20,6 +20,8 @@ pub type Column {
 }
   claim @height == @surface.fine + @surface.coarse + @buried.fine + @buried.coarse
   claim @surface.fine + @surface.coarse <= surface_depth
+  // The surface, which sets the slope, is never left thin while there's sand under it.
+  claim @surface.fine + @surface.coarse >= min(@height, surface_depth)
 
 pub fn Column.new() -> Column { Column {} }
 
@@ -38,6 +40,10 @@ pub fn Column.repose(self) -> Int {
   claim fine_repose <= result <= coarse_repose
   claim if @surface.coarse == 0 { result == fine_repose }
   claim if @surface.coarse > 0 and @surface.fine == 0 { result == coarse_repose }
+
+  // It goes from tan 31° to tan 39° in step with the surface's share of coarse grains.
+  spec total = @surface.fine + @surface.coarse
+  claim result == if total == 0 { 60 } else { 60 + 20 * @surface.coarse / total }
 
   fine_repose + (coarse_repose - fine_repose) * @coarseness() / 100
 }

@@ -46,7 +46,7 @@ pub fn inside(point: Vector, margin: F64) -> Vector {
 }
 
 pub spec fn are_near(a: Cell, b: Cell) -> Bool {
-  (x_of(a) - x_of(b)).abs() <= reach and (y_of(a) - y_of(b)).abs() <= reach
+  (x_of(a) - x_of(b)).abs() <= 2 and (y_of(a) - y_of(b)).abs() <= 2
 }
 
 // The distance between two cells that are near each other, in hundredths of a cell, rounded down.

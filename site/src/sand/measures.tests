@@ -20,6 +20,9 @@ pub fn steepest_degrees(bed: Bed) -> F64 {
   steepest.atan().to_degrees()
 }
 
+// Whether every slope stands for its own sand, which one angle can't tell of a mixed tray.
+pub fn is_at_rest(take bed: Bed) -> Bool { not bed.slump() }
+
 // Counts the grains one column and one clod at a time, without looking at the stock.
 pub fn count_grains(sand: Sand) -> Grains {
   var counted = Grains {}

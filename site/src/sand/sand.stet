@@ -71,7 +71,9 @@ pub fn Sand.flick(edit self, from: Vector, to: Vector, wanted: Count) {
 
 // One tick, in which flying sand flies on or lands, and every slope that's too steep gives way.
 pub fn Sand.advance(edit self) {
-  claim Bed.slump called
+  // The bed that it leaves is one that has just had a step of collapse.
+  claim any Bed.slump(slumped) returned _ { identical(slumped, @bed) }
+  claim every clod in @air { clod.age < clod.flight_time }
 
   for i in reverse 0..@air.size {
     @air[i].age += 1

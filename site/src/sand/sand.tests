@@ -1,4 +1,4 @@
-import ./measures { count_grains, steepest_degrees }
+import ./measures { count_grains, is_at_rest, steepest_degrees }
 
 test "flicked sand is in the air for a while, and then lands where it was thrown" {
   (from, to) = (Vector { x: 20.5, y: 20.5 }, Vector { x: 45.5, y: 20.5 })
@@ -49,4 +49,5 @@ test "any digging keeps every grain, and the ticks alone bring it to rest" (move
   expect count_grains(sand) == Grains { fine: 900, coarse: 700 }
   for _ in 0..60 { sand.advance() }
   expect sand.air.is_empty() and steepest_degrees(sand.bed) < 38.7
+  expect is_at_rest(sand.bed)
 }
