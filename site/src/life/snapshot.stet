@@ -12,6 +12,9 @@ import ./tray { Tray, most_larvae }
 // A column's fine and coarse grains that are buried, and then those on its surface.
 type Layers = (u32, u32, u32, u32)
 
+spec fn fine_in(layers: Layers) -> Int { Int(layers.0) + layers.2 }
+spec fn coarse_in(layers: Layers) -> Int { Int(layers.1) + layers.3 }
+
 pub data Snapshot {
   columns: List<Layers>,
   air: List<Clod>,
@@ -23,7 +26,19 @@ pub data Snapshot {
 
 pub Snapshot is Json { is_saved = true }
 
+// Whether this has all of a tray's grains of each kind, and its animals just as they are.
+spec fn Snapshot.holds(self, tray: Tray) -> Bool {
+  fine = @columns.sum(fine_in) + @air.sum(clod => clod.grains.fine)
+  coarse = @columns.sum(coarse_in) + @air.sum(clod => clod.grains.coarse)
+  fine == tray.sand.stock.fine
+    and coarse == tray.sand.stock.coarse
+    and identical(@larvae, tray.larvae)
+    and identical(@colony, tray.colony)
+}
+
 pub fn Snapshot.of_tray(tray: Tray) -> Snapshot {
+  claim result.holds(tray)
+
   Snapshot {
     columns: tray.sand.bed.columns.map(layers_of),
     air: tray.sand.air,
@@ -40,8 +55,13 @@ fn layers_of(column: Column) -> Layers {
 }
 
 pub fn Snapshot.restore(self, seed: Int) -> Tray {
+  claim @holds(result)
+
   var bed = Bed()
   for cell, layers in @columns {
+    invariant bed.fine() == @columns[..cell].sum(fine_in)
+    invariant bed.coarse() == @columns[..cell].sum(coarse_in)
+
     bed.add(cell, Grains { fine: layers.0, coarse: layers.1 })
     bed.add(cell, Grains { fine: layers.2, coarse: layers.3 })
   }

@@ -1,3 +1,5 @@
+import ../sand/grid
+import ../sand/spout { Flow }
 import ./setup { Setup }
 
 test "a tray comes back with every grain and animal as it was" {
@@ -9,4 +11,37 @@ test "a tray comes back with every grain and animal as it was" {
   expect restored.sand.stock == tray.sand.stock
   expect restored.larvae == tray.larvae and restored.colony == tray.colony
   expect (restored.ticks, restored.next_id) == (tray.ticks, tray.next_id)
+}
+
+test "sand that has been poured to the brim, scooped and brushed comes back in the same layers" {
+  var tray = Setup.bare.make(1)
+  for flow in [Flow.fine, :out, :coarse, :level, :fine] {
+    for _ in 0..90 {
+      tray.sweep(if flow == :fine { :bucket } else { :cup }, flow, grid.middle, grid.middle)
+      tray.tick()
+    }
+
+    expect Snapshot.of_tray(tray).restore(0).sand.bed.columns == tray.sand.bed.columns
+  }
+}
+
+test "a larva reads back after each event of its life, from its first pit to its cocoon" {
+  var tray = Setup.riverbank.make(4)
+  while tray.fliers.is_empty() {
+    for report in tray.tick() {
+      expect json.try_decode<Larva>(json.encode(report.larva)) == report.larva
+    }
+  }
+}
+
+test "a saved tray that breaks one of the rules isn't read" {
+  (sound, damaged) = each(
+    (`"repairs":[]`, `"repairs":[-1200]`),
+    (`"meals":[]`, `"meals":[1]`),
+    (`"caught":0`, `"caught":1`),
+    (`"columns":[[1040,`, `"columns":[[-1,`),
+  )
+  saved = json.encode(Snapshot.of_tray(Setup.crowd.make(1)))
+  expect json.try_decode<Snapshot>(saved) is not none
+  expect json.try_decode<Snapshot>(saved.replace(sound, damaged)) is none
 }
