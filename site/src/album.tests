@@ -1,7 +1,9 @@
 import json
-import test_tabs { BrowserTab, becomes_true, css, wait }
-import ./samples { sample }
-import ./visit { open_page }
+import test_tabs { BrowserTab, becomes_true, css, open_blank_tab, wait }
+import ./life/setup { Setup }
+import ./life/snapshot { Snapshot }
+import ./samples { about_to_emerge, sample }
+import ./visit { choose_tray, open_page }
 
 with test_tabs
 
@@ -36,6 +38,23 @@ test "a larva that flies leaves the list, and its drawing is still there after a
   expect tab.is_visible(title) and not tab.has_text(css(".album"), "is kept here")
 }
 
+test "larvae that fly in the same tick each leave one drawing" {
+  set_time_limit(120s)
+  larvae: List<Larva> = [about_to_emerge(0, "Moss"), about_to_emerge(1, "Fern")]
+  tab = open_blank_tab()
+  tab.store(:local, "tray", json.encode(Snapshot {
+    ..Snapshot.of_tray(Setup.level.make(1)),
+    larvae,
+  }))
+
+  tab.visit("/")
+  wait(2s)
+  tab.reload()
+  wait(2s)
+  expect count_drawings(tab) == 2 and tab.is_visible("0 of 12")
+  expect tab.is_visible("The travels of Moss") and tab.is_visible("The travels of Fern")
+}
+
 test "a drawing shows the path, from blue ink, and tells of each pit" {
   tab = open_with(["Moss"])
   tab.click("The travels of Moss")
@@ -66,6 +85,13 @@ test "a drawing downloads as a picture" {
   expect becomes_true(5s, () => tab.downloads().size == 1)
   expect tab.downloads()[0].name == "The travels of Moss.png"
   expect tab.downloads()[0].body[1..4] == "PNG".bytes
+}
+
+test "a new tray leaves the drawings as they were" {
+  tab = open_with(["Moss"])
+  choose_tray(tab, "Bare tray")
+  wait(500ms)
+  expect tab.is_visible("The travels of Moss")
 }
 
 test "discarding takes just that drawing, and can be undone" {

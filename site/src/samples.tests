@@ -1,5 +1,10 @@
-// A keepsake for tests, with numbers that are easy to work with.
+// A keepsake for tests, with numbers that are easy to work with, and a larva that's ready to fly.
+import random
 import ./keepsake { Dot, Keepsake, Stay }
+import ./life/larva { Larva, cocoon_ticks }
+import ./life/site { Surroundings }
+import ./sand/grid
+import ./sand/landscape
 
 // A larva that went right along the top, dug once in vain, and then fed well further down.
 pub fn sample(name: Str, day: Int) -> Keepsake {
@@ -19,4 +24,16 @@ pub fn sample(name: Str, day: Int) -> Keepsake {
       Stay { center: Dot { x: 1400, y: 900 }, radius: 135, meals: 6, ending: :cocoon },
     ],
   }
+}
+
+// It has been fed by hand, and has a second left in its cocoon.
+pub fn about_to_emerge(id: Int, name: Str) -> Larva {
+  var larva = Larva(id, name, grid.middle, 0.0), sand = landscape.level(1000), rng = random.new(3)
+  while larva.stage != :cocooned(cocoon_ticks - 30) {
+    _ = larva.tick(Surroundings {}, edit sand, edit rng)
+    _ = larva.try_catch(larva.position)
+    sand.advance()
+  }
+
+  larva
 }

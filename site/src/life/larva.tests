@@ -14,6 +14,10 @@ fn set_down(depth: Size) -> Alone {
 fn Alone.tick(edit self) {
   if @larva.tick(Surroundings {}, edit @sand, edit @rng) is some(news) { @news.push(news) }
   @sand.advance()
+
+  // Whatever it's doing, its trail keeps up with it.
+  path = @larva.travels.path
+  expect path[path.size - 1].distance_to(@larva.position) < 1.0
 }
 
 fn Alone.pass(edit self, seconds: Int) {

@@ -65,6 +65,16 @@ test "a long path is thinned, and keeps its start, its end and its length" {
   expect travels.path.first() == Vector {} and travels.path.last() == Vector { x: 5000.0 }
 }
 
+test "a path keeps every point until it has 4,000" {
+  var travels = Travels(Vector {})
+  for step in 1..=4000 {
+    expect travels.path.size == step
+    travels.note_step(Vector { x: F64(step - 1) }, Vector { x: F64(step) })
+  }
+
+  expect travels.path.size == 2001
+}
+
 test "steps that are too small to draw still count toward the distance" {
   var travels = Travels(Vector {})
   for _ in 0..50 {
