@@ -1,5 +1,5 @@
 import test_tabs { BrowserTab, css, open_blank_tab, wait }
-import ./visit { click_at, color_at, figure, hold_at, open_page, choose_tray }
+import ./visit { canvas, click_at, color_at, figure, hold_at, open_page, choose_tray }
 
 with test_tabs
 
@@ -86,6 +86,21 @@ test "what's done just after a save is kept, even if the page is left before its
   choose_tray(tab, "Bare tray")
   tab.reload()
   expect figure(tab, "fine") == 0
+}
+
+test "each tool, and the ants' rate, gives the tray something to save without a frame" {
+  set_time_limit(120s)
+  tab = open_page()
+  tab.set_frame_rate(1)
+  tab.hide()
+  for control in ["Larva", "Ant door", "Swarm", "Scoop"] {
+    before = tab.stored(:local, "tray")
+    tab.show()
+    tab.click(control)
+    if control != "Swarm" { tab.press_in(canvas(), "enter") }
+    tab.hide()
+    expect tab.stored(:local, "tray") != before
+  }
 }
 
 test "a save that was refused is made up for once there's room" {
