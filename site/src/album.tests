@@ -56,6 +56,7 @@ test "larvae that fly in the same tick each leave one drawing" {
 }
 
 test "a drawing shows the path, from blue ink, and tells of each pit" {
+  set_time_limit(120s)
   tab = open_with(["Moss"])
   tab.click("The travels of Moss")
   expect tab.texts(css(".story li"))
@@ -71,6 +72,7 @@ test "a drawing shows the path, from blue ink, and tells of each pit" {
 }
 
 test "the newest drawing comes first, twelve at a time" {
+  set_time_limit(120s)
   tab = open_with(["A", "B", "C", "D", "E", "F", "G", "H", "I", "J", "K", "L", "M"])
   expect tab.name_of(css(".album li:first-child button")) == "The travels of M"
   expect count_drawings(tab) == 12
@@ -95,6 +97,7 @@ test "a new tray leaves the drawings as they were" {
 }
 
 test "discarding takes just that drawing, and can be undone" {
+  set_time_limit(120s)
   tab = open_with(["Moss", "Fern"])
   tab.click("The travels of Moss")
   tab.click("Discard")

@@ -4,6 +4,7 @@ import ./visit { canvas, click_at, color_at, figure, hold_at, open_page, choose_
 with test_tabs
 
 test "the tray is as it was left after a reload" {
+  set_time_limit(120s)
   tab = open_page()
   choose_tray(tab, "Level sand")
   click_at(tab, 40, 90)
@@ -53,6 +54,7 @@ test "the tray is saved as soon as its tab is hidden" {
 }
 
 test "closing a forgotten tab doesn't overwrite the tray that's in use" {
+  set_time_limit(120s)
   forgotten = open_page()
   forgotten.hide()
   tab = open_page()

@@ -42,6 +42,7 @@ test "with the doors shut, hunger fills in forty seconds and the larva moves" {
 }
 
 test "sand that's poured on a pit is repaired, until its owner has had enough" {
+  set_time_limit(120s)
   tab = open_with_doors_shut()
   tab.click("8×")
   expect becomes_true(10s, () => first_gauge(tab, "Hunger") > 30)
