@@ -11,6 +11,12 @@ test "a door opens in the nearest wall, and asking for it again closes it" {
   expect colony.doors.is_empty()
 }
 
+test "of two doors side by side, the one that's clicked is the one that closes" {
+  var colony = Colony()
+  for x in [50, 58, 56] { colony.toggle_door(on_top_wall(x)) }
+  expect colony.doors.map(door => door.position.x) == [50.0]
+}
+
 test "a sixth door is refused, but one of the five can still be closed" {
   var colony = Colony()
   for i in 1..=5 { expect colony.toggle_door(on_top_wall(20 * i)) }
