@@ -37,10 +37,16 @@ pub Colony is Json
 
 pub fn Colony.new() -> Colony { Colony {} }
 
-// Which door is already in the wall that's nearest to this point.
+// Which door is already in the wall by this point. If two are, it's the nearer.
 pub fn Colony.find_door(self, point: Vector) -> Size? {
-  wanted = Door.nearest(point)
-  @doors.find_where(door => door.position.distance_to(wanted.position) < door_spacing)
+  wanted = Door.nearest(point).position
+  var found: Size? = none, nearest = door_spacing
+  for i, door in @doors {
+    distance = door.position.distance_to(wanted)
+    if distance < nearest { (found, nearest) = (i, distance) }
+  }
+
+  found
 }
 
 // Closes the door that's there, or opens one. Returns false if there are too many to open another.
