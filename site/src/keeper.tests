@@ -79,6 +79,58 @@ test "a tab that opens in the background, and is never looked at, doesn't overwr
   expect figure(open_page(), "fine") == 0
 }
 
+test "a forgotten tab that's looked at again shows the tray that's in use, and leaves that saved" {
+  set_time_limit(120s)
+  forgotten = open_page()
+  forgotten.hide()
+  tab = open_page()
+  choose_tray(tab, "Bare tray")
+  tab.close()
+  forgotten.show()
+  wait(300ms)
+  expect figure(forgotten, "fine") == 0
+  forgotten.close()
+  expect figure(open_page(), "fine") == 0
+}
+
+test "a tab that was frozen, and heard nothing, takes up the newer tray as it's shown" {
+  set_time_limit(120s)
+  elsewhere = open_blank_tab(browser: "elsewhere")
+  elsewhere.visit("/")
+  choose_tray(elsewhere, "Bare tray")
+  elsewhere.hide()
+  frozen = open_page()
+  frozen.hide()
+  frozen.store(:local, "tray", elsewhere.stored(:local, "tray"), is_heard: false)
+  frozen.show()
+  expect figure(frozen, "fine") == 0
+}
+
+test "two windows that are both in use keep one tray, with all that was done in each" {
+  set_time_limit(120s)
+  windows = [open_page(), open_page()]
+  choose_tray(windows[0], "Bare tray")
+  for turn in 1..=4 {
+    wait(2s)
+    click_at(windows[turn % 2], 30 * turn, 60)
+  }
+
+  windows[0].close()
+  windows[1].close()
+  expect open_page().texts(css(".roster strong")) == ["Ochre", "Mica", "Sirocco", "Pebble"]
+}
+
+test "of two windows that are only being watched, the one that has run further is kept" {
+  set_time_limit(120s)
+  (slow, fast) = (open_page(), open_page())
+  fast.click("8×")
+  wait(2s)
+  fast.click("Pause")
+  reached = fast.texts(css("#age"))
+  for window in each([slow, fast], [fast, slow]) { window.close() }
+  expect open_page().texts(css("#age")) == reached
+}
+
 test "what's done just after a save is kept, even if the page is left before its next frame" {
   set_time_limit(120s)
   tab = open_page()
