@@ -8,12 +8,17 @@ import ./new_tray { NewTray }
 import ./roster { Journal, Roster }
 import ./sand/landscape
 import ./sand/sand { Sand }
+import ./shelf
 import ./stage { Stage }
 import ./toolbar { Caption, Toolbar }
 
 // Nothing on the page adds sand or takes it away but the keeper's hand, and laying a new tray.
 claim never uses Sand.pour except [hand.work, landscape.lay]
 claim never uses Sand.scoop except [hand.work]
+
+// There's no other way to replace the saved tray. Files, such as the drawings, are kept apart from
+// it.
+claim never uses Storage.set except [shelf.save, Storage.set_file]
 
 view Page() {
   <main class="desk dark" on.keydown={press_shortcut(event)}>

@@ -1,5 +1,4 @@
 // The tray that's on the page, and what its keeper does to it.
-import json
 import widgets/toasts
 import ./album
 import ./clock
@@ -9,10 +8,10 @@ import ./life/snapshot { Snapshot }
 import ./life/tray { Report, Tray, most_larvae }
 import ./sand/spout { Flow, Spout }
 import ./sand/vector { Vector }
+import ./shelf
 import ./wording
 
 const journal_length = 12
-const storage_key = "tray"
 
 pub data Note { key id: Int, ticks: Int, text: Text }
 
@@ -31,7 +30,7 @@ var has_warned = false
 fn new_seed() -> Int { Random.below(1_000_000_000) }
 
 fn saved_tray() -> Tray? {
-  snapshot = try json.try_decode<Snapshot>(try Storage.get(:local, storage_key))
+  snapshot = try shelf.read()
   snapshot.restore(new_seed())
 }
 
@@ -39,7 +38,7 @@ fn saved_tray() -> Tray? {
 fn save() {
   if not @has_unsaved_changes { return }
   @has_unsaved_changes = false
-  is_saved = Storage.set(:local, storage_key, json.encode(Snapshot.of_tray(@tray)))
+  is_saved = shelf.save(Snapshot.of_tray(@tray))
   if not is_saved and not @has_warned {
     toasts.show(
       "This browser won't save the tray, so it will be lost when you leave.",
@@ -66,7 +65,9 @@ task save_now_and_then {
 
 pub fn start_over(setup: Setup) {
   @has_unsaved_changes = true
+  edits = @tray.edits + 1
   @tray = setup.make(new_seed(), first_id: @tray.next_id)
+  @tray.edits = edits
   @journal = []
 }
 
@@ -93,11 +94,13 @@ pub fn toggle_following(id: Int) {
 
 pub fn sweep(spout: Spout, flow: Flow, from: Vector, to: Vector) {
   @has_unsaved_changes = true
+  @tray.edits += 1
   @tray.sweep(spout, flow, from, to)
 }
 
 pub fn add_larva(at: Vector) {
   @has_unsaved_changes = true
+  @tray.edits += 1
   if @tray.add_larva(at) is none {
     toasts.show("The tray has room for only {most_larvae} larvae.")
   }
@@ -105,6 +108,7 @@ pub fn add_larva(at: Vector) {
 
 pub fn toggle_door(near: Vector) {
   @has_unsaved_changes = true
+  @tray.edits += 1
   if not @tray.colony.toggle_door(near) {
     toasts.show("There can be only {most_doors} doors. Click one to close it.")
   }
@@ -112,5 +116,6 @@ pub fn toggle_door(near: Vector) {
 
 pub fn set_traffic(traffic: Traffic) {
   @has_unsaved_changes = true
+  @tray.edits += 1
   @tray.colony.traffic = traffic
 }

@@ -22,11 +22,12 @@ pub data Snapshot {
   larvae: List<Larva>,
   ticks: u32,
   next_id: u32,
+  edits: Int = 0,
 } where columns.size == cell_count and larvae.size <= most_larvae
 
 pub Snapshot is Json { is_saved = true }
 
-// Whether this has all of a tray's grains of each kind, and its animals just as they are.
+// Whether this has all of a tray's grains of each kind, its animals just as they are, and its age.
 spec fn Snapshot.holds(self, tray: Tray) -> Bool {
   fine = @columns.sum(fine_in) + @air.sum(clod => clod.grains.fine)
   coarse = @columns.sum(coarse_in) + @air.sum(clod => clod.grains.coarse)
@@ -34,6 +35,8 @@ spec fn Snapshot.holds(self, tray: Tray) -> Bool {
     and coarse == tray.sand.stock.coarse
     and identical(@larvae, tray.larvae)
     and identical(@colony, tray.colony)
+    and @ticks == tray.ticks
+    and @edits == tray.edits
 }
 
 pub fn Snapshot.of_tray(tray: Tray) -> Snapshot {
@@ -46,6 +49,7 @@ pub fn Snapshot.of_tray(tray: Tray) -> Snapshot {
     larvae: tray.larvae,
     ticks: u32(tray.ticks),
     next_id: u32(tray.next_id),
+    edits: tray.edits,
   }
 }
 
@@ -66,5 +70,5 @@ pub fn Snapshot.restore(self, seed: Int) -> Tray {
     bed.add(cell, Grains { fine: layers.2, coarse: layers.3 })
   }
 
-  Tray.resume(Sand.of_parts(bed, @air), @colony, @larvae, @ticks, @next_id, seed)
+  Tray.resume(Sand.of_parts(bed, @air), @colony, @larvae, @ticks, @edits, @next_id, seed)
 }

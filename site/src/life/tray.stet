@@ -17,12 +17,14 @@ pub const most_larvae = 12
 // Something that has happened to a larva, with the larva as it was just afterward.
 pub data Report { larva: Larva, news: News }
 
+// `edits` counts the keeper's changes, to this tray and to those that it replaced.
 pub type Tray {
   pub readonly sand: Sand,
   pub colony: Colony = Colony(),
   pub readonly larvae: List<Larva> = [],
   pub readonly fliers: List<Flier> = [],
   pub readonly ticks: Int = 0,
+  pub edits: Int = 0,
   rng: Rng,
   pub readonly next_id: Size,
 }
@@ -40,12 +42,13 @@ pub fn Tray.resume(
   take colony: Colony,
   take larvae: List<Larva>,
   ticks: Int,
+  edits: Int,
   next_id: Size,
   seed: Int,
 ) -> Tray {
   require larvae.size <= most_larvae
 
-  Tray { sand, colony, larvae, ticks, next_id, rng: random.new(seed) }
+  Tray { sand, colony, larvae, ticks, edits, next_id, rng: random.new(seed) }
 }
 
 pub fn Tray.larva(self, id: Int) -> read Larva? { @larvae.first_where(larva => larva.id == id) }
