@@ -1,4 +1,5 @@
 // The tray that's on the page, and what its keeper does to it.
+import storage
 import widgets/toasts
 import ./album
 import ./clock
@@ -34,7 +35,24 @@ fn saved_tray() -> Tray? {
   snapshot.restore(new_seed())
 }
 
-// Time stands still in a hidden tab, so one that was forgotten doesn't save over one that's in use.
+// Takes up the saved tray, if another tab has got further with it than this one.
+fn catch_up() {
+  saved = shelf.read() else return
+  if saved.progress() <= @tray.progress() { return }
+  @tray = saved.restore(new_seed())
+  @journal = []
+}
+
+live other_tabs = storage.watch(shelf.storage_key, on.outside_change: catch_up())
+
+// A tab that was frozen has heard nothing from the others.
+task catch_up_on_return {
+  loop {
+    await Window.wait_for(["visibilitychange"])
+    catch_up()
+  }
+}
+
 fn save() {
   if not @has_unsaved_changes { return }
   @has_unsaved_changes = false
@@ -53,6 +71,14 @@ task save_on_leaving {
     await Window.wait_for(["visibilitychange", "pagehide"])
     save()
   }
+}
+
+// Another window has to have a change before the keeper goes on from there.
+task save_after_edits {
+  restart on @tray.edits
+
+  await sleep(1s)
+  save()
 }
 
 // This is in case the browser crashes.

@@ -45,6 +45,18 @@ test "a crash loses no more than the last thirty seconds, however long the visit
   }
 }
 
+test "a tray that's only being watched is saved every thirty seconds too" {
+  set_time_limit(120s)
+  tab = open_page()
+  tab.set_frame_rate(1)
+  wait(2s)
+  for _ in 0..2 {
+    before = tab.stored(:local, "tray")
+    wait(30s)
+    expect tab.stored(:local, "tray") != before
+  }
+}
+
 // A phone may kill a hidden tab without another word to it.
 test "the tray is saved as soon as its tab is hidden" {
   tab = open_page()
@@ -74,7 +86,7 @@ test "a tab that opens in the background, and is never looked at, doesn't overwr
   choose_tray(tab, "Bare tray")
   tab.close()
   wait(40s)
-  expect unseen.texts(css("#age")) == ["0:22"]
+  expect unseen.texts(css("#age")) == ["0:00"]
   unseen.close()
   expect figure(open_page(), "fine") == 0
 }

@@ -2,17 +2,18 @@
 import json
 import ./life/snapshot { Snapshot }
 
-const storage_key = "tray"
+pub const storage_key = "tray"
 
 pub fn read() -> Snapshot? {
   json.try_decode<Snapshot>(try Storage.get(:local, storage_key))
 }
 
-// Returns false if the browser refuses.
+// Leaves the saved tray alone if that has got as far. Returns false if the browser refuses.
 pub fn save(snapshot: Snapshot) -> Bool {
   // A tab that has fallen behind never undoes what the keeper did in another, or turns time back.
   claim before write(written) { last read returned found and loses_nothing(found, written) }
 
+  if read() is some(saved) and saved.progress() >= snapshot.progress() { return true }
   write(snapshot)
 }
 

@@ -7,7 +7,7 @@ import ../sand/grid { cell_count }
 import ../sand/sand { Clod, Sand }
 import ./colony { Colony }
 import ./larva { Larva }
-import ./tray { Tray, most_larvae }
+import ./tray { Progress, Tray, most_larvae }
 
 // A column's fine and coarse grains that are buried, and then those on its surface.
 type Layers = (u32, u32, u32, u32)
@@ -26,6 +26,8 @@ pub data Snapshot {
 } where columns.size == cell_count and larvae.size <= most_larvae
 
 pub Snapshot is Json { is_saved = true }
+
+pub fn Snapshot.progress(self) -> Progress { (@edits, @ticks) }
 
 // Whether this has all of a tray's grains of each kind, its animals just as they are, and its age.
 spec fn Snapshot.holds(self, tray: Tray) -> Bool {

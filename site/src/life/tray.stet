@@ -51,6 +51,11 @@ pub fn Tray.resume(
   Tray { sand, colony, larvae, ticks, edits, next_id, rng: random.new(seed) }
 }
 
+// Of two copies of a tray, the one to keep has had more changes, or failing that has run for longer.
+pub type Progress = (Int, Int)
+
+pub fn Tray.progress(self) -> Progress { (@edits, @ticks) }
+
 pub fn Tray.larva(self, id: Int) -> read Larva? { @larvae.first_where(larva => larva.id == id) }
 
 // Returns the new larva's id, or none if the tray is full.
