@@ -38,9 +38,7 @@ test "a larva that flies leaves the list, and its drawing is still there after a
   expect tab.is_visible(title) and not tab.has_text(css(".album"), "is kept here")
 }
 
-test "larvae that fly in the same tick each leave one drawing" {
-  set_time_limit(120s)
-  larvae: List<Larva> = [about_to_emerge(0, "Moss"), about_to_emerge(1, "Fern")]
+fn open_with_larvae(larvae: [Larva]) -> BrowserTab {
   tab = open_blank_tab()
   tab.store(:local, "tray", json.encode(Snapshot {
     ..Snapshot.of_tray(Setup.level.make(1)),
@@ -48,11 +46,30 @@ test "larvae that fly in the same tick each leave one drawing" {
   }))
 
   tab.visit("/")
+  tab.set_frame_rate(10)
+  tab
+}
+
+test "larvae that fly in the same tick each leave one drawing" {
+  set_time_limit(120s)
+  tab = open_with_larvae([about_to_emerge(0, "Moss"), about_to_emerge(1, "Fern")])
   wait(2s)
   tab.reload()
   wait(2s)
   expect count_drawings(tab) == 2 and tab.is_visible("0 of 12")
   expect tab.is_visible("The travels of Moss") and tab.is_visible("The travels of Fern")
+}
+
+test "a drawing that the browser had no room for is saved once it has" {
+  set_time_limit(120s)
+  tab = open_with_larvae([about_to_emerge(0, "Moss")])
+  tab.set_storage_full(true)
+  wait(2s)
+  tab.set_storage_full(false)
+  wait(5s)
+  tab.reload()
+  wait(2s)
+  expect count_drawings(tab) == 1 and tab.is_visible("0 of 12")
 }
 
 test "a drawing shows the path, from blue ink, and tells of each pit" {

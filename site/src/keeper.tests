@@ -181,6 +181,16 @@ test "a save that was refused is made up for once there's room" {
   expect figure(tab, "fine") == 0
 }
 
+test "a save that was refused as its tab was hidden is made up for as the tab is closed" {
+  tab = open_page()
+  choose_tray(tab, "Bare tray")
+  tab.set_storage_full(true)
+  tab.hide()
+  tab.set_storage_full(false)
+  tab.close()
+  expect figure(open_page(), "fine") == 0
+}
+
 test "a saved tray that can't be read gives way to a fresh one" {
   tab = open_blank_tab()
   tab.store(:local, "tray", each("\{", `{"columns":[]}`))
