@@ -20,6 +20,11 @@ fn open_with(names: [Str]) -> BrowserTab {
 
 fn count_drawings(tab: BrowserTab) -> Int { tab.count(css(".album li canvas")) }
 
+fn discard_drawing(tab: BrowserTab, name: Str) {
+  tab.click("The travels of {name}")
+  tab.click("Discard")
+}
+
 test "a larva that flies leaves the list, and its drawing is still there after a reload" {
   set_time_limit(120s)
   tab = open_page()
@@ -72,6 +77,37 @@ test "a drawing that the browser had no room for is saved once it has" {
   expect count_drawings(tab) == 1 and tab.is_visible("0 of 12")
 }
 
+type Change = flight | discard | undo | new_tray
+
+fn belongings(tab: BrowserTab) -> (Int, List<Text>) {
+  (count_drawings(tab), tab.texts(css(".roster strong, #fine")))
+}
+
+test "whichever change was refused, it's saved later with no more help, even in a hidden tab" {
+  set_time_limit(120s)
+  change = each(Change.flight, :discard, :undo, :new_tray)
+  tab = open_with_larvae([about_to_emerge(0, "Moss")])
+  if change != :flight { wait(2s) }
+  if change == :undo { discard_drawing(tab, "Moss") }
+  wait(100ms)
+
+  tab.set_storage_full(true)
+  match change {
+    :flight => wait(2s)
+    :discard => discard_drawing(tab, "Moss")
+    :undo => tab.click("Undo")
+    :new_tray => choose_tray(tab, "Bare tray")
+  }
+
+  tab.hide()
+  wait(1m)
+  tab.set_storage_full(false)
+  wait(30s)
+  other = open_page()
+  wait(500ms)
+  expect belongings(other) == belongings(tab)
+}
+
 test "a drawing shows the path, from blue ink, and tells of each pit" {
   set_time_limit(120s)
   tab = open_with(["Moss"])
@@ -116,8 +152,7 @@ test "a new tray leaves the drawings as they were" {
 test "discarding takes just that drawing, and can be undone" {
   set_time_limit(120s)
   tab = open_with(["Moss", "Fern"])
-  tab.click("The travels of Moss")
-  tab.click("Discard")
+  discard_drawing(tab, "Moss")
   expect count_drawings(tab) == 1 and tab.is_visible("The travels of Fern")
   tab.click("Undo")
   wait(1s)
