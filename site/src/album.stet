@@ -22,6 +22,16 @@ live newest_first = @saved.all
 
 var opened: Text? = none
 
+// Any save takes along the changes that were refused, so this makes one that changes nothing else.
+task retry_saving {
+  run while not @saved.is_saved
+
+  loop {
+    await sleep(3s)
+    @saved.remove("no such drawing")
+  }
+}
+
 pub action keep(larva: Larva) {
   overlap if running
 

@@ -24,8 +24,6 @@ pub var followed: Int? = none
 // The newest note comes first.
 pub var journal: List<Note> = []
 
-// A tab that opens in the background has nothing to save until it has run.
-var has_unsaved_changes = false
 var has_warned = false
 
 fn new_seed() -> Int { Random.below(1_000_000_000) }
@@ -54,8 +52,6 @@ task catch_up_on_return {
 }
 
 fn save() {
-  if not @has_unsaved_changes { return }
-  @has_unsaved_changes = false
   is_saved = shelf.save(Snapshot.of_tray(@tray))
   if not is_saved and not @has_warned {
     toasts.show(
@@ -81,7 +77,7 @@ task save_after_edits {
   save()
 }
 
-// This is in case the browser crashes.
+// This is in case the browser crashes, or refused the last save.
 task save_now_and_then {
   loop {
     await sleep(30s)
@@ -90,7 +86,6 @@ task save_now_and_then {
 }
 
 pub fn start_over(setup: Setup) {
-  @has_unsaved_changes = true
   edits = @tray.edits + 1
   @tray = setup.make(new_seed(), first_id: @tray.next_id)
   @tray.edits = edits
@@ -99,7 +94,6 @@ pub fn start_over(setup: Setup) {
 
 // One tick of the keeper's own time. A pause stills the animals, but sand goes on falling.
 pub fn tick() {
-  @has_unsaved_changes = true
   if clock.is_paused { return @tray.let_sand_fall() }
   for _ in 0..clock.speed.times {
     for report in @tray.tick() { take_note(report) }
@@ -119,13 +113,11 @@ pub fn toggle_following(id: Int) {
 }
 
 pub fn sweep(spout: Spout, flow: Flow, from: Vector, to: Vector) {
-  @has_unsaved_changes = true
   @tray.edits += 1
   @tray.sweep(spout, flow, from, to)
 }
 
 pub fn add_larva(at: Vector) {
-  @has_unsaved_changes = true
   @tray.edits += 1
   if @tray.add_larva(at) is none {
     toasts.show("The tray has room for only {most_larvae} larvae.")
@@ -133,7 +125,6 @@ pub fn add_larva(at: Vector) {
 }
 
 pub fn toggle_door(near: Vector) {
-  @has_unsaved_changes = true
   @tray.edits += 1
   if not @tray.colony.toggle_door(near) {
     toasts.show("There can be only {most_doors} doors. Click one to close it.")
@@ -141,7 +132,6 @@ pub fn toggle_door(near: Vector) {
 }
 
 pub fn set_traffic(traffic: Traffic) {
-  @has_unsaved_changes = true
   @tray.edits += 1
   @tray.colony.traffic = traffic
 }
