@@ -198,10 +198,33 @@ test "a saved tray that can't be read gives way to a fresh one" {
   expect tab.is_visible("5 of 12")
 }
 
+const warning = "This browser won't save the tray, so it will be lost when you leave."
+
+test "the warning about a save that was refused in a hidden tab is there when the keeper returns" {
+  tab = open_page()
+  tab.set_storage_full(true)
+  tab.hide()
+  wait(1m)
+  tab.show()
+  expect tab.is_visible(warning)
+}
+
+test "the warning goes once saving works, and comes back if it fails again" {
+  set_time_limit(120s)
+  tab = open_page()
+  for is_full in [true, false, true] {
+    tab.set_storage_full(is_full)
+    wait(200ms)
+    tab.hide()
+    wait(10s)
+    tab.show()
+    expect tab.is_visible(warning) == is_full
+  }
+}
+
 test "the keeper is told, just once, if the tray can't be saved" {
   tab = open_page()
   tab.set_storage_full(true)
-  warning = "This browser won't save the tray, so it will be lost when you leave."
   tab.hide()
   tab.show()
   expect tab.is_visible(warning)
