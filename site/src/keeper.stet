@@ -24,7 +24,7 @@ pub var followed: Int? = none
 // The newest note comes first.
 pub var journal: List<Note> = []
 
-var has_warned = false
+var is_save_refused = false
 
 fn new_seed() -> Int { Random.below(1_000_000_000) }
 
@@ -51,15 +51,14 @@ task catch_up_on_return {
   }
 }
 
-fn save() {
-  is_saved = shelf.save(Snapshot.of_tray(@tray))
-  if not is_saved and not @has_warned {
-    toasts.show(
-      "This browser won't save the tray, so it will be lost when you leave.",
-      kind: :warning,
-    )
-    @has_warned = true
-  }
+fn save() { @is_save_refused = not shelf.save(Snapshot.of_tray(@tray)) }
+
+// The tab may be hidden, so the warning stays until it's been read, or is no longer true.
+task warn_of_refusal {
+  run while @is_save_refused
+
+  warning = "This browser won't save the tray, so it will be lost when you leave."
+  _ = await toasts.show_with_button(warning, "OK", kind: :warning, duration: 0s)
 }
 
 task save_on_leaving {

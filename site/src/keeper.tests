@@ -228,7 +228,8 @@ test "the keeper is told, just once, if the tray can't be saved" {
   tab.hide()
   tab.show()
   expect tab.is_visible(warning)
-  wait(7s)
+  tab.click("OK")
+  wait(1s)
   tab.hide()
   tab.show()
   expect not tab.is_visible(warning)
