@@ -65,6 +65,16 @@ test "larvae that fly in the same tick each leave one drawing" {
   expect tab.is_visible("The travels of Moss") and tab.is_visible("The travels of Fern")
 }
 
+test "a larva that flies again, because a crash lost the last save, leaves no second drawing" {
+  set_time_limit(120s)
+  for _ in 0..2 {
+    tab = open_with_larvae([about_to_emerge(0, "Moss")])
+    wait(2s)
+    expect tab.is_visible("0 of 12") and count_drawings(tab) == 1
+    tab.close()
+  }
+}
+
 test "a drawing that the browser had no room for is saved once it has" {
   set_time_limit(120s)
   tab = open_with_larvae([about_to_emerge(0, "Moss")])
