@@ -75,6 +75,29 @@ test "a larva that flies again, because a crash lost the last save, leaves no se
   }
 }
 
+type Rerun = second_window | turned_back
+
+test "however its last moments are run again, each larva has one drawing" {
+  set_time_limit(120s)
+  rerun = each(Rerun.second_window, :turned_back)
+  tab = open_with_larvae([about_to_emerge(0, "Moss"), about_to_emerge(1, "Moss")])
+  earlier = json.decode<Snapshot>(tab.stored(:local, "tray") else "")
+  if rerun == :second_window {
+    // They're hurried, so that the larvae fly in both before either has saved.
+    for window in [open_page(), tab] { window.click("8×") }
+  }
+
+  wait(2s)
+  if rerun == :turned_back {
+    // Another window was paused before the flight, and the keeper has now changed something there.
+    tab.store(:local, "tray", json.encode(Snapshot { ..earlier, edits: 1 }))
+    expect becomes_true(1s, () => tab.is_visible("2 of 12"))
+    wait(2s)
+  }
+
+  expect tab.is_visible("0 of 12") and count_drawings(tab) == 2
+}
+
 test "a drawing that the browser had no room for is saved once it has" {
   set_time_limit(120s)
   tab = open_with_larvae([about_to_emerge(0, "Moss")])
