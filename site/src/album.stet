@@ -1,7 +1,6 @@
 // The saved drawings of the larvae that have flown.
 import browser
 import icons { Icon }
-import page
 import storage
 import widgets/dialog
 import widgets/toasts
@@ -35,8 +34,9 @@ task retry_saving {
 pub action keep(larva: Larva) {
   overlap if running
 
-  id = page.uuid()
-  @saved.set(id, Keepsake.of_larva(larva, Clock.now()))
+  // A larva can fly again, after a crash or in another window. Its first drawing is the one kept.
+  id = larva.identity()
+  if not @saved.all.has(id) { @saved.set(id, Keepsake.of_larva(larva, Clock.now())) }
   if await toasts.show_with_button("{larva.name} has flown.", "See its drawing") { @opened = id }
 }
 

@@ -35,9 +35,11 @@ pub Stage is Json
 
 pub type News = settled | left(Grievance) | caught | molted | pupated | emerged
 
-// `facing` is the way that its head points, and `age` is in ticks.
+// `facing` is the way that its head points, and `age` is in ticks. An `id` can be used again after
+// a crash, or in a fresh tray, but not in the same `brood`.
 pub type Larva {
   pub readonly id: Int,
+  brood: Int = 0,
   pub readonly name: Text,
   pub readonly stage: Stage,
   pub readonly position: Vector,
@@ -60,12 +62,15 @@ pub type Larva {
 
 pub Larva is Json
 
-pub fn Larva.new(id: Int, name: Str, position: Vector, heading: F64) -> Larva {
+pub fn Larva.new(id: Int, name: Str, position: Vector, heading: F64, brood: Int = 0) -> Larva {
   claim result.memory.is_blank() and result.meals == 0
 
   stage = Stage.roaming(Doodle(position, heading))
-  Larva { id, name, stage, position, facing: heading + pi, travels: Travels(position) }
+  Larva { id, brood, name, stage, position, facing: heading + pi, travels: Travels(position) }
 }
+
+// This is the same in every saved copy of a larva, and tells it from all others.
+pub fn Larva.identity(self) -> Text { "{@brood}-{@id}" }
 
 // A larva grows through three sizes, which are numbered from 0 here.
 pub fn Larva.instar(self) -> Int { min(@meals / meals_per_instar, 2) }

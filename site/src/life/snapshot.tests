@@ -34,6 +34,22 @@ test "a larva reads back after each event of its life, from its first pit to its
   }
 }
 
+test "copies of a larva share its identity, and other larvae with its name don't" {
+  var original = Setup.level.make(1)
+  original.add_larva(grid.middle)
+  saved = json.decode<Snapshot>(json.encode(Snapshot.of_tray(original)))
+  var trays = [original, saved.restore(2), saved.restore(3), Setup.level.make(4)]
+  for edit tray in trays {
+    while tray.larvae.size < 2 { tray.add_larva(grid.middle) }
+    for _ in 0..150 { tray.tick() }
+    expect tray.larvae.map(larva => larva.name) == ["Doodle", "Pumice"]
+  }
+
+  // Three of the Doodles are one larva.
+  expect Set.of(trays.map(tray => tray.larvae[0].identity())).size == 2
+  expect Set.of(trays.map(tray => tray.larvae[1].identity())).size == 4
+}
+
 test "a saved tray that breaks one of the rules isn't read" {
   (sound, damaged) = each(
     (`"repairs":[]`, `"repairs":[-1200]`),

@@ -17,7 +17,8 @@ pub const most_larvae = 12
 // Something that has happened to a larva, with the larva as it was just afterward.
 pub data Report { larva: Larva, news: News }
 
-// `edits` counts the keeper's changes, to this tray and to those that it replaced.
+// `edits` counts the keeper's changes, to this tray and to those that it replaced. `brood` is the
+// seed that it was laid or restored with, and is given to the larvae that are set down.
 pub type Tray {
   pub readonly sand: Sand,
   pub colony: Colony = Colony(),
@@ -26,6 +27,7 @@ pub type Tray {
   pub readonly ticks: Int = 0,
   pub edits: Int = 0,
   rng: Rng,
+  brood: Int,
   pub readonly next_id: Size,
 }
   claim @larvae.size <= most_larvae
@@ -34,7 +36,7 @@ pub type Tray {
 
 // The larvae are numbered from `first_id`, which also picks their names.
 pub fn Tray.new(take sand: Sand, seed: Int, first_id: Size = 0) -> Tray {
-  Tray { sand, rng: random.new(seed), next_id: first_id }
+  Tray { sand, rng: random.new(seed), brood: seed, next_id: first_id }
 }
 
 pub fn Tray.resume(
@@ -48,7 +50,7 @@ pub fn Tray.resume(
 ) -> Tray {
   require larvae.size <= most_larvae
 
-  Tray { sand, colony, larvae, ticks, edits, next_id, rng: random.new(seed) }
+  Tray { sand, colony, larvae, ticks, edits, next_id, rng: random.new(seed), brood: seed }
 }
 
 // Of two copies of a tray, the one to keep has had more changes, or failing that has run for longer.
@@ -62,7 +64,8 @@ pub fn Tray.larva(self, id: Int) -> read Larva? { @larvae.first_where(larva => l
 pub fn Tray.add_larva(edit self, at: Vector) -> ignorable Int? {
   if @larvae.size >= most_larvae { return none }
   id = @next_id
-  @larvae.push(Larva(id, name_for(id), grid.inside(at, wall_margin), tau * @rng.float()))
+  position = grid.inside(at, wall_margin)
+  @larvae.push(Larva(id, name_for(id), position, tau * @rng.float(), brood: @brood))
   @next_id += 1
   id
 }
