@@ -198,6 +198,20 @@ test "a saved tray that can't be read gives way to a fresh one" {
   expect tab.is_visible("5 of 12")
 }
 
+test "a saved tray that can't be read is set aside before it's saved over, and the keeper is told" {
+  unreadable = `{"columns":"from a later version"}`
+  tab = open_blank_tab()
+  is_there_at_first = each(true, false)
+  if is_there_at_first { tab.store(:local, "tray", unreadable) }
+  tab.visit("/")
+  if not is_there_at_first { tab.store(:local, "tray", unreadable) }
+  tab.set_frame_rate(10)
+  wait(2s)
+  expect tab.stored_file("tray.unread")?.text() == unreadable
+  expect tab.stored(:local, "tray") != unreadable
+  expect tab.is_visible("The saved tray couldn't be read, so this one has taken its place.")
+}
+
 const warning = "This browser won't save the tray, so it will be lost when you leave."
 
 test "the warning about a save that was refused in a hidden tab is there when the keeper returns" {
