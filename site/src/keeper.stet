@@ -29,13 +29,13 @@ var is_save_refused = false
 fn new_seed() -> Int { Random.below(1_000_000_000) }
 
 fn saved_tray() -> Tray? {
-  snapshot = try shelf.read()
+  :tray(snapshot) = shelf.read() else return none
   snapshot.restore(new_seed())
 }
 
 // Takes up the saved tray, if another tab has got further with it than this one.
 fn catch_up() {
-  saved = shelf.read() else return
+  :tray(saved) = shelf.read() else return
   if saved.progress() <= @tray.progress() { return }
   @tray = saved.restore(new_seed())
   @journal = []

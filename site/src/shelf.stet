@@ -1,11 +1,15 @@
 // The one saved tray, which all of this browser's tabs share.
+import browser
 import json
 import ./life/snapshot { Snapshot }
 
 pub const storage_key = "tray"
 
-pub fn read() -> Snapshot? {
-  json.try_decode<Snapshot>(try Storage.get(:local, storage_key))
+pub type Found = tray(Snapshot) | nothing | unreadable(Text)
+
+pub fn read() -> Found {
+  text = Storage.get(:local, storage_key) else return :nothing
+  :tray(json.try_decode<Snapshot>(text) else return :unreadable(text))
 }
 
 // Leaves the saved tray alone if that has got as far. Returns false if the browser refuses.
@@ -13,13 +17,25 @@ pub fn save(snapshot: Snapshot) -> Bool {
   // A tab that has fallen behind never undoes what the keeper did in another, or turns time back.
   claim before write(written) { last read returned found and loses_nothing(found, written) }
 
-  if read() is some(saved) and saved.progress() >= snapshot.progress() { return true }
+  // What can't be read is set aside first.
+  claim before write(_) {
+    last read returned found and if found is :unreadable(text) { set_aside(text) called }
+  }
+
+  if read() is :tray(saved) and saved.progress() >= snapshot.progress() { return true }
   write(snapshot)
 }
 
-spec fn loses_nothing(found: Snapshot?, written: Snapshot) -> Bool {
-  saved = found else return true
+spec fn loses_nothing(found: Found, written: Snapshot) -> Bool {
+  :tray(saved) = found else return true
   written.edits > saved.edits or (written.edits == saved.edits and written.ticks >= saved.ticks)
+}
+
+// It's kept as a file, so that it doesn't take the room that the next tray needs.
+action set_aside(text: Text) {
+  queue if running
+
+  _ = await Storage.set_file("{storage_key}.unread", File([text], "tray.json"))
 }
 
 fn write(snapshot: Snapshot) -> Bool { Storage.set(:local, storage_key, json.encode(snapshot)) }

@@ -53,7 +53,8 @@ pub fn Tray.resume(
   Tray { sand, colony, larvae, ticks, edits, next_id, rng: random.new(seed), brood: seed }
 }
 
-// Of two copies of a tray, the one to keep has had more changes, or failing that has run for longer.
+// Of two copies of a tray, the one to keep has had more changes, or failing that has run for
+// longer.
 pub type Progress = (Int, Int)
 
 pub fn Tray.progress(self) -> Progress { (@edits, @ticks) }
