@@ -61,6 +61,13 @@ task warn_of_refusal {
   _ = await toasts.show_with_button(warning, "OK", kind: :warning, duration: 0s)
 }
 
+task tell_of_unreadable_tray {
+  run while shelf.has_found_unreadable
+
+  notice = "The saved tray couldn't be read, so this one has taken its place."
+  toasts.show(notice, kind: :warning, duration: 0s)
+}
+
 task save_on_leaving {
   loop {
     await Window.wait_for(["visibilitychange", "pagehide"])

@@ -7,6 +7,8 @@ pub const storage_key = "tray"
 
 pub type Found = tray(Snapshot) | nothing | unreadable(Text)
 
+pub var has_found_unreadable = false
+
 pub fn read() -> Found {
   text = Storage.get(:local, storage_key) else return :nothing
   :tray(json.try_decode<Snapshot>(text) else return :unreadable(text))
@@ -22,7 +24,12 @@ pub fn save(snapshot: Snapshot) -> Bool {
     last read returned found and if found is :unreadable(text) { set_aside(text) called }
   }
 
-  if read() is :tray(saved) and saved.progress() >= snapshot.progress() { return true }
+  match read() {
+    :tray(saved) => if saved.progress() >= snapshot.progress() { return true }
+    :unreadable(text) => set_aside(text)
+    :nothing => {}
+  }
+
   write(snapshot)
 }
 
@@ -35,6 +42,7 @@ spec fn loses_nothing(found: Found, written: Snapshot) -> Bool {
 action set_aside(text: Text) {
   queue if running
 
+  @has_found_unreadable = true
   _ = await Storage.set_file("{storage_key}.unread", File([text], "tray.json"))
 }
 
