@@ -24,6 +24,8 @@ pub var followed: Int? = none
 // The newest note comes first.
 pub var journal: List<Note> = []
 
+// How far this tab's tray had got when it was last read or saved.
+var saved_progress = @tray.progress()
 var is_save_refused = false
 
 fn new_seed() -> Int { Random.below(1_000_000_000) }
@@ -38,6 +40,8 @@ fn catch_up() {
   :tray(saved) = shelf.read() else return
   if saved.progress() <= @tray.progress() { return }
   @tray = saved.restore(new_seed())
+  @saved_progress = @tray.progress()
+  @is_save_refused = false
   @journal = []
 }
 
@@ -51,7 +55,11 @@ task catch_up_on_return {
   }
 }
 
-fn save() { @is_save_refused = not shelf.save(Snapshot.of_tray(@tray)) }
+fn save() {
+  if @tray.progress() == @saved_progress { return }
+  @is_save_refused = not shelf.save(Snapshot.of_tray(@tray))
+  if not @is_save_refused { @saved_progress = @tray.progress() }
+}
 
 // The tab may be hidden, so the warning stays until it's been read, or is no longer true.
 task warn_of_refusal {

@@ -91,6 +91,16 @@ test "a tab that opens in the background, and is never looked at, doesn't overwr
   expect figure(open_page(), "fine") == 0
 }
 
+test "a tab with nothing new leaves alone what it can't compare its tray with" {
+  set_time_limit(120s)
+  stored: Text? = each(none, `{"columns":"from a later version"}`)
+  tab = open_page()
+  tab.hide()
+  tab.store(:local, "tray", stored)
+  wait(1m)
+  expect tab.stored(:local, "tray") == stored
+}
+
 test "a forgotten tab that's looked at again shows the tray that's in use, and leaves that saved" {
   set_time_limit(120s)
   forgotten = open_page()
