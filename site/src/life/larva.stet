@@ -166,6 +166,13 @@ pub fn Larva.tick(edit self, around: Surroundings, edit sand: Sand, edit rng: Rn
   claim @id == old @id and @age == old @age + 1
   claim (result == some(:emerged)) == @has_emerged()
 
+  // It emerges only from its cocoon, and after fifteen seconds there.
+  claim (result == some(:emerged))
+    == (old @stage is :cocooned(ticks) and ticks + 1 >= 15 * ticks_per_second)
+  claim if @stage is :cocooned(ticks) {
+    ticks == if old @stage is :cocooned(fewer) { fewer + 1 } else { 0 }
+  }
+
   @age += 1
   if @is_hunting() and @memory.grievance() is some(reason) { return @leave(reason) }
   match copy @stage {

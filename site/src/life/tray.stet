@@ -98,6 +98,9 @@ pub fn Tray.tick(edit self) -> ignorable List<Report> {
 
   claim every larva in @larvae { not larva.has_emerged() }
 
+  // A larva is only ever fed by hunting, which takes the ant out of the tray.
+  claim never uses Larva.try_catch except [hunt]
+
   @ticks += 1
   @colony.tick(edit @sand, edit @rng)
   reports = @tick_larvae()
