@@ -45,6 +45,24 @@ test "a crash loses no more than the last thirty seconds, however long the visit
   }
 }
 
+// A browser that's killed can lose minutes of the texts that it had accepted, but not its files.
+fn reopen_with_texts_lost(tab: BrowserTab, surviving: Text?) -> BrowserTab {
+  tab.hide()
+  wait(1s)
+  tab.store(:local, "tray", surviving, is_heard: false)
+  tab.close()
+  open_page()
+}
+
+test "the last save survives a browser that's killed before it has written it out" {
+  set_time_limit(120s)
+  tab = open_page()
+  wait(2s)
+  earlier = tab.stored(:local, "tray")
+  choose_tray(tab, "Bare tray")
+  expect figure(reopen_with_texts_lost(tab, earlier), "fine") == 0
+}
+
 test "a tray that's only being watched is saved every thirty seconds too" {
   set_time_limit(120s)
   tab = open_page()
