@@ -63,6 +63,18 @@ test "the last save survives a browser that's killed before it has written it ou
   expect figure(reopen_with_texts_lost(tab, earlier), "fine") == 0
 }
 
+test "whatever a crash leaves of the saved text, the tray comes back as it was last saved" {
+  set_time_limit(120s)
+  tab = open_page()
+  choose_tray(tab, "Crowded house")
+  wait(2s)
+  earlier = tab.stored(:local, "tray") else panic("the new tray has been saved")
+  wait(1500ms)
+  reached = tab.texts(css("#age, #fine, .roster strong"))
+  reopened = reopen_with_texts_lost(tab, each(none, some(earlier), some(earlier[..999])))
+  expect reopened.texts(css("#age, #fine, .roster strong")) == reached
+}
+
 test "a tray that's only being watched is saved every thirty seconds too" {
   set_time_limit(120s)
   tab = open_page()
