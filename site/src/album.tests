@@ -70,7 +70,10 @@ test "a larva that flies again, because a crash lost the last save, leaves no se
   for _ in 0..2 {
     tab = open_with_larvae([about_to_emerge(0, "Moss")])
     wait(2s)
-    expect tab.is_visible("0 of 12") and count_drawings(tab) == 1
+    expect tab.is_visible("Moss has flown.") and count_drawings(tab) == 1
+    tab.hide()
+    wait(1s)
+    tab.store_file("spare tray", none)
     tab.close()
   }
 }

@@ -35,14 +35,20 @@ fn saved_tray() -> Tray? {
   snapshot.restore(new_seed())
 }
 
-// Takes up the saved tray, if another tab has got further with it than this one.
-fn catch_up() {
-  :tray(saved) = shelf.read() else return
+fn take_up_if_further(saved: Snapshot) {
   if saved.progress() <= @tray.progress() { return }
   @tray = saved.restore(new_seed())
   @saved_progress = @tray.progress()
   @is_save_refused = false
   @journal = []
+}
+
+task recover_from_crash {
+  if await shelf.read_spare() is some(spare) { take_up_if_further(spare) }
+}
+
+fn catch_up() {
+  if shelf.read() is :tray(saved) { take_up_if_further(saved) }
 }
 
 live other_tabs = storage.watch(shelf.storage_key, on.outside_change: catch_up())

@@ -4,6 +4,7 @@ import json
 import ./life/snapshot { Snapshot }
 
 pub const storage_key = "tray"
+const spare_key = "spare tray"
 
 pub type Found = tray(Snapshot) | nothing | unreadable(Text)
 
@@ -46,4 +47,21 @@ action set_aside(text: Text) {
   _ = await Storage.set_file("{storage_key}.unread", File([text], "tray.json"))
 }
 
-fn write(snapshot: Snapshot) -> Bool { Storage.set(:local, storage_key, json.encode(snapshot)) }
+fn write(snapshot: Snapshot) -> Bool {
+  text = json.encode(snapshot)
+  write_spare(text)
+  Storage.set(:local, storage_key, text)
+}
+
+// A browser that's killed can lose minutes of texts, and a page that's closing can't wait for a
+// file. So the tray is kept as both.
+action write_spare(text: Text) {
+  overlap if running
+
+  _ = await Storage.set_file(spare_key, File([text], "tray.json"))
+}
+
+pub fn read_spare() -> Snapshot? {
+  :found(file) = await Storage.get_file(spare_key) else return none
+  json.try_decode<Snapshot>(try await Files.read_text(file))
+}
