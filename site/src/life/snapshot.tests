@@ -1,5 +1,6 @@
 import ../sand/grid
-import ../sand/spout { Flow }
+import ../sand/spout { Flow, Spout }
+import ../sand/vector { Vector }
 import ./setup { Setup }
 
 test "a tray comes back with every grain and animal as it was" {
@@ -23,6 +24,34 @@ test "sand that has been poured to the brim, scooped and brushed comes back in t
 
     expect Snapshot.of_tray(tray).restore(0).sand.bed.columns == tray.sand.bed.columns
   }
+}
+
+// These are the walls, the corners, the middle and the places halfway between.
+data Place { across: Quarters, down: Quarters }
+type Quarters = Int where 0 <= it <= 4
+
+fn Place.point(self) -> Vector { Vector { x: F64(48 * @across), y: F64(32 * @down) } }
+
+type Deed = sweep(Spout, Flow, Place, Place) | larva(Place) | door(Place) | watch(u8)
+type Deeds = List<Deed> where it.size <= 12
+
+test "whatever the keeper does, the save can be read, and has every grain where it lay" (
+  deeds: Deeds,
+) {
+  set_time_limit(120s)
+  var tray = Setup.level.make(1)
+  for deed in deeds {
+    match deed {
+      :sweep(spout, flow, from, to) => tray.sweep(spout, flow, from.point(), to.point())
+      :larva(place) => _ = tray.add_larva(place.point())
+      :door(place) => _ = tray.colony.toggle_door(place.point())
+      :watch(ticks) => for _ in 0..Int(ticks) { tray.tick() }
+    }
+  }
+
+  restored = json.decode<Snapshot>(json.encode(Snapshot.of_tray(tray))).restore(0)
+  expect restored.sand.bed.columns == tray.sand.bed.columns and restored.sand.air == tray.sand.air
+  expect restored.larvae == tray.larvae and restored.colony == tray.colony
 }
 
 test "a larva reads back after each event of its life, from its first pit to its cocoon" {
