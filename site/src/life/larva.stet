@@ -237,11 +237,19 @@ fn Larva.would_settle_for(self, pit: Pit, ticks: Int, around: Surroundings) -> B
   seconds >= 26 or (seconds >= 13 and around.nearest_ant(pit.center, 12.0) is not none)
 }
 
-// Its memory stands still while it digs, since it can't catch anything then.
+// Its memory stands still while it digs, since it can't catch anything then. Work that's left when
+// its time is up counts as repairs, or falling sand could keep it digging for ever.
 fn Larva.dig(edit self, take spiral: Spiral, edit sand: Sand, edit rng: Rng) -> News? {
   spiral.dig(edit sand, edit rng)
   @move_to(spiral.position(), spiral.facing())
-  @stage = if spiral.is_finished(sand) { :waiting(spiral.pit) } else { :digging(spiral) }
+  @stage = if spiral.is_finished(sand) {
+    :waiting(spiral.pit)
+  } else if spiral.is_out_of_time() {
+    :repairing(spiral.pit)
+  } else {
+    :digging(spiral)
+  }
+
   none
 }
 

@@ -2,6 +2,7 @@ import random
 import ../sand/grains { Grains }
 import ../sand/grid
 import ../sand/landscape
+import ../sand/spout { Spout }
 import ./pit { scatter }
 
 // One larva with a tray to itself.
@@ -110,4 +111,82 @@ test "the forty seconds after a meal take in eating and repairs, but not the dig
   expect has_repaired and it.larva.stage is :waiting(_)
   it.tick()
   expect it.news.last() == :left(:hunger) and it.news.has(:molted) == (meals == 2)
+}
+
+fn Alone.await_spiral(edit self) {
+  while @larva.stage is not :digging(_) { @tick() }
+}
+
+// One tick with a cup of fine sand held over the middle of its pit.
+fn Alone.drench(edit self) {
+  pit = @larva.pit() else panic("it has a pit")
+  Spout.cup.sweep(:fine, pit.center, pit.center, edit @sand)
+  @tick()
+}
+
+// Pours on a digger until five seconds after it reaches the middle. It remembers none of that.
+fn Alone.drench_whole_dig(edit self) {
+  memory = copy @larva.memory
+  pit = @larva.pit() else panic("it has a pit")
+  @drench()
+  while @larva.position != pit.center { @drench() }
+  for _ in 0..150 {
+    expect @larva.stage is :digging(_)
+    @drench()
+  }
+
+  expect @larva.stage == :repairing(pit) and @larva.memory == memory
+}
+
+test "sand that's poured on a digger is repair work five seconds after it reaches the middle" {
+  var it = Alone { ..set_down(1100), rng: random.new(each(0..8)) }
+  it.await_spiral()
+  began = it.larva.age
+  it.drench_whole_dig()
+  expect it.larva.memory.repairs_percent() == 0
+  while it.larva.memory.repairs_percent() < 100 {
+    it.drench()
+    expect it.larva.age - began < 40 * ticks_per_second
+  }
+
+  it.drench()
+  expect it.news == [:settled, :left(:repairs)]
+}
+
+test "sand that's poured on a larva that's widening its pit drives it out within a minute" {
+  var it = Alone { ..set_down(1100), rng: random.new(each(0..8)) }
+  for _ in 0..2 {
+    it.await_trap()
+    expect it.larva.try_catch(it.larva.position)
+  }
+
+  it.await_spiral()
+  began = it.larva.age
+  it.drench_whole_dig()
+  while it.larva.pit() is not none {
+    it.drench()
+    expect it.larva.age - began < 60 * ticks_per_second
+  }
+
+  expect it.news == [:settled, :molted, :left(:repairs)] and it.larva.meals == 2
+}
+
+test "a larva that has run out of time to dig can catch an ant" {
+  var it = set_down(1100)
+  it.await_spiral()
+  it.drench_whole_dig()
+  expect it.larva.try_catch(it.larva.position)
+}
+
+test "left alone on fine or coarse sand, it finishes each pit and leaves it forty seconds later" {
+  grains = each(Grains { fine: 1100 }, Grains { coarse: 1100 })
+  var it = Alone { ..set_down(0), sand: landscape.lay(_ => grains), rng: random.new(each(0..3)) }
+  while it.larva.age < 300 * ticks_per_second {
+    it.await_trap()
+    expect it.larva.stage is :waiting(_)
+    it.pass(40)
+    expect it.news.last() == :settled
+    it.tick()
+    expect it.news.last() == :left(:hunger)
+  }
 }

@@ -5,17 +5,18 @@ import random { Rng }
 import ../sand/column { fine_repose }
 import ../sand/sand { Sand }
 import ../sand/vector { Vector }
-import ./pace { tick_seconds }
+import ./pace { tick_seconds, ticks_per_second }
 import ./pit { Pit, scatter }
 
 const laps = 4.0
 const cells_per_second = 11.0
 const climbing_ticks = 60
+const finishing_ticks = 5 * ticks_per_second
 const ticks_per_flick = 5
 const clods_per_flick = 30
 
 // `turn` is 1 for clockwise or -1 for the other way, and `level` is the ground's height at the
-// start.
+// start. `ticks_in_middle` is how long it has gone on digging since it got there.
 pub type Spiral {
   pub readonly pit: Pit,
   pub readonly radius: F64,
@@ -24,6 +25,7 @@ pub type Spiral {
   level: F64,
   ticks: Int = 0,
   is_climbing: Bool = false,
+  pub readonly ticks_in_middle: Int = 0,
 }
 
 pub Spiral is Json
@@ -46,14 +48,17 @@ pub fn Spiral.facing(self) -> F64 {
   @angle - @turn * (1.0 + outward) * tau / 4.0
 }
 
-pub fn Spiral.is_finished(self, sand: Sand) -> Bool {
-  not @is_climbing and @radius == 0.0 and @pit.is_finished(sand)
-}
+pub fn Spiral.is_in_middle(self) -> Bool { not @is_climbing and @radius == 0.0 }
+
+pub fn Spiral.is_finished(self, sand: Sand) -> Bool { @is_in_middle() and @pit.is_finished(sand) }
+
+pub fn Spiral.is_out_of_time(self) -> Bool { @ticks_in_middle >= finishing_ticks }
 
 pub fn Spiral.dig(edit self, edit sand: Sand, edit rng: Rng) {
   claim sand.stock == old sand.stock
 
   @ticks += 1
+  if @is_in_middle() { @ticks_in_middle += 1 }
   if @is_climbing { return @climb() }
   if @ticks % ticks_per_flick == 0 { @flick(edit sand, edit rng) }
 
