@@ -68,7 +68,10 @@ pub view Guide() {
           </p>
           <h3>"Keys"</h3>
           <shortcuts.Sheet commands={commands}/>
-          <p>"On the tray, the arrow keys aim, and Enter uses the tool."</p>
+          <p>
+            "On the tray, the arrow keys aim, and Enter uses the tool. An arrow key moves the aim "
+            "four cells, or one cell with Shift held."
+          </p>
         </section>
       </div>
     </dialog.Dialog>

@@ -18,6 +18,7 @@ test "the guide opens by its button or its key, and closes" {
   tab = open_page()
   if each(true, false) { tab.click("Guide") } else { tab.press("?") }
   expect tab.is_visible("Keeping antlions")
+  expect tab.has_text(css(".guide"), "four cells, or one cell with Shift held")
   tab.click("Close")
   expect not tab.is_visible("Keeping antlions")
 }

@@ -1,5 +1,9 @@
+import json
 import test_tabs { wait }
-import ./visit { canvas, click_at, color_at, figure, hold_at, open_page, pixels, point_at }
+import ./life/snapshot { Snapshot }
+import ./visit {
+  canvas, choose_tray, click_at, color_at, figure, hold_at, open_page, pixels, point_at,
+}
 
 with test_tabs
 
@@ -139,4 +143,22 @@ test "the arrow keys aim, and Enter uses the tool" {
   tab.focus("Scoop")
   wait(100ms)
   expect figure(tab, "doors") == 3 and color_at(tab, 88, -1).r < 40
+}
+
+test "with Shift held, an arrow key moves the aim one cell and not four" {
+  set_time_limit(120s)
+  (first, second, x, y) = each(
+    ("right", "shift+left", 99.0, 64.0),
+    ("left", "shift+right", 93.0, 64.0),
+    ("down", "shift+up", 96.0, 67.0),
+    ("up", "shift+down", 96.0, 61.0),
+  )
+  tab = open_page()
+  choose_tray(tab, "Bare tray")
+  tab.click("Pause")
+  tab.focus(canvas())
+  for key in [first, second, "enter"] { tab.press(key) }
+  tab.hide()
+  saved = json.decode<Snapshot>(tab.stored(:local, "tray") else "")
+  expect saved.larvae.map(larva => larva.position) == [Vector { x, y }]
 }

@@ -61,11 +61,12 @@ fn place_of(event: PointerEvent) -> Vector {
 
 fn press_key(event: KeyEvent) {
   aim = hand.aim else grid.middle
+  cells = if event.shift { 1.0 } else { cells_per_arrow_press }
   match event.key {
-    "ArrowLeft" => hand.move(:key, aim - Vector { x: cells_per_arrow_press })
-    "ArrowRight" => hand.move(:key, aim + Vector { x: cells_per_arrow_press })
-    "ArrowUp" => hand.move(:key, aim - Vector { y: cells_per_arrow_press })
-    "ArrowDown" => hand.move(:key, aim + Vector { y: cells_per_arrow_press })
+    "ArrowLeft" => hand.move(:key, aim - Vector { x: cells })
+    "ArrowRight" => hand.move(:key, aim + Vector { x: cells })
+    "ArrowUp" => hand.move(:key, aim - Vector { y: cells })
+    "ArrowDown" => hand.move(:key, aim + Vector { y: cells })
     "Enter" | " " => if not event.repeat { hand.press(:key, aim) }
     else => return
   }
