@@ -17,8 +17,8 @@ claim never uses Sand.pour except [hand.work, landscape.lay]
 claim never uses Sand.scoop except [hand.work]
 
 // There's no other way to replace the saved tray. Files, such as the drawings, are kept apart from
-// it.
-claim never uses Storage.set except [shelf.save, Storage.set_file]
+// it, and the clock writes only under its own key.
+claim never uses Storage.set except [shelf.save, Storage.set_file, clock.remember]
 
 view Page() {
   <main class="desk dark" on.keydown={press_shortcut(event)}>
