@@ -71,7 +71,7 @@ pub view Album() {
     if @newest_first.is_empty() and not @saved.is_loading {
       <p class="muted">
         "When a larva has eaten six ants, it spins a cocoon and comes out with wings. "
-        "A drawing of everywhere that it went is kept here."
+        "A drawing of its travels is kept here."
       </p>
     }
     <ul tabindex="-1">
@@ -103,14 +103,12 @@ view Plate(id: Text, keepsake: Keepsake) {
       width="1600"
       height="1200"
       role="img"
-      aria-label="{keepsake.name}: {keepsake.summary()}"
+      aria-label={keepsake.description()}
       on.mount={paint_plate(element, keepsake)}
     ></canvas>
     <div class="story">
       <h2>{keepsake.name}</h2>
-      <p class="muted">
-        "The ink is blue where it was set down, and rust where it flew. These were its pits."
-      </p>
+      <p class="muted">{keepsake.legend()}</p>
       <ol>
         for i, stay in keepsake.stays key i { <li>{stay.story()}</li> }
       </ol>

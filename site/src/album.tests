@@ -8,9 +8,13 @@ import ./visit { choose_tray, open_page }
 with test_tabs
 
 fn open_with(names: [Str]) -> BrowserTab {
+  open_with_keepsakes(List.filled_by(names.size, day => sample(names[day], day)))
+}
+
+fn open_with_keepsakes(keepsakes: [Keepsake]) -> BrowserTab {
   tab = open_page()
-  for day, name in names {
-    tab.store_file("keepsakes/{name}", json.encode(sample(name, day)).bytes)
+  for keepsake in keepsakes {
+    tab.store_file("keepsakes/{keepsake.name}", json.encode(keepsake).bytes)
   }
 
   tab.reload()
@@ -158,6 +162,35 @@ test "a drawing shows the path, from blue ink, and tells of each pit" {
   expect on_path.r < 60 and on_path.b > on_path.r
   expect tab.color_at(plate, 108.8 * unit, 70.0 * unit).b > 190
   expect tab.color_at(plate, 280.0 * unit, 200.0 * unit).b < 180
+}
+
+// Whether there's ink anywhere along a short line, which goes right from a point of the plate.
+fn has_ink(tab: BrowserTab, x: F64, y: F64, length: Int) -> Bool {
+  unit = tab.bounding_box(css("#plate")).width / 400.0
+  List
+    .filled_by(4 * length, i => x + F64(i) / 4.0)
+    .any(across => tab.color_at(css("#plate"), across * unit, y * unit).r < 150)
+}
+
+test "a drawing whose path was cut says so, and doesn't mark where the larva was set down" {
+  set_time_limit(120s)
+  is_path_cut = each(false, true)
+  tab = open_with_keepsakes([Keepsake { ..sample("Moss", 0), is_path_cut }])
+  tab.click("The travels of Moss")
+  caption = "Moss: 2 pits and 148 cm of trail in 3 min 5 s"
+  (caveat, beginning) = if is_path_cut {
+    (". Only its latest travels are drawn", "its latest travels begin")
+  } else {
+    ("", "it was set down")
+  }
+
+  expect tab.name_of(css("#plate")) == caption + caveat
+  expect tab.texts(css(".story p"))
+    == ["The ink is blue where {beginning}, and rust where it flew. These were its pits."]
+
+  // The caveat is on the canvas, which is what's downloaded. The path begins at (62.4, 55.7).
+  expect has_ink(tab, 195.0, 284.5, 10) == is_path_cut
+  expect has_ink(tab, 62.0, 54.7, 1) == not is_path_cut
 }
 
 test "the newest drawing comes first, twelve at a time" {

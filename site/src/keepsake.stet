@@ -16,6 +16,7 @@ Ending is Json
 pub data Stay { center: Dot, radius: u16, meals: u8, ending: Ending }
 Stay is Json
 
+// A path that's cut has lost its oldest part.
 pub data Keepsake {
   name: Text,
   emerged_at: Moment,
@@ -23,6 +24,7 @@ pub data Keepsake {
   centimeters: u32,
   path: List<Dot>,
   stays: List<Stay>,
+  is_path_cut: Bool = false,
 }
 
 pub Keepsake is Json
@@ -40,6 +42,7 @@ pub fn Keepsake.of_larva(larva: Larva, emerged_at: Moment) -> Keepsake {
       meals: u8(home.meals),
       ending: ending(home.left_for),
     }),
+    is_path_cut: larva.travels.start() is none,
   }
 }
 
@@ -57,6 +60,22 @@ pub fn Keepsake.summary(self) -> Text {
   pits = @stays.size.with_noun("pit", "pits")
   seconds = Int(@lifetime_ticks) / ticks_per_second
   "{pits} and {@centimeters} cm of trail in {seconds / 60} min {seconds % 60} s"
+}
+
+// What the drawing says of itself, if it doesn't show the whole life.
+pub fn Keepsake.caveat(self) -> Text? {
+  if @is_path_cut { "Only its latest travels are drawn" } else { none }
+}
+
+// What a screen reader says in place of the drawing.
+pub fn Keepsake.description(self) -> Text {
+  caption = "{@name}: {@summary()}"
+  if @caveat() is some(caveat) { "{caption}. {caveat}" } else { caption }
+}
+
+pub fn Keepsake.legend(self) -> Text {
+  beginning = if @is_path_cut { "its latest travels begin" } else { "it was set down" }
+  "The ink is blue where {beginning}, and rust where it flew. These were its pits."
 }
 
 pub fn Stay.story(self) -> Text {

@@ -1,5 +1,11 @@
-import test_tabs { BrowserTab, becomes_true, css, wait }
-import ./visit { click_at, color_at, hold_at, open_page }
+import json
+import test_tabs { BrowserTab, becomes_true, css, open_blank_tab, wait }
+import ./life/setup { Setup }
+import ./life/snapshot { Snapshot }
+import ./life/travels { Travels }
+import ./samples { with_travels }
+import ./sand/vector { Vector }
+import ./visit { canvas, click_at, color_at, hold_at, open_page, pixels }
 
 with test_tabs
 
@@ -75,4 +81,29 @@ test "following a larva draws its trail in red from where it was set down" {
   tab.click("Follow Grit")
   wait(100ms)
   expect color_at(tab, 146, 56).g > 90
+}
+
+test "a trail that has lost its oldest part has no mark for where the larva was set down" {
+  set_time_limit(120s)
+  steps = each(7999, 8000)
+  (here, there) = (Vector { x: 40.0, y: 30.0 }, Vector { x: 140.0, y: 30.0 })
+
+  // It paces between two places, and what's left of its trail begins at the first of them.
+  var travels = Travels(here)
+  for step in 1..=steps {
+    travels.note_step(here, if step % 2 == 1 { there } else { here })
+  }
+
+  expect travels.path[0] == here
+  larva = with_travels(Larva(0, "Moss", Vector { x: 90.0, y: 100.0 }, 0.0), travels)
+  saved = Snapshot { ..Snapshot.of_tray(Setup.level.make(1)), larvae: [larva] }
+
+  tab = open_blank_tab()
+  tab.store(:local, "clock", `{"is_paused":true}`)
+  tab.store(:local, "tray", json.encode(saved))
+  tab.visit("/")
+  tab.click("Follow Moss")
+  wait(100ms)
+  beside = tab.color_at(canvas(), pixels(tab, 40), pixels(tab, 30) - 0.5 * pixels(tab, -3))
+  expect (beside.g < 120) == (steps == 7999)
 }

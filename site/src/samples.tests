@@ -1,8 +1,10 @@
 // A keepsake for tests, with numbers that are easy to work with, and a larva that's ready to fly.
+import json
 import random
 import ./keepsake { Dot, Keepsake, Stay }
 import ./life/larva { Larva, cocoon_ticks }
 import ./life/site { Surroundings }
+import ./life/travels { Travels }
 import ./sand/grid
 import ./sand/landscape
 
@@ -36,4 +38,9 @@ pub fn about_to_emerge(id: Int, name: Str) -> Larva {
   }
 
   larva
+}
+
+// The same larva with another past. Its fields are private, so this goes by way of its JSON.
+pub fn with_travels(larva: Larva, travels: Travels) -> Larva {
+  json.decode<Larva>(json.encode(larva).replace(json.encode(larva.travels), json.encode(travels)))
 }

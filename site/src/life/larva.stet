@@ -207,7 +207,7 @@ fn Larva.roam(
   edit sand: Sand,
   edit rng: Rng,
 ) -> News? {
-  lure = if @is_newcomer() { some(@travels.start()) } else { around.nearest_ant(@position, 45.0) }
+  lure = if @is_newcomer() { @travels.start() } else { around.nearest_ant(@position, 45.0) }
   doodle.advance(around.pits, lure, edit rng)
   doodle.plow(edit sand, edit rng)
   @move_to(doodle.position, doodle.heading + pi)
@@ -230,8 +230,8 @@ fn Larva.is_newcomer(self) -> Bool { @travels.homes.is_empty() and @age < 12 * t
 // out for a place where it can feel footsteps.
 fn Larva.would_settle_for(self, pit: Pit, ticks: Int, around: Surroundings) -> Bool {
   seconds = ticks / ticks_per_second
-  if @is_newcomer() {
-    return seconds >= 2 and pit.center.distance_to(@travels.start()) < F64(2 + seconds)
+  if @is_newcomer() and @travels.start() is some(start) {
+    return seconds >= 2 and pit.center.distance_to(start) < F64(2 + seconds)
   }
 
   seconds >= 26 or (seconds >= 13 and around.nearest_ant(pit.center, 12.0) is not none)

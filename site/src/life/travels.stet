@@ -5,10 +5,16 @@ import ./memory { Grievance }
 import ./pit { Pit }
 
 pub const most_points = 4000
+const points_dropped_at_once = 1000
+const coarsest_spacing = 3.6
 
 // `left_for` is none for a pit that its owner hasn't given up.
 pub data Home { pit: Pit, meals: Int = 0, left_for: Grievance? = none }
 pub Home is Json
+
+// What's known of the early travels that are no longer kept.
+pub data Dropped { points: Int = 0 }
+pub Dropped is Json
 
 // A point is kept each time that the larva has gone `spacing` cells. `distance` is in cells too.
 pub type Travels {
@@ -16,6 +22,7 @@ pub type Travels {
   pub readonly homes: List<Home> = [],
   pub readonly distance: F64 = 0.0,
   pub readonly spacing: F64 = 0.9,
+  pub readonly dropped: Dropped = Dropped {},
 }
   claim 1 <= @path.size <= most_points
 
@@ -23,20 +30,37 @@ pub Travels is Json
 
 pub fn Travels.new(start: Vector) -> Travels { Travels { path: [start] } }
 
-pub fn Travels.start(self) -> Vector { @path[0] }
+// Where the larva was set down, or none if that part of the path has been dropped.
+pub fn Travels.start(self) -> Vector? {
+  if @dropped.points == 0 { @path[0] } else { none }
+}
 
 pub fn Travels.note_step(edit self, from: Vector, to: Vector) {
   @distance += from.distance_to(to)
   if @path[@path.size - 1].distance_to(to) < @spacing { return }
 
-  // A larva that's never fed roams for ever, so a long path gets coarser and keeps its whole shape.
+  // A larva that's never fed roams for ever, so a long path gets coarser. When any coarser would
+  // lose its loops, it loses its oldest part instead.
   if @path.size == most_points {
-    path = @path
-    @path = List.filled_by(most_points / 2, i => path[2 * i])
-    @spacing *= 2.0
+    if @spacing < coarsest_spacing { @thin() } else { @drop_oldest_points() }
   }
 
   @path.push(to)
+}
+
+fn Travels.thin(edit self) {
+  require @path.size == most_points
+
+  path = @path
+  @path = List.filled_by(most_points / 2, i => path[2 * i])
+  @spacing *= 2.0
+}
+
+fn Travels.drop_oldest_points(edit self) {
+  require @path.size == most_points
+
+  @path.remove_range(0, points_dropped_at_once)
+  @dropped.points += points_dropped_at_once
 }
 
 pub fn Travels.move_in(edit self, pit: Pit) { @homes.push(Home { pit }) }

@@ -37,5 +37,5 @@ pub fn paint_name(pen: Pen, larva: Larva, is_followed: Bool) {
 pub fn paint_trail(pen: Pen, larva: Larva) {
   follow(pen, larva.travels.path)
   stroke(pen, 0.28, red_ink)
-  stroke_circle(pen, larva.travels.start(), 0.4, 0.8, red_ink)
+  if larva.travels.start() is some(start) { stroke_circle(pen, start, 0.4, 0.8, red_ink) }
 }

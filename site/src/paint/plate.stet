@@ -30,7 +30,7 @@ pub fn paint_plate(canvas: HTMLCanvasElement, keepsake: Keepsake) {
   (center, scale) = framing(keepsake)
   posed(pen, drawing_center - center * scale, 0.0, scale, () => {
     for stay in keepsake.stays { paint_wash(pen, stay) }
-    paint_path(pen, keepsake.path.map(dot => dot.point()), 0.75 / scale)
+    paint_path(pen, keepsake, 0.75 / scale)
     for i, stay in keepsake.stays { paint_notes(pen, stay, i + 1, scale) }
   })
 }
@@ -74,6 +74,11 @@ fn paint_caption(pen: Pen, keepsake: Keepsake) {
   pen.fill_text("The travels of {keepsake.name}", 200, 263)
   pen.font = "8.5px {serif}"
   pen.fill_text("{keepsake.summary()} · {locale.moment_date(keepsake.emerged_at)}", 200, 277)
+  if keepsake.caveat() is some(caveat) {
+    pen.font = "italic 7px {serif}"
+    pen.fill_text(caveat, 200, 286)
+  }
+
   posed(pen, Vector { x: 358.0, y: 258.0 }, -2.1, 2.3, () => paint_adult(pen, 1.0, 0.0))
 }
 
@@ -84,7 +89,8 @@ fn paint_wash(pen: Pen, stay: Stay) {
 }
 
 // The ink turns from blue-black to rust as the larva grows older.
-fn paint_path(pen: Pen, path: [Vector], weight: F64) {
+fn paint_path(pen: Pen, keepsake: Keepsake, weight: F64) {
+  path = keepsake.path.map(dot => dot.point())
   piece = 12
   for from in 0..path.size by piece {
     age = F64(from) / F64(path.size)
@@ -92,7 +98,7 @@ fn paint_path(pen: Pen, path: [Vector], weight: F64) {
     stroke(pen, weight, "rgb({30.0 + 140.0 * age} {52.0 + 4.0 * age} {84.0 - 62.0 * age})")
   }
 
-  if path.first() is some(start) {
+  if not keepsake.is_path_cut and path.first() is some(start) {
     stroke_circle(pen, start, weight, 2.0 * weight, "rgb(30 52 84)")
   }
 }
