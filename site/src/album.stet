@@ -109,7 +109,8 @@ view Plate(id: Text, keepsake: Keepsake) {
     <div class="story">
       <h2>{keepsake.name}</h2>
       <p class="muted">{keepsake.legend()}</p>
-      <ol>
+      if keepsake.earlier_story() is some(story) { <p>{story}</p> }
+      <ol start={keepsake.first_number()}>
         for i, stay in keepsake.stays key i { <li>{stay.story()}</li> }
       </ol>
       <button class="primary" on.click={await download(keepsake.name)}>

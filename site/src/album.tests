@@ -2,7 +2,9 @@ import json
 import test_tabs { BrowserTab, becomes_true, css, open_blank_tab, wait }
 import ./life/setup { Setup }
 import ./life/snapshot { Snapshot }
-import ./samples { about_to_emerge, sample }
+import ./life/travels { Travels }
+import ./samples { about_to_emerge, dig, sample, walk, with_travels }
+import ./sand/vector { Vector }
 import ./visit { choose_tray, open_page }
 
 with test_tabs
@@ -191,6 +193,37 @@ test "a drawing whose path was cut says so, and doesn't mark where the larva was
   // The caveat is on the canvas, which is what's downloaded. The path begins at (62.4, 55.7).
   expect has_ink(tab, 195.0, 284.5, 10) == is_path_cut
   expect has_ink(tab, 62.0, 54.7, 1) == not is_path_cut
+}
+
+test "a larva whose first 70 pits were dropped has all 130 in its caption, and their true numbers" {
+  set_time_limit(120s)
+  var travels = Travels(Vector {})
+  for number in 1..=70 {
+    dig(edit travels, 10, meals: if number is 3 | 70 { 1 } else { 0 })
+  }
+
+  walk(edit travels, 7300)
+  for _ in 71..=130 { dig(edit travels, 10) }
+  tab = open_with_larvae([with_travels(about_to_emerge(0, "Moss"), travels)])
+  wait(2s)
+  tab.reload()
+  wait(500ms)
+  tab.click("The travels of Moss")
+  description = tab.name_of(css("#plate"))
+  expect description.starts_with("Moss: 130 pits and 6880 cm of trail in ")
+  expect description.ends_with(". Only its latest travels are drawn")
+  expect tab.texts(css(".story p")).last() == "70 earlier pits caught 2 ants."
+  expect tab.attribute(css(".story ol"), "start") == "71" and tab.count(css(".story li")) == 60
+}
+
+test "the drawing numbers a pit as its list does" {
+  set_time_limit(120s)
+  earlier_pits: u32 = each(0, 1110)
+  tab = open_with_keepsakes([Keepsake { ..sample("Moss", 0), earlier_pits }])
+  tab.click("The travels of Moss")
+
+  // The first pit's number is centered on (178.5, 29), so only a long one reaches this far.
+  expect has_ink(tab, 183.0, 26.0, 6) == (earlier_pits == 1110)
 }
 
 test "the newest drawing comes first, twelve at a time" {

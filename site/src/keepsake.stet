@@ -16,7 +16,7 @@ Ending is Json
 pub data Stay { center: Dot, radius: u16, meals: u8, ending: Ending }
 Stay is Json
 
-// A path that's cut has lost its oldest part.
+// A path that's cut has lost its oldest part. The earlier pits came before those in `stays`.
 pub data Keepsake {
   name: Text,
   emerged_at: Moment,
@@ -25,6 +25,8 @@ pub data Keepsake {
   path: List<Dot>,
   stays: List<Stay>,
   is_path_cut: Bool = false,
+  earlier_pits: u32 = 0,
+  earlier_meals: u8 = 0,
 }
 
 pub Keepsake is Json
@@ -43,6 +45,8 @@ pub fn Keepsake.of_larva(larva: Larva, emerged_at: Moment) -> Keepsake {
       ending: ending(home.left_for),
     }),
     is_path_cut: larva.travels.start() is none,
+    earlier_pits: u32(larva.travels.dropped.pits),
+    earlier_meals: u8(larva.travels.dropped.meals),
   }
 }
 
@@ -56,15 +60,20 @@ table ending(left_for: Grievance?) -> Ending {
   none           => :cocoon
 }
 
+pub fn Keepsake.pit_count(self) -> Int { Int(@earlier_pits) + @stays.size }
+
+// The number of the first pit that's drawn.
+pub fn Keepsake.first_number(self) -> Int { Int(@earlier_pits) + 1 }
+
 pub fn Keepsake.summary(self) -> Text {
-  pits = @stays.size.with_noun("pit", "pits")
+  pits = @pit_count().with_noun("pit", "pits")
   seconds = Int(@lifetime_ticks) / ticks_per_second
   "{pits} and {@centimeters} cm of trail in {seconds / 60} min {seconds % 60} s"
 }
 
 // What the drawing says of itself, if it doesn't show the whole life.
 pub fn Keepsake.caveat(self) -> Text? {
-  if @is_path_cut { "Only its latest travels are drawn" } else { none }
+  if @is_path_cut or @earlier_pits > 0 { "Only its latest travels are drawn" } else { none }
 }
 
 // What a screen reader says in place of the drawing.
@@ -75,11 +84,22 @@ pub fn Keepsake.description(self) -> Text {
 
 pub fn Keepsake.legend(self) -> Text {
   beginning = if @is_path_cut { "its latest travels begin" } else { "it was set down" }
-  "The ink is blue where {beginning}, and rust where it flew. These were its pits."
+  pits = if @earlier_pits > 0 { "latest pits" } else { "pits" }
+  "The ink is blue where {beginning}, and rust where it flew. These were its {pits}."
+}
+
+pub fn Keepsake.earlier_story(self) -> Text? {
+  if @earlier_pits == 0 { return none }
+  pits = Int(@earlier_pits).with_noun("earlier pit", "earlier pits")
+  "{pits} caught {ants(@earlier_meals)}."
+}
+
+fn ants(meals: u8) -> Text {
+  if meals == 0 { "nothing" } else { Int(meals).with_noun("ant", "ants") }
 }
 
 pub fn Stay.story(self) -> Text {
-  catch_size = if @meals == 0 { "nothing" } else { Int(@meals).with_noun("ant", "ants") }
+  catch_size = ants(@meals)
   match @ending {
     :hunger => "Caught {catch_size}, and left hungry."
     :repairs => "Caught {catch_size}, and left tired of repairs."

@@ -33,3 +33,14 @@ test "a real life's keepsake has all of its path and meals, and reads back as it
     }
   }
 }
+
+test "a keepsake says what's left out, whether that's trail or pits" {
+  whole = sample("Moss", 0)
+  expect whole.caveat() is none and whole.earlier_story() is none and whole.first_number() == 1
+  expect Keepsake { ..whole, is_path_cut: true }.earlier_story() is none
+  short = Keepsake { ..whole, earlier_pits: 1 }
+  expect short.caveat() == "Only its latest travels are drawn"
+  expect short.earlier_story() == "1 earlier pit caught nothing."
+  expect short.legend()
+    == "The ink is blue where it was set down, and rust where it flew. These were its latest pits."
+}

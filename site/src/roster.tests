@@ -3,7 +3,7 @@ import test_tabs { BrowserTab, becomes_true, css, open_blank_tab, wait }
 import ./life/setup { Setup }
 import ./life/snapshot { Snapshot }
 import ./life/travels { Travels }
-import ./samples { with_travels }
+import ./samples { dig, walk, with_travels }
 import ./sand/vector { Vector }
 import ./visit { canvas, click_at, color_at, hold_at, open_page, pixels }
 
@@ -106,4 +106,13 @@ test "a trail that has lost its oldest part has no mark for where the larva was 
   wait(100ms)
   beside = tab.color_at(canvas(), pixels(tab, 40), pixels(tab, 30) - 0.5 * pixels(tab, -3))
   expect (beside.g < 120) == (steps == 7999)
+}
+
+test "a roaming larva still says why it left its last pit, once that pit has been dropped" {
+  var travels = Travels(Vector {})
+  dig(edit travels, 10)
+  walk(edit travels, 8000)
+  expect travels.homes.is_empty()
+  larva = with_travels(Larva(0, "Moss", Vector { x: 90.0, y: 100.0 }, 0.0), travels)
+  expect wording.activity(larva, Setup.level.make(1).sand) == "Moving, hungry"
 }

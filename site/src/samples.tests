@@ -3,10 +3,12 @@ import json
 import random
 import ./keepsake { Dot, Keepsake, Stay }
 import ./life/larva { Larva, cocoon_ticks }
+import ./life/pit { Pit }
 import ./life/site { Surroundings }
 import ./life/travels { Travels }
 import ./sand/grid
 import ./sand/landscape
+import ./sand/vector { Vector }
 
 // A larva that went right along the top, dug once in vain, and then fed well further down.
 pub fn sample(name: Str, day: Int) -> Keepsake {
@@ -43,4 +45,21 @@ pub fn about_to_emerge(id: Int, name: Str) -> Larva {
 // The same larva with another past. Its fields are private, so this goes by way of its JSON.
 pub fn with_travels(larva: Larva, travels: Travels) -> Larva {
   json.decode<Larva>(json.encode(larva).replace(json.encode(larva.travels), json.encode(travels)))
+}
+
+// Goes along the x axis, far enough for each step to be a point.
+pub fn walk(edit travels: Travels, steps: Int) {
+  for _ in 0..steps {
+    from = copy travels.path[travels.path.size - 1]
+    travels.note_step(from, from + Vector { x: 4.0 })
+  }
+}
+
+// Digs a pit in so many steps, eats in it, and leaves it hungry. Its center is where the steps end.
+pub fn dig(edit travels: Travels, steps: Int, meals: Int = 0) {
+  center = travels.path[travels.path.size - 1] + Vector { x: 4.0 * F64(steps) }
+  travels.move_in(Pit { center, radius: 9.5 })
+  walk(edit travels, steps)
+  for _ in 0..meals { travels.note_meal() }
+  travels.move_out(:hunger)
 }

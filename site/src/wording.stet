@@ -5,7 +5,7 @@ import ./sand/sand { Sand }
 pub fn activity(larva: Larva, sand: Sand) -> Str {
   match larva.stage {
     :roaming(_) if not larva.is_on_deep_sand(sand) => "Needs deeper sand"
-    :roaming(_) => match larva.travels.homes.last()?.left_for {
+    :roaming(_) => match larva.travels.last_grievance() {
       none => "Looking for a spot"
       some(:hunger) => "Moving, hungry"
       some(:repairs) => "Moving, sick of sand"

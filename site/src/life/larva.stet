@@ -224,7 +224,7 @@ fn Larva.roam(
   :settled
 }
 
-fn Larva.is_newcomer(self) -> Bool { @travels.homes.is_empty() and @age < 12 * ticks_per_second }
+fn Larva.is_newcomer(self) -> Bool { @travels.pit_count() == 0 and @age < 12 * ticks_per_second }
 
 // A newcomer tries to dig where it was set down. One that has been let down goes further, and holds
 // out for a place where it can feel footsteps.

@@ -8,12 +8,14 @@ pub const most_points = 4000
 const points_dropped_at_once = 1000
 const coarsest_spacing = 3.6
 
-// `left_for` is none for a pit that its owner hasn't given up.
-pub data Home { pit: Pit, meals: Int = 0, left_for: Grievance? = none }
+// `left_for` is none for a pit that its owner hasn't given up. `last_point` is the place in the
+// path where the trail that dug it ends.
+pub data Home { pit: Pit, meals: Int = 0, left_for: Grievance? = none, last_point: Int = 0 }
 pub Home is Json
 
-// What's known of the early travels that are no longer kept.
-pub data Dropped { points: Int = 0 }
+// What's known of the early travels that are no longer kept. `left_for` is why the last of
+// those pits was given up.
+pub data Dropped { points: Int = 0, pits: Int = 0, meals: Int = 0, left_for: Grievance? = none }
 pub Dropped is Json
 
 // A point is kept each time that the larva has gone `spacing` cells. `distance` is in cells too.
@@ -35,6 +37,14 @@ pub fn Travels.start(self) -> Vector? {
   if @dropped.points == 0 { @path[0] } else { none }
 }
 
+// This counts the pits that have been dropped too.
+pub fn Travels.pit_count(self) -> Int { @dropped.pits + @homes.size }
+
+// Why the larva gave up its latest pit, if it has.
+pub fn Travels.last_grievance(self) -> Grievance? {
+  if @homes.last() is some(home) { home.left_for } else { @dropped.left_for }
+}
+
 pub fn Travels.note_step(edit self, from: Vector, to: Vector) {
   @distance += from.distance_to(to)
   if @path[@path.size - 1].distance_to(to) < @spacing { return }
@@ -46,6 +56,10 @@ pub fn Travels.note_step(edit self, from: Vector, to: Vector) {
   }
 
   @path.push(to)
+
+  // In its pit, a larva moves only to dig.
+  last_point = @path.size - 1
+  @change_home((edit home) => if home.left_for is none { home.last_point = last_point })
 }
 
 fn Travels.thin(edit self) {
@@ -54,16 +68,33 @@ fn Travels.thin(edit self) {
   path = @path
   @path = List.filled_by(most_points / 2, i => path[2 * i])
   @spacing *= 2.0
+  for edit home in @homes { home.last_point /= 2 }
 }
 
 fn Travels.drop_oldest_points(edit self) {
   require @path.size == most_points
 
+  while @homes.first() is some(home) and home.last_point < points_dropped_at_once {
+    @drop_oldest_home()
+  }
+
   @path.remove_range(0, points_dropped_at_once)
   @dropped.points += points_dropped_at_once
+  for edit home in @homes { home.last_point -= points_dropped_at_once }
 }
 
-pub fn Travels.move_in(edit self, pit: Pit) { @homes.push(Home { pit }) }
+fn Travels.drop_oldest_home(edit self) {
+  require not @homes.is_empty()
+
+  home = @homes.remove(0)
+  @dropped.pits += 1
+  @dropped.meals += home.meals
+  @dropped.left_for = home.left_for
+}
+
+pub fn Travels.move_in(edit self, pit: Pit) {
+  @homes.push(Home { pit, last_point: @path.size - 1 })
+}
 
 pub fn Travels.widen(edit self, pit: Pit) { @change_home((edit home) => home.pit = pit) }
 pub fn Travels.note_meal(edit self) { @change_home((edit home) => home.meals += 1) }

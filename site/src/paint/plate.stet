@@ -31,7 +31,7 @@ pub fn paint_plate(canvas: HTMLCanvasElement, keepsake: Keepsake) {
   posed(pen, drawing_center - center * scale, 0.0, scale, () => {
     for stay in keepsake.stays { paint_wash(pen, stay) }
     paint_path(pen, keepsake, 0.75 / scale)
-    for i, stay in keepsake.stays { paint_notes(pen, stay, i + 1, scale) }
+    for i, stay in keepsake.stays { paint_notes(pen, stay, keepsake.first_number() + i, scale) }
   })
 }
 
