@@ -72,6 +72,12 @@ pub fn Larva.new(id: Int, name: Str, position: Vector, heading: F64, brood: Int 
 // This is the same in every saved copy of a larva, and tells it from all others.
 pub fn Larva.identity(self) -> Text { "{@brood}-{@id}" }
 
+pub fn Larva.up_to_date(self) -> Larva {
+  var travels = @travels
+  travels.bring_up_to_date()
+  Larva { ..self, travels }
+}
+
 // A larva grows through three sizes, which are numbered from 0 here.
 pub fn Larva.instar(self) -> Int { min(@meals / meals_per_instar, 2) }
 

@@ -72,5 +72,6 @@ pub fn Snapshot.restore(self, seed: Int) -> Tray {
     bed.add(cell, Grains { fine: layers.2, coarse: layers.3 })
   }
 
-  Tray.resume(Sand.of_parts(bed, @air), @colony, @larvae, @ticks, @edits, @next_id, seed)
+  larvae = @larvae.map(larva => larva.up_to_date())
+  Tray.resume(Sand.of_parts(bed, @air), @colony, larvae, @ticks, @edits, @next_id, seed)
 }

@@ -5,12 +5,19 @@ import ./memory { Grievance }
 import ./pit { Pit }
 
 pub const most_points = 4000
+const most_homes = 100
 const points_dropped_at_once = 1000
 const coarsest_spacing = 3.6
 
 // `left_for` is none for a pit that its owner hasn't given up. `last_point` is the place in the
-// path where the trail that dug it ends.
-pub data Home { pit: Pit, meals: Int = 0, left_for: Grievance? = none, last_point: Int = 0 }
+// path where the trail that dug it ends. An old save doesn't have that, so there it's past the end.
+pub data Home {
+  pit: Pit,
+  meals: Int = 0,
+  left_for: Grievance? = none,
+  last_point: Int = most_points,
+}
+
 pub Home is Json
 
 // What's known of the early travels that are no longer kept. `left_for` is why the last of
@@ -93,6 +100,7 @@ fn Travels.drop_oldest_home(edit self) {
 }
 
 pub fn Travels.move_in(edit self, pit: Pit) {
+  if @homes.size >= most_homes { @drop_oldest_home() }
   @homes.push(Home { pit, last_point: @path.size - 1 })
 }
 
@@ -105,6 +113,28 @@ pub fn Travels.move_out(edit self, reason: Grievance) {
 
 fn Travels.change_home(edit self, change: fn(edit Home)) {
   if not @homes.is_empty() { change(edit @homes[@homes.size - 1]) }
+}
+
+// Travels that were saved before any were dropped may have too many pits, or too wide a spacing.
+// They have no version of their own, so that a tab with the old page can still read the new save.
+pub fn Travels.bring_up_to_date(edit self) {
+  while @homes.size > most_homes { @drop_oldest_home() }
+
+  // Every spiral ends within two spacings of its center. So the point that's found is no earlier
+  // than the true one, and is later only if the larva passed that way again.
+  var end = @path.size - 1
+  for i in reverse 0..@homes.size {
+    home = copy @homes[i]
+    if home.last_point < @path.size { break }
+    if home.left_for is not none {
+      end = @path[..=end].find_last_where(it => it.distance_to(home.pit.center) < 2.0 * @spacing)
+        else end
+    }
+
+    @homes[i].last_point = end
+  }
+
+  if @spacing > coarsest_spacing { @spacing = coarsest_spacing }
 }
 
 // A cell is two millimeters wide.
@@ -147,5 +177,8 @@ test "meals and the reason for leaving go with the pit that they belong to" {
   travels.move_out(:hunger)
   travels.move_in(second)
   travels.note_meal()
-  expect travels.homes == [Home { pit: first, left_for: :hunger }, Home { pit: second, meals: 1 }]
+  expect travels.homes == [
+    Home { pit: first, left_for: :hunger, last_point: 0 },
+    Home { pit: second, meals: 1, last_point: 0 },
+  ]
 }

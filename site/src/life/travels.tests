@@ -2,6 +2,8 @@ import ../samples { dig, walk }
 import ../sand/grid
 import ./pace { ticks_per_second }
 import ./setup { Setup }
+import ./snapshot { Snapshot }
+import ./tray { Tray }
 
 test "a path is thinned twice, and after that loses its oldest thousand points" {
   var travels = Travels(Vector {})
@@ -71,9 +73,78 @@ test "the pits that are kept are the latest, and the rest are counted with their
     dig(edit travels, Int(move.digging), meals: meals)
     whole_life.push((travels.path[travels.path.size - 1].x, meals))
 
-    gone = whole_life.count(((x, _)) => x < travels.path[0].x)
+    gone = max(whole_life.count(((x, _)) => x < travels.path[0].x), whole_life.size - 100)
     expect travels.homes.map(home => (home.pit.center.x, home.meals)) == whole_life[gone..]
     expect travels.dropped.pits == gone
     expect travels.dropped.meals == whole_life[..gone].sum(((_, eaten)) => eaten)
+  }
+}
+
+test "only the latest hundred pits are kept, even while the whole trail is" {
+  var travels = Travels(Vector {})
+  for number in 1..=130 {
+    dig(edit travels, 1, meals: if number is 30 | 31 { 1 } else { 0 })
+    expect travels.homes.size == min(number, 100) and travels.pit_count() == number
+  }
+
+  expect travels.homes[0].pit.center.x == 4.0 * 31.0 and travels.start() == Vector {}
+  expect travels.dropped == Dropped { pits: 30, meals: 1, left_for: :hunger }
+}
+
+// Travels as they were saved before any were dropped.
+data OldHome is Json { pit: Pit, meals: Int = 0, left_for: Grievance? = none }
+data OldTravels is Json { path: List<Vector>, homes: List<OldHome>, distance: F64, spacing: F64 }
+
+// Saves a tray of one larva with these in place of its travels, and opens it again.
+fn reopen_with(tray: Tray, travels: OldTravels) -> Tray {
+  saved = json.encode(Snapshot.of_tray(tray))
+  current = json.encode(tray.larvae[0].travels)
+  expect saved.contains(current)
+  json.decode<Snapshot>(saved.replace(current, json.encode(travels))).restore(0)
+}
+
+test "an old save with 250 pits and a coarse trail keeps 100 pits, and goes on at 3.6 cells" {
+  var before = Setup.level.make(1)
+  before.add_larva(grid.middle)
+  while before.larvae[0].travels.last_grievance() is none { before.tick() }
+
+  pit = Pit { center: grid.middle, radius: 9.5 }
+  coarse = OldTravels {
+    path: List.filled_by(3995, i => grid.middle + Vector { x: 14.4 * F64(i % 2) }),
+    homes: List.filled_by(250, i => OldHome {
+      pit,
+      meals: if i is 149 | 150 { 1 } else { 0 },
+      left_for: :hunger,
+    }),
+    distance: 80_000.0,
+    spacing: 14.4,
+  }
+
+  var tray = reopen_with(before, coarse)
+  expect tray.sand.bed.columns == before.sand.bed.columns and tray.larvae.size == 1
+  opened = copy tray.larvae[0].travels
+  expect opened.path == coarse.path and opened.centimeters() == 16_000
+  expect opened.homes.size == 100 and opened.homes[0].meals == 1
+  expect opened.dropped == Dropped { pits: 150, meals: 1, left_for: :hunger }
+
+  while tray.larvae[0].pit() is none { tray.tick() }
+  travels = tray.larvae[0].travels
+  expect travels.pit_count() == 251 and travels.homes.size == 100
+  expect travels.path[..2995] == coarse.path[1000..] and travels.path.size > 3030
+  expect every i in 2996..travels.path.size {
+    3.6 <= travels.path[i - 1].distance_to(travels.path[i]) < 4.0
+  }
+}
+
+test "an old save's pits are never dropped before their trail, nor long after it" {
+  set_time_limit(120s)
+  var tray = Setup.level.make(each(1, 2))
+  tray.add_larva(grid.middle)
+  for _ in 0..4 {
+    for _ in 0..10 * 60 * ticks_per_second { tray.tick() }
+    truth = tray.larvae[0].travels
+    homes = reopen_with(tray, json.decode<OldTravels>(json.encode(truth))).larvae[0].travels.homes
+    expect homes.size == truth.homes.size and truth.start() is not none
+    expect every i, home in homes { 0 <= home.last_point - truth.homes[i].last_point < 300 }
   }
 }
