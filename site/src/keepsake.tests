@@ -44,3 +44,13 @@ test "a keepsake says what's left out, whether that's trail or pits" {
   expect short.legend()
     == "The ink is blue where it was set down, and rust where it flew. These were its latest pits."
 }
+
+test "a drawing that was saved before any travels were dropped still has all its pits" {
+  stay = `{"center":{"x":900,"y":300},"radius":95,"meals":0,"ending":"hunger"}`
+  head =
+    `{"name":"Moss","emerged_at":"2027-01-15T08:00:00Z","lifetime_ticks":5550,"centimeters":148`
+  stays = List.filled(250, stay).join(",")
+  keepsake = json.decode<Keepsake>(head + `,"path":[{"x":400,"y":300}],"stays":[` + stays + "]}")
+  expect keepsake.summary() == "250 pits and 148 cm of trail in 3 min 5 s"
+  expect keepsake.stays.size == 250 and keepsake.first_number() == 1 and keepsake.caveat() is none
+}

@@ -1,4 +1,5 @@
 import random
+import ../samples { walk, with_travels }
 import ../sand/grains { Grains }
 import ../sand/grid
 import ../sand/landscape
@@ -189,4 +190,22 @@ test "left alone on fine or coarse sand, it finishes each pit and leaves it fort
     it.tick()
     expect it.news.last() == :left(:hunger)
   }
+}
+
+test "a larva whose travels have all been dropped behaves just like one that has them" {
+  var whole = set_down(1000)
+  while whole.news.last() != :left(:hunger) { whole.tick() }
+  var travels = copy whole.larva.travels
+  walk(edit travels, 8000)
+  expect travels.homes.is_empty() and travels.start() is none
+  var cut = Alone { ..whole, larva: with_travels(whole.larva, travels) }
+  for _ in 0..120 * ticks_per_second {
+    _ = whole.larva.tick(Surroundings {}, edit whole.sand, edit whole.rng)
+    _ = cut.larva.tick(Surroundings {}, edit cut.sand, edit cut.rng)
+    whole.sand.advance()
+    cut.sand.advance()
+    expect Larva { ..cut.larva, travels: whole.larva.travels } == whole.larva
+  }
+
+  expect cut.larva.travels.pit_count() == 3 and whole.larva.travels.pit_count() == 3
 }

@@ -1,7 +1,11 @@
+import ../samples { with_travels }
 import ../sand/grid
+import ../sand/landscape
 import ../sand/spout { Flow, Spout }
 import ../sand/vector { Vector }
+import ./pit { Pit }
 import ./setup { Setup }
+import ./travels { Travels }
 
 test "a tray comes back with every grain and animal as it was" {
   var tray = Setup.riverbank.make(each(1, 2))
@@ -89,4 +93,22 @@ test "a saved tray that breaks one of the rules isn't read" {
   saved = json.encode(Snapshot.of_tray(Setup.crowd.make(1)))
   expect json.try_decode<Snapshot>(saved) is not none
   expect json.try_decode<Snapshot>(saved.replace(sound, damaged)) is none
+}
+
+// Chromium's local storage holds about five million characters.
+test "a full tray of the longest lives, on the deepest sand, saves in under 3.5 million" {
+  set_time_limit(120s)
+  long = Vector { x: 100.000_000_000_000_01, y: 100.000_000_000_000_01 }
+  var travels = Travels(long)
+  for step in 1..20_000 {
+    travels.note_step(long, if step % 2 == 1 { long * 1.2 } else { long })
+    travels.move_in(Pit { center: long, radius: 13.5 })
+    travels.move_out(:repairs)
+  }
+
+  expect travels.path.size == 4000 and travels.homes.size == 100
+  larva = with_travels(Larva(0, "Sirocco 1000", long, 0.0), travels)
+  sand = landscape.lay(_ => Grains { fine: 1200, coarse: 1200 })
+  tray = Tray.resume(sand, Colony(), List.filled(most_larvae, larva), 0, 0, 12, 1)
+  expect 2_500_000 < json.encode(Snapshot.of_tray(tray)).size < 3_500_000
 }
