@@ -32,6 +32,14 @@ pub data Keepsake {
 pub Keepsake is Json
 
 pub fn Keepsake.of_larva(larva: Larva, emerged_at: Moment) -> Keepsake {
+  // The caption's figures are those of the whole life.
+  claim result.pit_count() == larva.travels.pit_count() and result.lifetime_ticks == larva.age
+  claim result.centimeters == larva.travels.centimeters()
+
+  // It says so exactly when something is left out.
+  spec is_whole = larva.travels.dropped.points == 0 and larva.travels.dropped.pits == 0
+  claim (result.caveat() is none) == is_whole
+
   Keepsake {
     name: larva.name,
     emerged_at,

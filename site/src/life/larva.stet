@@ -59,6 +59,9 @@ pub type Larva {
         @memory.meals == old @memory.meals + [@memory.now]
       }
   }
+  claim every pub method {
+    if old @travels.is_up_to_date() { @travels.is_up_to_date() }
+  }
 
 pub Larva is Json
 
@@ -72,7 +75,18 @@ pub fn Larva.new(id: Int, name: Str, position: Vector, heading: F64, brood: Int 
 // This is the same in every saved copy of a larva, and tells it from all others.
 pub fn Larva.identity(self) -> Text { "{@brood}-{@id}" }
 
+// Whether this is `saved`, with nothing changed but to drop some early pits from an old save.
+pub spec fn Larva.is_restored_from(self, saved: Larva) -> Bool {
+  identical(self, Larva { ..saved, travels: @travels })
+    and identical(@travels.path, saved.travels.path)
+    and identical(@travels.distance, saved.travels.distance)
+    and @travels.pit_count() == saved.travels.pit_count()
+    and if saved.travels.is_up_to_date() { identical(self, saved) }
+}
+
 pub fn Larva.up_to_date(self) -> Larva {
+  claim result.travels.is_up_to_date() and result.is_restored_from(self)
+
   var travels = @travels
   travels.bring_up_to_date()
   Larva { ..self, travels }
@@ -150,6 +164,27 @@ pub fn Larva.tick(edit self, around: Surroundings, edit sand: Sand, edit rng: Rn
     :cocooned(_) => old @stage is :cocooned(_) or @meals >= 6
     else => true
   }
+
+  // A dig ends when the pit is finished, or else turns into repairs after five seconds in the
+  // middle.
+  claim if old @stage is :digging(spiral) {
+    counted = spiral.ticks_in_middle + (if spiral.is_in_middle() { 1 } else { 0 })
+    match @stage {
+      :digging(later) => later.ticks_in_middle == counted and counted < 5 * ticks_per_second
+      :repairing(home) => identical(home, spiral.pit) and counted >= 5 * ticks_per_second
+      :waiting(home) => identical(home, spiral.pit) and home.is_finished(sand)
+      else => false
+    }
+  }
+
+  claim if old @stage is not :digging(_) and @stage is :digging(spiral) {
+    spiral.ticks_in_middle == 0
+  }
+
+  // Each pit that it begins is counted once, for good.
+  claim @travels.pit_count()
+    == old @travels.pit_count()
+      + (if old @stage is :roaming(_) and @stage is :digging(_) { 1 } else { 0 })
 
   // Only repair work counts as effort, and time alone never adds a meal.
   claim old @stage is :repairing(_) or @memory.repairs.size <= old @memory.repairs.size

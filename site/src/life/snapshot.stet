@@ -30,19 +30,21 @@ pub Snapshot is Json { is_saved = true }
 pub fn Snapshot.progress(self) -> Progress { (@edits, @ticks) }
 
 // Whether this has all of a tray's grains of each kind, its animals just as they are, and its age.
+// Only an old save's larvae can differ, and only in their pits and their spacing.
 spec fn Snapshot.holds(self, tray: Tray) -> Bool {
   fine = @columns.sum(fine_in) + @air.sum(clod => clod.grains.fine)
   coarse = @columns.sum(coarse_in) + @air.sum(clod => clod.grains.coarse)
   fine == tray.sand.stock.fine
     and coarse == tray.sand.stock.coarse
-    and identical(@larvae, tray.larvae)
+    and @larvae.size == tray.larvae.size
+    and (every i, larva in tray.larvae { larva.is_restored_from(@larvae[i]) })
     and identical(@colony, tray.colony)
     and @ticks == tray.ticks
     and @edits == tray.edits
 }
 
 pub fn Snapshot.of_tray(tray: Tray) -> Snapshot {
-  claim result.holds(tray)
+  claim result.holds(tray) and identical(result.larvae, tray.larvae)
 
   Snapshot {
     columns: tray.sand.bed.columns.map(layers_of),

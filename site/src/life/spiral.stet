@@ -57,6 +57,9 @@ pub fn Spiral.is_out_of_time(self) -> Bool { @ticks_in_middle >= finishing_ticks
 pub fn Spiral.dig(edit self, edit sand: Sand, edit rng: Rng) {
   claim sand.stock == old sand.stock
 
+  // It never leaves the middle, so nothing stops its time there from running out.
+  claim if old @is_in_middle() and 0.0 < @pit.radius < 100.0 { @is_in_middle() }
+
   @ticks += 1
   if @is_in_middle() { @ticks_in_middle += 1 }
   if @is_climbing { return @climb() }

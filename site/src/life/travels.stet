@@ -34,8 +34,24 @@ pub type Travels {
   pub readonly dropped: Dropped = Dropped {},
 }
   claim 1 <= @path.size <= most_points
+  claim every pub method {
+    if old @is_up_to_date() { @is_up_to_date() }
+  }
+  // Whatever is dropped, the whole life's figures stay as they were.
+  claim every pub method except [move_in] { @pit_count() == old @pit_count() }
+  claim every pub method except [note_meal] { @meal_count() == old @meal_count() }
+  claim every pub method except [note_step] { identical(@distance, old @distance) }
 
 pub Travels is Json
+
+// Only an old save's travels can be otherwise.
+pub spec fn Travels.is_up_to_date(self) -> Bool {
+  @homes.size <= 100
+    and not @spacing > 3.6
+    and every home in @homes { home.last_point < @path.size }
+}
+
+spec fn Travels.meal_count(self) -> Int { @dropped.meals + @homes.sum(home => home.meals) }
 
 pub fn Travels.new(start: Vector) -> Travels { Travels { path: [start] } }
 
@@ -53,13 +69,19 @@ pub fn Travels.last_grievance(self) -> Grievance? {
 }
 
 pub fn Travels.note_step(edit self, from: Vector, to: Vector) {
+  claim identical(@distance, old @distance + from.distance_to(to))
+
+  // Only a full path loses points, and if it isn't thinned, it keeps its latest 3,000.
+  claim @dropped.points == old @dropped.points
+    or (old @path.size == 4000 and identical(@path, old @path[1000..] + [to]))
+
   @distance += from.distance_to(to)
   if @path[@path.size - 1].distance_to(to) < @spacing { return }
 
   // A larva that's never fed roams for ever, so a long path gets coarser. When any coarser would
   // lose its loops, it loses its oldest part instead.
   if @path.size == most_points {
-    if @spacing < coarsest_spacing { @thin() } else { @drop_oldest_points() }
+    if 2.0 * @spacing <= coarsest_spacing { @thin() } else { @drop_oldest_points() }
   }
 
   @path.push(to)
@@ -82,6 +104,8 @@ fn Travels.drop_oldest_points(edit self) {
   require @path.size == most_points
 
   while @homes.first() is some(home) and home.last_point < points_dropped_at_once {
+    invariant if old @is_up_to_date() { @is_up_to_date() }
+
     @drop_oldest_home()
   }
 
@@ -100,6 +124,8 @@ fn Travels.drop_oldest_home(edit self) {
 }
 
 pub fn Travels.move_in(edit self, pit: Pit) {
+  claim @pit_count() == old @pit_count() + 1
+
   if @homes.size >= most_homes { @drop_oldest_home() }
   @homes.push(Home { pit, last_point: @path.size - 1 })
 }
@@ -118,14 +144,21 @@ fn Travels.change_home(edit self, change: fn(edit Home)) {
 // Travels that were saved before any were dropped may have too many pits, or too wide a spacing.
 // They have no version of their own, so that a tab with the old page can still read the new save.
 pub fn Travels.bring_up_to_date(edit self) {
+  claim @is_up_to_date() and identical(@path, old @path)
+  claim if old @is_up_to_date() { identical(self, old self) }
+
   while @homes.size > most_homes { @drop_oldest_home() }
 
   // Every spiral ends within two spacings of its center. So the point that's found is no earlier
   // than the true one, and is later only if the larva passed that way again.
   var end = @path.size - 1
   for i in reverse 0..@homes.size {
+    invariant end < @path.size
+    invariant every later in i + 1..@homes.size { @homes[later].last_point < @path.size }
+    invariant if old @is_up_to_date() { identical(self, old self) }
+
     home = copy @homes[i]
-    if home.last_point < @path.size { break }
+    if home.last_point < @path.size { continue }
     if home.left_for is not none {
       end = @path[..=end].find_last_where(it => it.distance_to(home.pit.center) < 2.0 * @spacing)
         else end

@@ -31,6 +31,8 @@ pub type Tray {
   pub readonly next_id: Size,
 }
   claim @larvae.size <= most_larvae
+  // However long it runs, no larva's travels outgrow their limits.
+  claim every larva in @larvae { larva.travels.is_up_to_date() }
   // Only the keeper's tools add sand or take it away.
   claim every pub method except [sweep] { @sand.stock == old @sand.stock }
 
@@ -49,6 +51,7 @@ pub fn Tray.resume(
   seed: Int,
 ) -> Tray {
   require larvae.size <= most_larvae
+  proved require every larva in larvae { larva.travels.is_up_to_date() }
 
   Tray { sand, colony, larvae, ticks, edits, next_id, rng: random.new(seed), brood: seed }
 }
