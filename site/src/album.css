@@ -26,7 +26,7 @@ ul button:hover { rotate: -1deg }
   padding: 1rem;
 }
 .story { display: flex; flex-direction: column; gap: 0.7rem; height: 0; min-height: 100%; font-size: 0.875rem }
-.story ol { flex: 1; margin: 0; padding-inline-start: 1.8rem; overflow-y: auto }
+.story ol { flex: 1; margin: 0; padding-inline-start: max(1.8rem, (var(--digits) + 1.5) * 1ch); overflow-y: auto }
 
 @media (max-width: 50rem) {
   .plate { grid-template-columns: minmax(0, 1fr) }

@@ -110,7 +110,8 @@ view Plate(id: Text, keepsake: Keepsake) {
       <h2>{keepsake.name}</h2>
       <p class="muted">{keepsake.legend()}</p>
       if keepsake.earlier_story() is some(story) { <p>{story}</p> }
-      <ol start={keepsake.first_number()}>
+      digits = "{keepsake.pit_count()}".size
+      <ol start={keepsake.first_number()} style.--digits={digits}>
         for i, stay in keepsake.stays key i { <li>{stay.story()}</li> }
       </ol>
       <button class="primary" on.click={await download(keepsake.name)}>

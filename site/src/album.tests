@@ -216,7 +216,7 @@ test "a larva whose first 70 pits were dropped has all 130 in its caption, and t
   expect tab.attribute(css(".story ol"), "start") == "71" and tab.count(css(".story li")) == 60
 }
 
-test "the drawing numbers a pit as its list does" {
+test "the drawing numbers a pit as its list does, and the list has room for the number" {
   set_time_limit(120s)
   earlier_pits: u32 = each(0, 1110)
   tab = open_with_keepsakes([Keepsake { ..sample("Moss", 0), earlier_pits }])
@@ -224,6 +224,10 @@ test "the drawing numbers a pit as its list does" {
 
   // The first pit's number is centered on (178.5, 29), so only a long one reaches this far.
   expect has_ink(tab, 183.0, 26.0, 6) == (earlier_pits == 1110)
+
+  // A digit is eight pixels wide, and so are the stop and the space after the number.
+  room = tab.bounding_box(css(".story li:first-child")).x - tab.bounding_box(css(".story ol")).x
+  expect room >= 8.0 * F64("{earlier_pits + 2}".size + 1)
 }
 
 test "the newest drawing comes first, twelve at a time" {
