@@ -12,17 +12,10 @@ import ./sand/vector { Vector }
 import ./shelf
 import ./wording
 
-const journal_length = 12
-
-pub data Note { key id: Int, ticks: Int, text: Text }
-
 pub var tray: Tray = (saved_tray() else Setup.riverbank.make(new_seed()))
 
 // The id of the larva whose trail is shown.
 pub var followed: Int? = none
-
-// The newest note comes first.
-pub var journal: List<Note> = []
 
 // How far this tab's tray had got when it was last read or saved.
 var saved_progress = @tray.progress()
@@ -40,7 +33,6 @@ fn take_up_if_further(saved: Snapshot) {
   @tray = saved.restore(new_seed())
   @saved_progress = @tray.progress()
   @is_save_refused = false
-  @journal = []
 }
 
 task recover_from_crash {
@@ -109,7 +101,6 @@ pub fn start_over(setup: Setup) {
   edits = @tray.edits + 1
   @tray = setup.make(new_seed(), first_id: @tray.next_id)
   @tray.edits = edits
-  @journal = []
 }
 
 // One tick of the keeper's own time. A pause stills the animals, but sand goes on falling.
@@ -120,11 +111,10 @@ pub fn tick() {
   }
 }
 
+fn write_note(text: Str) { @tray.journal.write(@tray.ticks, text) }
+
 fn take_note(report: Report) {
-  id = (@journal.first()?.id else 0) + 1
-  text = wording.headline(report.larva.name, report.news)
-  @journal.insert(0, Note { id, ticks: @tray.ticks, text })
-  @journal.truncate(journal_length)
+  write_note(wording.headline(report.larva.name, report.news))
   if report.news == :emerged { album.keep(report.larva) }
 }
 

@@ -288,3 +288,19 @@ test "the keeper is told, just once, if the tray can't be saved" {
   tab.show()
   expect not tab.is_visible(warning)
 }
+
+test "the field notes are kept with the tray, for a reload and for another tab" {
+  set_time_limit(120s)
+  other = open_page()
+  other.hide()
+  tab = open_page()
+  tab.click("8×")
+  wait(2s)
+  tab.click("Pause")
+  notes = tab.texts(css(".journal li"))
+  expect notes.size > 1
+  tab.reload()
+  expect tab.texts(css(".journal li")) == notes
+  other.show()
+  expect other.texts(css(".journal li")) == notes
+}

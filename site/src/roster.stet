@@ -54,9 +54,9 @@ view Gauge(label: Str, percent: Int) {
 pub view Journal() {
   <section class="journal" aria-label="Field notes">
     <h2>"Field notes"</h2>
-    if keeper.journal.is_empty() { <p class="muted">"No news yet."</p> }
+    if keeper.tray.journal.notes.is_empty() { <p class="muted">"No news yet."</p> }
     <ol>
-      for note in keeper.journal {
+      for note in keeper.tray.journal.notes {
         <li><time>{clock_face(note.ticks)}</time>" "{note.text}</li>
       }
     </ol>

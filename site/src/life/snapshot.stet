@@ -6,6 +6,7 @@ import ../sand/grains { Grains }
 import ../sand/grid { cell_count }
 import ../sand/sand { Clod, Sand }
 import ./colony { Colony }
+import ./journal { Journal }
 import ./larva { Larva }
 import ./tray { Progress, Tray, most_larvae }
 
@@ -23,14 +24,15 @@ pub data Snapshot {
   ticks: u32,
   next_id: u32,
   edits: Int = 0,
+  journal: Journal = Journal(),
 } where columns.size == cell_count and larvae.size <= most_larvae
 
 pub Snapshot is Json { is_saved = true }
 
 pub fn Snapshot.progress(self) -> Progress { (@edits, @ticks) }
 
-// Whether this has all of a tray's grains of each kind, its animals just as they are, and its age.
-// Only an old save's larvae can differ, and only in their pits and their spacing.
+// Whether this has all of a tray's grains of each kind, its animals just as they are, its age
+// and its notes. Only an old save's larvae can differ, and only in their pits and their spacing.
 spec fn Snapshot.holds(self, tray: Tray) -> Bool {
   fine = @columns.sum(fine_in) + @air.sum(clod => clod.grains.fine)
   coarse = @columns.sum(coarse_in) + @air.sum(clod => clod.grains.coarse)
@@ -41,6 +43,7 @@ spec fn Snapshot.holds(self, tray: Tray) -> Bool {
     and identical(@colony, tray.colony)
     and @ticks == tray.ticks
     and @edits == tray.edits
+    and identical(@journal, tray.journal)
 }
 
 pub fn Snapshot.of_tray(tray: Tray) -> Snapshot {
@@ -54,6 +57,7 @@ pub fn Snapshot.of_tray(tray: Tray) -> Snapshot {
     ticks: u32(tray.ticks),
     next_id: u32(tray.next_id),
     edits: tray.edits,
+    journal: tray.journal,
   }
 }
 
@@ -75,5 +79,7 @@ pub fn Snapshot.restore(self, seed: Int) -> Tray {
   }
 
   larvae = @larvae.map(larva => larva.up_to_date())
-  Tray.resume(Sand.of_parts(bed, @air), @colony, larvae, @ticks, @edits, @next_id, seed)
+  var tray = Tray.resume(Sand.of_parts(bed, @air), @colony, larvae, @ticks, @edits, @next_id, seed)
+  tray.journal = @journal
+  tray
 }

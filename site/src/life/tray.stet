@@ -8,6 +8,7 @@ import ../sand/vector { Vector }
 import ./colony { Colony }
 import ./doodle { wall_margin }
 import ./flier { Flier }
+import ./journal { Journal }
 import ./larva { Larva, News }
 import ./names { name_for }
 import ./site { Surroundings }
@@ -26,6 +27,7 @@ pub type Tray {
   pub readonly fliers: List<Flier> = [],
   pub readonly ticks: Int = 0,
   pub edits: Int = 0,
+  pub journal: Journal = Journal(),
   rng: Rng,
   brood: Int,
   pub readonly next_id: Size,
