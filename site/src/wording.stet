@@ -5,6 +5,7 @@ import ./sand/sand { Sand }
 pub fn activity(larva: Larva, sand: Sand) -> Str {
   match larva.stage {
     :roaming(_) if not larva.is_on_deep_sand(sand) => "Needs deeper sand"
+    :roaming(doodle) if doodle.landing is not none => "Looking for a spot"
     :roaming(_) => match larva.travels.last_grievance() {
       none => "Looking for a spot"
       some(:hunger) => "Moving, hungry"

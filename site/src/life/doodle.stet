@@ -12,11 +12,13 @@ const stride = 8.5 * tick_seconds
 pub const wall_margin = 3.0
 
 // The path is a chain of arcs. `curl` is the present one's turn in radians for each cell, and
-// `arc_left` is how much of it is still to come.
+// `arc_left` is how much of it is still to come. `landing` is where the tweezers set it down, if
+// that's how this doodle began.
 pub type Doodle {
   pub readonly position: Vector,
   pub readonly heading: F64,
   pub readonly ticks: Int = 0,
+  pub readonly landing: Vector? = none,
   curl: F64 = 0.0,
   is_looping: Bool = false,
   arc_left: F64 = 12.0,
@@ -25,6 +27,10 @@ pub type Doodle {
 pub Doodle is Json
 
 pub fn Doodle.new(position: Vector, heading: F64) -> Doodle { Doodle { position, heading } }
+
+pub fn Doodle.from_landing(position: Vector, heading: F64) -> Doodle {
+  Doodle { position, heading, landing: position }
+}
 
 pub fn Doodle.distance(self) -> F64 { F64(@ticks) * stride }
 

@@ -19,6 +19,7 @@ pub const cocoon_ticks = 15 * ticks_per_second
 
 pub const first_pit_radius = 9.5
 
+const newcomer_ticks = 12 * ticks_per_second
 const jaw_reach = 2.0
 const ticks_per_repair = 9
 const clods_per_repair = 4
@@ -49,8 +50,9 @@ pub type Larva {
   pub readonly meals: Int = 0,
   pub readonly age: Int = 0,
 }
-  // Between ticks, nothing changes what a larva remembers but a meal, which is added to it.
-  claim every pub method except [tick] {
+  // Between ticks, nothing changes what a larva remembers but being lifted, or a meal, which is
+  // added to it.
+  claim every pub method except [tick, lift] {
     @memory.now == old @memory.now
       and @memory.repairs == old @memory.repairs
       and if @meals == old @meals {
@@ -134,6 +136,21 @@ pub fn Larva.try_catch(edit self, ant: Vector) -> Bool {
   @memory.note_meal()
   @travels.note_meal()
   true
+}
+
+pub fn Larva.can_be_lifted(self) -> Bool { @stage is not :eating(..) | :cocooned(_) }
+
+// It loses any pit at once, so it's ready to be put back just where it is.
+pub fn Larva.lift(edit self) {
+  if @pit() is not none { @travels.lift_out() }
+  @memory = Memory()
+  @stage = :roaming(Doodle.from_landing(@position, @facing + pi))
+}
+
+pub fn Larva.carry_to(edit self, position: Vector) {
+  @travels.note_carry(@position, position)
+  @position = position
+  @stage = :roaming(Doodle.from_landing(position, @facing + pi))
 }
 
 pub fn Larva.tick(edit self, around: Surroundings, edit sand: Sand, edit rng: Rng) -> News? {
@@ -248,7 +265,8 @@ fn Larva.roam(
   edit sand: Sand,
   edit rng: Rng,
 ) -> News? {
-  lure = if @is_newcomer() { @travels.start() } else { around.nearest_ant(@position, 45.0) }
+  landing = @recent_landing(doodle)
+  lure = if landing is none { around.nearest_ant(@position, 45.0) } else { landing }
   doodle.advance(around.pits, lure, edit rng)
   doodle.plow(edit sand, edit rng)
   @move_to(doodle.position, doodle.heading + pi)
@@ -258,20 +276,27 @@ fn Larva.roam(
   turn = if rng.chance(0.5) { 1.0 } else { -1.0 }
   inward = doodle.heading + turn * tau / 4.0
   pit = Pit { center: @position + Vector.polar(inward, @pit_radius()), radius: @pit_radius() }
-  if not @would_settle_for(pit, doodle.ticks, around) { return none }
+  if not would_settle_for(pit, doodle.ticks, landing, around) { return none }
   if not around.has_room_for(pit, sand) { return none }
   @stage = :digging(Spiral(pit, inward + pi, turn, sand))
   @travels.move_in(pit)
   :settled
 }
 
-fn Larva.is_newcomer(self) -> Bool { @travels.pit_count() == 0 and @age < 12 * ticks_per_second }
+// Where it was set down, by the tweezers or as a new larva, for as long as it's a newcomer there.
+fn Larva.recent_landing(self, doodle: Doodle) -> Vector? {
+  if doodle.landing is not none {
+    return if doodle.ticks + 1 < newcomer_ticks { doodle.landing } else { none }
+  }
+
+  if @travels.pit_count() == 0 and @age < newcomer_ticks { @travels.start() } else { none }
+}
 
 // A newcomer tries to dig where it was set down. One that has been let down goes further, and holds
 // out for a place where it can feel footsteps.
-fn Larva.would_settle_for(self, pit: Pit, ticks: Int, around: Surroundings) -> Bool {
+fn would_settle_for(pit: Pit, ticks: Int, landing: Vector?, around: Surroundings) -> Bool {
   seconds = ticks / ticks_per_second
-  if @is_newcomer() and @travels.start() is some(start) {
+  if landing is some(start) {
     return seconds >= 2 and pit.center.distance_to(start) < F64(2 + seconds)
   }
 

@@ -5,6 +5,7 @@ import ../sand/grid
 import ../sand/landscape
 import ../sand/spout { Spout }
 import ./pit { scatter }
+import ./travels { Home }
 
 // One larva with a tray to itself.
 data Alone { larva: Larva, sand: Sand, rng: Rng = random.new(3), news: List<News> = [] }
@@ -208,4 +209,52 @@ test "a larva whose travels have all been dropped behaves just like one that has
   }
 
   expect cut.larva.travels.pit_count() == 3 and whole.larva.travels.pit_count() == 3
+}
+
+fn Alone.feed(edit self, meals: Int) {
+  for _ in 0..meals {
+    @await_trap()
+    expect @larva.try_catch(@larva.position)
+  }
+
+  @await_trap()
+}
+
+test "a larva that's carried digs close by, as wide as it has grown" {
+  set_time_limit(120s)
+  (meals, radius) = each((0, 9.5), (3, 11.5), (5, 13.5))
+  var fed = set_down(1100)
+  fed.feed(meals)
+  there = Vector { x: 150.0, y: 64.0 }
+  for seed in 0..20 {
+    var it = Alone { ..fed, rng: random.new(seed) }
+    it.larva.lift()
+    it.larva.carry_to(there)
+    it.pass(12)
+    pit = it.larva.pit() else panic("it has begun to dig")
+    expect pit.radius == radius and pit.center.distance_to(there) < 13.0
+  }
+}
+
+test "a lifted larva loses its pit and forgets it, and keeps its meals and its centimeters" {
+  var it = set_down(1100)
+  it.feed(3)
+  it.pass(5)
+  before = copy it.larva
+  it.larva.lift()
+  it.larva.carry_to(Vector { x: 150.0, y: 64.0 })
+  expect it.larva.pit() is none and it.larva.memory == Memory() and it.larva.meals == 3
+  expect it.larva.travels.distance == before.travels.distance and it.larva.age == before.age
+  it.await_trap()
+  [first, second] = it.larva.travels.homes else panic("it has had two homes")
+  expect first == Home { ..before.travels.homes[0], was_lifted_out: true }
+  expect not second.was_lifted_out
+}
+
+test "lifting a larva that has left its pit doesn't change that pit's story" {
+  var it = set_down(1000)
+  while it.news.last() != :left(:hunger) { it.tick() }
+  homes = copy it.larva.travels.homes
+  it.larva.lift()
+  expect it.larva.travels.homes == homes
 }

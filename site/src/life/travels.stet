@@ -9,16 +9,19 @@ const most_homes = 100
 const points_dropped_at_once = 1000
 const coarsest_spacing = 3.6
 
-// `left_for` is none for a pit that its owner hasn't given up. `last_point` is the place in the
-// path where the trail that dug it ends. An old save doesn't have that, so there it's past the end.
+// `left_for` is none unless its owner chose to give it up. `last_point` is the place in the path
+// where the trail that dug it ends. An old save doesn't have that, so there it's past the end.
 pub data Home {
   pit: Pit,
   meals: Int = 0,
   left_for: Grievance? = none,
   last_point: Int = most_points,
+  was_lifted_out: Bool = false,
 }
 
 pub Home is Json
+
+fn Home.is_lived_in(self) -> Bool { @left_for is none and not @was_lifted_out }
 
 // What's known of the early travels that are no longer kept. `left_for` is why the last of
 // those pits was given up.
@@ -26,14 +29,17 @@ pub data Dropped { points: Int = 0, pits: Int = 0, meals: Int = 0, left_for: Gri
 pub Dropped is Json
 
 // A point is kept each time that the larva has gone `spacing` cells. `distance` is in cells too.
+// `carries` has the place of each point that it was carried to, from the point before.
 pub type Travels {
   pub readonly path: List<Vector>,
   pub readonly homes: List<Home> = [],
   pub readonly distance: F64 = 0.0,
   pub readonly spacing: F64 = 0.9,
   pub readonly dropped: Dropped = Dropped {},
+  pub readonly carries: List<Int> = [],
 }
   claim 1 <= @path.size <= most_points
+  claim every carry in @carries { 1 <= carry <= @path.size }
   claim every pub method {
     if old @is_up_to_date() { @is_up_to_date() }
   }
@@ -77,27 +83,47 @@ pub fn Travels.note_step(edit self, from: Vector, to: Vector) {
 
   @distance += from.distance_to(to)
   if @path[@path.size - 1].distance_to(to) < @spacing { return }
-
-  // A larva that's never fed roams for ever, so a long path gets coarser. When any coarser would
-  // lose its loops, it loses its oldest part instead.
-  if @path.size == most_points {
-    if 2.0 * @spacing <= coarsest_spacing { @thin() } else { @drop_oldest_points() }
-  }
-
-  @path.push(to)
+  @add_point(to)
 
   // In its pit, a larva moves only to dig.
   last_point = @path.size - 1
-  @change_home((edit home) => if home.left_for is none { home.last_point = last_point })
+  @change_home((edit home) => if home.is_lived_in() { home.last_point = last_point })
 }
 
-fn Travels.thin(edit self) {
-  require @path.size == most_points
+pub fn Travels.note_carry(edit self, from: Vector, to: Vector) {
+  if from == to { return }
+  if @path[@path.size - 1] != from { @add_point(from) }
 
-  path = @path
-  @path = List.filled_by(most_points / 2, i => path[2 * i])
+  // Making room for the second end mustn't thin the first away.
+  @carries.push(@path.size)
+  @add_point(to)
+}
+
+fn Travels.add_point(edit self, point: Vector) {
+  // A larva that's never fed roams for ever, so a long path gets coarser. When any coarser would
+  // lose its loops, it loses its oldest part instead.
+  if @path.size == most_points and not @try_to_thin() { @drop_oldest_points() }
+  @path.push(point)
+}
+
+// Keeps every other point, and both ends of each carry. Returns whether that made any room.
+fn Travels.try_to_thin(edit self) -> Bool {
+  if not 2.0 * @spacing <= coarsest_spacing { return false }
+
+  // `places` has the new place of each point, or of the last one before it that's kept.
+  carried_to = Set.of(@carries)
+  var kept = List<Vector>(), places = List<Int>()
+  for i, point in @path {
+    if i % 2 == 0 or carried_to.has(i) or carried_to.has(i + 1) { kept.push(point) }
+    places.push(kept.size - 1)
+  }
+
+  if kept.size == @path.size { return false }
+  @path = kept
   @spacing *= 2.0
-  for edit home in @homes { home.last_point /= 2 }
+  for edit home in @homes { home.last_point = places[home.last_point] }
+  for edit carry in @carries { carry = places[carry - 1] + 1 }
+  true
 }
 
 fn Travels.drop_oldest_points(edit self) {
@@ -112,6 +138,8 @@ fn Travels.drop_oldest_points(edit self) {
   @path.remove_range(0, points_dropped_at_once)
   @dropped.points += points_dropped_at_once
   for edit home in @homes { home.last_point -= points_dropped_at_once }
+  @carries.retain(carry => carry > points_dropped_at_once)
+  for edit carry in @carries { carry -= points_dropped_at_once }
 }
 
 fn Travels.drop_oldest_home(edit self) {
@@ -137,6 +165,8 @@ pub fn Travels.move_out(edit self, reason: Grievance) {
   @change_home((edit home) => home.left_for = reason)
 }
 
+pub fn Travels.lift_out(edit self) { @change_home((edit home) => home.was_lifted_out = true) }
+
 fn Travels.change_home(edit self, change: fn(edit Home)) {
   if not @homes.is_empty() { change(edit @homes[@homes.size - 1]) }
 }
@@ -159,7 +189,7 @@ pub fn Travels.bring_up_to_date(edit self) {
 
     home = copy @homes[i]
     if home.last_point < @path.size { continue }
-    if home.left_for is not none {
+    if not home.is_lived_in() {
       end = @path[..=end].find_last_where(it => it.distance_to(home.pit.center) < 2.0 * @spacing)
         else end
     }

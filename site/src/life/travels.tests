@@ -1,7 +1,11 @@
+import random
 import ../samples { dig, walk }
 import ../sand/grid
+import ../sand/sand { Sand }
+import ./larva { Larva }
 import ./pace { ticks_per_second }
 import ./setup { Setup }
+import ./site { Surroundings }
 import ./snapshot { Snapshot }
 import ./tray { Tray }
 
@@ -147,4 +151,90 @@ test "an old save's pits are never dropped before their trail, nor long after it
     expect homes.size == truth.homes.size and truth.start() is not none
     expect every i, home in homes { 0 <= home.last_point - truth.homes[i].last_point < 300 }
   }
+}
+
+fn carry(edit travels: Travels, cells: F64) {
+  from = copy travels.path[travels.path.size - 1]
+  travels.note_carry(from, from + Vector { x: cells })
+}
+
+fn ends_of_carries(travels: Travels) -> List<(Vector, Vector)> {
+  travels.carries.map(place => (travels.path[place - 1], travels.path[place]))
+}
+
+test "a carry begins where the larva was, adds no distance, and is none if it goes nowhere" {
+  (here, there) = (Vector { x: 0.5 }, Vector { x: 100.0 })
+  var travels = Travels(Vector {})
+  travels.note_step(Vector {}, here)
+  travels.note_carry(here, here)
+  expect travels.path.size == 1 and travels.carries.is_empty()
+  travels.note_carry(here, there)
+  expect ends_of_carries(travels) == [(here, there)] and travels.distance == 0.5
+}
+
+test "a carry has the same ends after two thinnings, and goes with the point where it began" {
+  var travels = Travels(Vector {})
+
+  // Some of these carries come just as the path is full.
+  walk(edit travels, each(0, 1, 2, 3, 3995, 3996, 3997, 3998, 3999, 4000, 5999, 7998, 7999))
+  carry(edit travels, 100.0)
+  [(from, to)] = ends_of_carries(travels) else panic("there's one carry")
+  expect to.x == from.x + 100.0
+  while travels.path[0].x <= from.x {
+    expect ends_of_carries(travels) == [(from, to)]
+    walk(edit travels, 1)
+  }
+
+  expect travels.carries.is_empty() and travels.spacing == 3.6
+}
+
+data Leg { roaming: u8, carries: u8 }
+
+// The walk only goes right, so a carry is still there just when the path begins no further on.
+test "the carries that are kept are those whose trail is, each with both its ends" (
+  legs: List<Leg>,
+) {
+  set_time_limit(120s)
+  var travels = Travels(Vector {}), whole_life = List<(Vector, Vector)>()
+  for leg in legs {
+    walk(edit travels, 20 * Int(leg.roaming))
+    for _ in 0..Int(leg.carries) {
+      from = copy travels.path[travels.path.size - 1]
+      whole_life.push((from, from + Vector { x: 100.0 }))
+      carry(edit travels, 100.0)
+    }
+
+    expect ends_of_carries(travels) == whole_life.filter(((from, _)) => from.x >= travels.path[0].x)
+  }
+}
+
+test "a path that's nothing but carries can't be thinned, and loses its oldest part" {
+  var travels = Travels(Vector {})
+  for _ in 0..4000 { carry(edit travels, 1.0) }
+  expect travels.path.size == 3001 and travels.carries.size == 3000
+  expect travels.path[0].x == 1000.0 and travels.distance == 0.0
+}
+
+test "a pit that its owner was lifted out of is dropped with its own trail" {
+  var travels = Travels(Vector {})
+  travels.move_in(Pit { center: Vector {}, radius: 9.5 })
+  walk(edit travels, 10)
+  travels.lift_out()
+  carry(edit travels, 100.0)
+  while travels.dropped.points == 0 { walk(edit travels, 1) }
+  expect travels.homes.is_empty() and travels.pit_count() == 1
+}
+
+test "a larva that's carried 100 cells over a bare tray has those dashes until they're dropped" {
+  set_time_limit(120s)
+  (here, there) = (Vector { x: 40.0, y: 64.0 }, Vector { x: 140.0, y: 64.0 })
+  var larva = Larva(0, "Moss", here, 0.0), sand = Sand(), rng = random.new(1)
+  larva.lift()
+  larva.carry_to(there)
+  while larva.travels.dropped.points == 0 {
+    expect ends_of_carries(larva.travels) == [(here, there)]
+    _ = larva.tick(Surroundings {}, edit sand, edit rng)
+  }
+
+  expect larva.travels.spacing == 3.6 and larva.travels.carries.is_empty()
 }
