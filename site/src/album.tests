@@ -266,3 +266,16 @@ test "discarding takes just that drawing, and can be undone" {
   wait(500ms)
   expect count_drawings(tab) == 2
 }
+
+test "a carry is a dashed line, and the words beside the drawing explain it" {
+  set_time_limit(120s)
+  is_carried = each(false, true)
+  carries: List<u16> = if is_carried { [1] } else { [] }
+  tab = open_with_keepsakes([Keepsake { ..sample("Moss", 0), carries }])
+  tab.click("The travels of Moss")
+  expect tab.has_text(css(".story"), "Dashes show where it was carried.") == is_carried
+
+  // A dash and its gap are 6.75 long, and this looks at three of each.
+  inked = List.filled_by(20, i => has_ink(tab, 100.0 + F64(i), 55.7, 1)).count(it => it)
+  expect if is_carried { 10 <= inked <= 16 } else { inked == 20 }
+}

@@ -4,19 +4,21 @@ import json { Json }
 import ./life/larva { Larva }
 import ./life/memory { Grievance }
 import ./life/pace { ticks_per_second }
+import ./life/travels { Home }
 import ./sand/vector { Vector }
 
 // Lengths are in tenths of a cell.
 pub data Dot { x: u16, y: u16 }
 Dot is Json
 
-pub type Ending = hunger | repairs | cocoon
+pub type Ending = hunger | repairs | cocoon | lifted
 Ending is Json
 
 pub data Stay { center: Dot, radius: u16, meals: u8, ending: Ending }
 Stay is Json
 
 // A path that's cut has lost its oldest part. The earlier pits came before those in `stays`.
+// `carries` has the place of each point that the larva was carried to, from the point before.
 pub data Keepsake {
   name: Text,
   emerged_at: Moment,
@@ -27,6 +29,7 @@ pub data Keepsake {
   is_path_cut: Bool = false,
   earlier_pits: u32 = 0,
   earlier_meals: u8 = 0,
+  carries: List<u16> = [],
 }
 
 pub Keepsake is Json
@@ -46,15 +49,20 @@ pub fn Keepsake.of_larva(larva: Larva, emerged_at: Moment) -> Keepsake {
     lifetime_ticks: u32(larva.age),
     centimeters: u32(larva.travels.centimeters()),
     path: larva.travels.path.map(dot),
-    stays: larva.travels.homes.map(home => Stay {
-      center: dot(home.pit.center),
-      radius: tenths(home.pit.radius),
-      meals: u8(home.meals),
-      ending: ending(home.left_for),
-    }),
+    stays: larva.travels.homes.map(stay_in),
     is_path_cut: larva.travels.start() is none,
     earlier_pits: u32(larva.travels.dropped.pits),
     earlier_meals: u8(larva.travels.dropped.meals),
+    carries: larva.travels.carries.map(place => u16(place)),
+  }
+}
+
+fn stay_in(home: Home) -> Stay {
+  Stay {
+    center: dot(home.pit.center),
+    radius: tenths(home.pit.radius),
+    meals: u8(home.meals),
+    ending: if home.was_lifted_out { :lifted } else { ending(home.left_for) },
   }
 }
 
@@ -93,7 +101,8 @@ pub fn Keepsake.description(self) -> Text {
 pub fn Keepsake.legend(self) -> Text {
   beginning = if @is_path_cut { "its latest travels begin" } else { "it was set down" }
   pits = if @earlier_pits > 0 { "latest pits" } else { "pits" }
-  "The ink is blue where {beginning}, and rust where it flew. These were its {pits}."
+  dashes = if @carries.is_empty() { "" } else { " Dashes show where it was carried." }
+  "The ink is blue where {beginning}, and rust where it flew.{dashes} These were its {pits}."
 }
 
 pub fn Keepsake.earlier_story(self) -> Text? {
@@ -112,5 +121,6 @@ pub fn Stay.story(self) -> Text {
     :hunger => "Caught {catch_size}, and left hungry."
     :repairs => "Caught {catch_size}, and left tired of repairs."
     :cocoon => "Caught {catch_size}, and spun its cocoon."
+    :lifted => "Caught {catch_size}, and was lifted out."
   }
 }

@@ -1,5 +1,8 @@
+import random
 import ./life/setup { Setup }
+import ./life/site { Surroundings }
 import ./samples { sample }
+import ./sand/landscape
 
 test "a keepsake tells its story" {
   keepsake = sample("Moss", 0)
@@ -53,4 +56,27 @@ test "a drawing that was saved before any travels were dropped still has all its
   keepsake = json.decode<Keepsake>(head + `,"path":[{"x":400,"y":300}],"stays":[` + stays + "]}")
   expect keepsake.summary() == "250 pits and 148 cm of trail in 3 min 5 s"
   expect keepsake.stays.size == 250 and keepsake.first_number() == 1 and keepsake.caveat() is none
+}
+
+test "a larva that's lifted from its first pit has that story, and one carry, when it flies" {
+  var larva = Larva(0, "Moss", Vector { x: 60.0, y: 64.0 }, 0.0)
+  var sand = landscape.level(1100), rng = random.new(1), lifted_at: Vector? = none
+  while not larva.has_emerged() {
+    _ = larva.tick(Surroundings {}, edit sand, edit rng)
+    sand.advance()
+    if larva.meals == 3 and larva.is_hunting() and lifted_at is none {
+      lifted_at = larva.position
+      larva.lift()
+      larva.carry_to(Vector { x: 140.0, y: 64.0 })
+    }
+
+    _ = larva.try_catch(larva.position)
+  }
+
+  keepsake = Keepsake.of_larva(larva, Clock.now())
+  expect keepsake.stays.map(stay => stay.story())
+    == ["Caught 3 ants, and was lifted out.", "Caught 3 ants, and spun its cocoon."]
+  [carry] = keepsake.carries else panic("it was carried once")
+  expect some(keepsake.path[carry - 1]) == lifted_at.map(dot)
+  expect keepsake.path[carry] == Dot { x: 1400, y: 640 }
 }

@@ -1,11 +1,10 @@
-import json
-import test_tabs { BrowserTab, becomes_true, css, open_blank_tab, wait }
+import test_tabs { BrowserTab, becomes_true, css, wait }
 import ./life/setup { Setup }
 import ./life/snapshot { Snapshot }
 import ./life/travels { Travels }
 import ./samples { dig, walk, with_travels }
 import ./sand/vector { Vector }
-import ./visit { canvas, click_at, color_at, hold_at, open_page, pixels }
+import ./visit { canvas, click_at, color_at, hold_at, open_page, open_paused, pixels }
 
 with test_tabs
 
@@ -98,10 +97,7 @@ test "a trail that has lost its oldest part has no mark for where the larva was 
   larva = with_travels(Larva(0, "Moss", Vector { x: 90.0, y: 100.0 }, 0.0), travels)
   saved = Snapshot { ..Snapshot.of_tray(Setup.level.make(1)), larvae: [larva] }
 
-  tab = open_blank_tab()
-  tab.store(:local, "clock", `{"is_paused":true}`)
-  tab.store(:local, "tray", json.encode(saved))
-  tab.visit("/")
+  tab = open_paused(saved)
   tab.click("Follow Moss")
   wait(100ms)
   beside = tab.color_at(canvas(), pixels(tab, 40), pixels(tab, 30) - 0.5 * pixels(tab, -3))
@@ -115,4 +111,14 @@ test "a roaming larva still says why it left its last pit, once that pit has bee
   expect travels.homes.is_empty()
   larva = with_travels(Larva(0, "Moss", Vector { x: 90.0, y: 100.0 }, 0.0), travels)
   expect wording.activity(larva, Setup.level.make(1).sand) == "Moving, hungry"
+}
+
+test "a followed larva's carry is dashed" {
+  var larva = Larva(0, "Moss", Vector { x: 40.0, y: 30.0 }, 0.0)
+  larva.carry_to(Vector { x: 140.0, y: 30.0 })
+  tab = open_paused(Snapshot { ..Snapshot.of_tray(Setup.level.make(1)), larvae: [larva] })
+  tab.click("Follow Moss")
+  wait(100ms)
+  red = List.filled_by(20, i => color_at(tab, 80 + i, 30).g < 150).count(it => it)
+  expect 6 <= red <= 14
 }

@@ -1,5 +1,7 @@
 // What the page tests share. Places on the tray are given in cells.
-import test_tabs { BrowserTab, TestColor, css, open_tab, wait }
+import json
+import test_tabs { BrowserTab, TestColor, css, open_blank_tab, open_tab, wait }
+import ./life/snapshot { Snapshot }
 
 pub fn canvas() -> Text { css("#tray") }
 
@@ -7,6 +9,15 @@ pub fn open_page() -> BrowserTab {
   tab = open_tab("/")
   tab.set_frame_rate(10)
   wait(200ms)
+  tab
+}
+
+pub fn open_paused(saved: Snapshot) -> BrowserTab {
+  tab = open_blank_tab()
+  tab.store(:local, "clock", `{"is_paused":true}`)
+  tab.store(:local, "tray", json.encode(saved))
+  tab.visit("/")
+  tab.set_frame_rate(10)
   tab
 }
 

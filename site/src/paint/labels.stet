@@ -4,7 +4,7 @@ import ../life/larva { Larva }
 import ../sand/grid
 import ../sand/vector { Vector }
 import ./frame { Pen, outer_width }
-import ./shapes { follow, stroke, stroke_circle }
+import ./shapes { follow, stroke, stroke_circle, stroke_dashes, walks }
 
 const red_ink = "rgb(168 44 20 / 0.85)"
 
@@ -35,7 +35,12 @@ pub fn paint_name(pen: Pen, larva: Larva, is_followed: Bool) {
 }
 
 pub fn paint_trail(pen: Pen, larva: Larva) {
-  follow(pen, larva.travels.path)
-  stroke(pen, 0.28, red_ink)
+  path = larva.travels.path
+  for (start, end) in walks(path.size, larva.travels.carries) {
+    if start > 0 { stroke_dashes(pen, path[start - 1], path[start], 0.28, red_ink) }
+    follow(pen, path[start..end])
+    stroke(pen, 0.28, red_ink)
+  }
+
   if larva.travels.start() is some(start) { stroke_circle(pen, start, 0.4, 0.8, red_ink) }
 }

@@ -125,7 +125,8 @@ fn paint_cocoon(pen: Pen, at: Vector, progress: F64) {
 pub fn paint_wake(pen: Pen, larva: Larva) {
   :roaming(doodle) = larva.stage else return
   path = larva.travels.path
-  start = max(path.size - (doodle.distance() / larva.travels.spacing).to_int_clamped(0, 120), 0)
+  points = (doodle.distance() / larva.travels.spacing).to_int_clamped(0, 120)
+  start = max(path.size - points, larva.travels.carries.last() else 0)
   for from in start..path.size by 20 {
     follow(pen, path[from..])
     stroke(pen, 0.4, "rgb(90 55 20 / 0.07)")

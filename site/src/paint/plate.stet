@@ -7,7 +7,7 @@ import ../sand/vector { Vector }
 import ./ants { paint_ant_body }
 import ./fliers { paint_adult }
 import ./frame { Pen }
-import ./shapes { fill_oval, follow, posed, stroke, stroke_circle }
+import ./shapes { fill_oval, follow, posed, stroke, stroke_circle, stroke_dashes, walks }
 
 // The plate's own units. The drawing is above the caption.
 const width = 400.0
@@ -89,13 +89,23 @@ fn paint_wash(pen: Pen, stay: Stay) {
 }
 
 // The ink turns from blue-black to rust as the larva grows older.
+fn ink_at(place: Int, size: Int) -> Text {
+  age = F64(place) / F64(size)
+  "rgb({30.0 + 140.0 * age} {52.0 + 4.0 * age} {84.0 - 62.0 * age})"
+}
+
 fn paint_path(pen: Pen, keepsake: Keepsake, weight: F64) {
   path = keepsake.path.map(dot => dot.point())
   piece = 12
-  for from in 0..path.size by piece {
-    age = F64(from) / F64(path.size)
-    follow(pen, path[from..min(from + piece + 1, path.size)])
-    stroke(pen, weight, "rgb({30.0 + 140.0 * age} {52.0 + 4.0 * age} {84.0 - 62.0 * age})")
+  for (start, end) in walks(path.size, keepsake.carries.map(place => Int(place))) {
+    if start > 0 {
+      stroke_dashes(pen, path[start - 1], path[start], weight, ink_at(start, path.size))
+    }
+
+    for from in start..end by piece {
+      follow(pen, path[from..min(from + piece + 1, end)])
+      stroke(pen, weight, ink_at(from, path.size))
+    }
   }
 
   if not keepsake.is_path_cut and path.first() is some(start) {

@@ -42,3 +42,28 @@ pub fn follow(pen: Pen, points: [Vector]) {
     pen.quadratic_curve_to(point.x, point.y, (point.x + next.x) / 2.0, (point.y + next.y) / 2.0)
   }
 }
+
+// Where each stretch that was walked begins and ends, in a path of this size. A carry joins the
+// last point of one to the first of the next.
+pub fn walks(size: Int, carries: [Int]) -> List<(Int, Int)> {
+  var found = List<(Int, Int)>(), start = 0
+  for carry in carries {
+    if not start < carry < size { continue }
+    found.push((start, carry))
+    start = carry
+  }
+
+  found.push((start, size))
+  found
+}
+
+expect walks(5, []) == [(0, 5)] and walks(5, [2, 3]) == [(0, 2), (2, 3), (3, 5)]
+
+pub fn stroke_dashes(pen: Pen, from: Vector, to: Vector, width: F64, color: Str) {
+  pen.set_line_dash([4.0 * width, 5.0 * width])
+  pen.begin_path()
+  pen.move_to(from.x, from.y)
+  pen.line_to(to.x, to.y)
+  stroke(pen, width, color)
+  pen.set_line_dash(List<F64>())
+}
