@@ -1,11 +1,16 @@
-// A keepsake for tests, with numbers that are easy to work with, and a larva that's ready to fly.
+// Keepsakes, larvae and trays for tests, with numbers that are easy to work with.
 import json
 import random
 import ./keepsake { Dot, Keepsake, Stay }
+import ./life/ant { Ant }
+import ./life/colony { Colony }
 import ./life/larva { Larva, cocoon_ticks }
+import ./life/pace { ticks_per_second }
 import ./life/pit { Pit }
+import ./life/setup { Setup }
 import ./life/site { Surroundings }
 import ./life/travels { Travels }
+import ./life/tray { Tray }
 import ./sand/grid
 import ./sand/landscape
 import ./sand/vector { Vector }
@@ -62,4 +67,25 @@ pub fn dig(edit travels: Travels, steps: Int, meals: Int = 0) {
   walk(edit travels, steps)
   for _ in 0..meals { travels.note_meal() }
   travels.move_out(:hunger)
+}
+
+pub fn at(x: Int, y: Int) -> Vector { Vector { x: F64(x), y: F64(y) } }
+
+pub fn pass(edit tray: Tray, seconds: Int) {
+  for _ in 0..seconds * ticks_per_second { tray.tick() }
+}
+
+// Level sand, where Doodle has just finished a pit near this place.
+pub fn in_wait(near: Vector) -> Tray {
+  var tray = Setup.level.make(1)
+  tray.add_larva(near)
+  while not tray.larvae[0].is_hunting() { tray.tick() }
+  tray
+}
+
+// The same tray with no doors, and with just these ants, which are heading right.
+pub fn with_ants(take tray: Tray, places: [Vector]) -> Tray {
+  ants = json.encode(places.map(place => Ant(place, 0.0)))
+  tray.colony = json.decode<Colony>("\{\"ants\":{ants},\"entered\":{places.size}}")
+  tray
 }

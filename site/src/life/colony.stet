@@ -21,6 +21,7 @@ pub table Traffic | label: Str | seconds: Int {
 
 pub Traffic is Json
 
+// `held` is the ant that's in the keeper's tweezers.
 pub type Colony {
   pub traffic: Traffic = :steady,
   pub readonly doors: List<Door> = [],
@@ -28,10 +29,11 @@ pub type Colony {
   pub readonly entered: Int = 0,
   pub readonly caught: Int = 0,
   pub readonly escaped: Int = 0,
+  pub readonly held: Ant? = none,
 }
   claim @doors.size <= most_doors
-  // Every ant that came in is still walking, or was caught once, or got away.
-  claim @entered == @ants.size + @caught + @escaped
+  // Every ant that came in is still walking, or is held, or was caught once, or got away.
+  claim @entered == @ants.size + (if @held is none { 0 } else { 1 }) + @caught + @escaped
 
 pub Colony is Json
 
@@ -93,4 +95,19 @@ pub fn Colony.lose(edit self, index: Size) {
 
   _ = @ants.remove(index)
   @caught += 1
+}
+
+pub fn Colony.lift(edit self, index: Size) {
+  require index < @ants.size and @held is none
+
+  @held = @ants.remove(index)
+}
+
+pub fn Colony.set_down(edit self, at: Vector) {
+  if edit @held is some(ant) { ant.carry_to(at) }
+  @put_back()
+}
+
+pub fn Colony.put_back(edit self) {
+  if @held.take() is some(ant) { @ants.push(ant) }
 }

@@ -46,14 +46,17 @@ spec fn Snapshot.holds(self, tray: Tray) -> Bool {
     and identical(@journal, tray.journal)
 }
 
+// What's in the tweezers is saved where it came from.
 pub fn Snapshot.of_tray(tray: Tray) -> Snapshot {
   claim result.holds(tray) and identical(result.larvae, tray.larvae)
 
+  var colony = tray.colony
+  colony.put_back()
   Snapshot {
     columns: tray.sand.bed.columns.map(layers_of),
     air: tray.sand.air,
-    colony: tray.colony,
-    larvae: tray.larvae,
+    colony,
+    larvae: tray.everyone(),
     ticks: u32(tray.ticks),
     next_id: u32(tray.next_id),
     edits: tray.edits,

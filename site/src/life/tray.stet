@@ -12,6 +12,7 @@ import ./journal { Journal }
 import ./larva { Larva, News }
 import ./names { name_for }
 import ./site { Surroundings }
+import ./tweezers { Target, nearest_target }
 
 pub const most_larvae = 12
 
@@ -19,11 +20,13 @@ pub const most_larvae = 12
 pub data Report { larva: Larva, news: News }
 
 // `edits` counts the keeper's changes, to this tray and to those that it replaced. `brood` is the
-// seed that it was laid or restored with, and is given to the larvae that are set down.
+// seed that it was laid or restored with, and is given to the larvae that are set down. `held`
+// is the larva that's in the tweezers, which is out of the others' way and gets no ticks.
 pub type Tray {
   pub readonly sand: Sand,
   pub colony: Colony = Colony(),
   pub readonly larvae: List<Larva> = [],
+  pub readonly held: Larva? = none,
   pub readonly fliers: List<Flier> = [],
   pub readonly ticks: Int = 0,
   pub edits: Int = 0,
@@ -32,7 +35,7 @@ pub type Tray {
   brood: Int,
   pub readonly next_id: Size,
 }
-  claim @larvae.size <= most_larvae
+  claim @larvae.size + (if @held is none { 0 } else { 1 }) <= most_larvae
   // However long it runs, no larva's travels outgrow their limits.
   claim every larva in @larvae { larva.travels.is_up_to_date() }
   // Only the keeper's tools add sand or take it away.
@@ -64,11 +67,22 @@ pub type Progress = (Int, Int)
 
 pub fn Tray.progress(self) -> Progress { (@edits, @ticks) }
 
-pub fn Tray.larva(self, id: Int) -> read Larva? { @larvae.first_where(larva => larva.id == id) }
+pub fn Tray.population(self) -> Int { @larvae.size + (if @held is none { 0 } else { 1 }) }
+
+// Every larva, with any that's held as if it had been put back.
+pub fn Tray.everyone(self) -> List<Larva> {
+  if @held is some(larva) { @larvae + [larva] } else { @larvae }
+}
+
+// The larva with this id, if it's on the sand or in the tweezers.
+pub fn Tray.larva(self, id: Int) -> read Larva? {
+  if @held is some(larva) and larva.id == id { return larva }
+  @larvae.first_where(larva => larva.id == id)
+}
 
 // Returns the new larva's id, or none if the tray is full.
 pub fn Tray.add_larva(edit self, at: Vector) -> ignorable Int? {
-  if @larvae.size >= most_larvae { return none }
+  if @population() >= most_larvae { return none }
   id = @next_id
   position = grid.inside(at, wall_margin)
   @larvae.push(Larva(id, name_for(id), position, tau * @rng.float(), brood: @brood))
@@ -80,6 +94,36 @@ pub fn Tray.sweep(edit self, spout: Spout, flow: Flow, from: Vector, to: Vector)
   claim flow.allows(old @sand.stock, @sand.stock)
 
   spout.sweep(flow, from, to, edit @sand)
+}
+
+pub fn Tray.is_holding(self) -> Bool { @held is not none or @colony.held is not none }
+
+pub fn Tray.target(self, aim: Vector) -> Target? { nearest_target(@larvae, @colony.ants, aim) }
+
+// Lifts the nearest animal, unless that can't be lifted or the tweezers are full.
+pub fn Tray.lift(edit self, aim: Vector) {
+  if @is_holding() { return }
+  match @target(aim) {
+    some(:larva(index)) => if @larvae[index].can_be_lifted() {
+      var larva = @larvae.remove(index)
+      larva.lift()
+      @held = larva
+    }
+    some(:ant(index)) => @colony.lift(index)
+    none => {}
+  }
+}
+
+pub fn Tray.set_down(edit self, at: Vector) {
+  @colony.set_down(at)
+  var larva = @held.take() else return
+  larva.carry_to(grid.inside(at, wall_margin))
+  @larvae.push(larva)
+}
+
+pub fn Tray.put_back(edit self) {
+  @colony.put_back()
+  if @held.take() is some(larva) { @larvae.push(larva) }
 }
 
 // A tick for the sand alone, while the animals are paused.
