@@ -5,7 +5,7 @@ import widgets/shortcuts { Command }
 import ./clock
 import ./hand { Tool }
 
-type Shortcut = pick_up(Tool) | pause | help
+type Shortcut = pick_up(Tool) | put_back | pause | help
 
 const commands: List<Command<Shortcut>> = [
   Command { id: :pick_up(:larva), label: "Larva", keys: "1" },
@@ -14,6 +14,8 @@ const commands: List<Command<Shortcut>> = [
   Command { id: :pick_up(:coarse), label: "Coarse sand", keys: "4" },
   Command { id: :pick_up(:scoop), label: "Scoop", keys: "5" },
   Command { id: :pick_up(:brush), label: "Brush", keys: "6" },
+  Command { id: :pick_up(:tweezers), label: "Tweezers", keys: "7" },
+  Command { id: :put_back, label: "Put back what's held", keys: "escape" },
   Command { id: :pause, label: "Pause or resume", keys: "p" },
   Command { id: :help, label: "This guide", keys: "?" },
 ]
@@ -24,6 +26,7 @@ var is_open = false
 pub fn press_shortcut(event: KeyEvent) {
   match @listener.press(event, commands) {
     some(:pick_up(tool)) => hand.pick_up(tool)
+    some(:put_back) => hand.put_back()
     some(:pause) => clock.toggle_pause()
     some(:help) => @is_open = true
     none => {}

@@ -5,7 +5,7 @@ with test_tabs
 
 test "the number keys pick up the tools in order, and P pauses" {
   tab = open_page()
-  for i, label in ["Larva", "Ant door", "Fine sand", "Coarse sand", "Scoop", "Brush"] {
+  for i, label in ["Larva", "Ant door", "Fine sand", "Coarse sand", "Scoop", "Brush", "Tweezers"] {
     tab.press("{i + 1}")
     expect tab.texts(css(".tools [aria-pressed=true]")) == [label]
   }

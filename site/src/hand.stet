@@ -11,6 +11,7 @@ pub table Tool | label: Str    | flow: Flow? {
   coarse       | "Coarse sand" | some(:coarse)
   scoop        | "Scoop"       | some(:out)
   brush        | "Brush"       | some(:level)
+  tweezers     | "Tweezers"    | none
 }
 
 // What's holding the tool down. Only the same finger or key lets it go.
@@ -19,29 +20,47 @@ pub type Grip = pointer(id: Int) | key
 // `last` is where the sand last flowed.
 data Stroke { grip: Grip, flow: Flow, last: Vector }
 
+// A press of the tweezers. Letting go sets down what they hold, unless it ends the click that
+// lifted it. That click becomes a drag once it strays more than `slack` cells from where it began.
+data Pinch { grip: Grip, from: Vector, slack: F64, sets_down: Bool }
+
 pub var tool = Tool.larva
 pub var spout = Spout.cup
 pub var aim: Vector? = none
+var last_aim = grid.middle
 var stroke: Stroke? = none
+var pinch: Pinch? = none
 
 pub live is_flowing = @stroke is not none
+live pressed_by = if @stroke is some(held) { some(held.grip) } else { @pinch?.grip }
+
+// What's in the tweezers stays in sight when the pointer or the focus goes elsewhere.
+pub live place = if keeper.tray.is_holding() { @last_aim } else { @aim else grid.middle }
 
 pub fn pick_up(chosen: Tool) {
+  if chosen != :tweezers { put_back() }
   @tool = chosen
   @stroke = none
+}
+
+pub fn put_back() {
+  @pinch = none
+  keeper.put_back()
 }
 
 pub fn set_spout(chosen: Spout) { @spout = chosen }
 
 pub fn move(grip: Grip, to: Vector) {
-  if @stroke is some(held) and held.grip != grip { return }
-  @aim = grid.inside(to, 0.0)
+  if @pressed_by is some(other) and other != grip { return }
+  @last_aim = grid.inside(to, 0.0)
+  @aim = @last_aim
+  if edit @pinch is some(held) and held.from.distance_to(to) > held.slack { held.sets_down = true }
 }
 
-pub fn press(grip: Grip, at: Vector) {
-  if @is_flowing { return }
-  point = grid.inside(at, 0.0)
-  @aim = point
+pub fn press(grip: Grip, at: Vector, slack: F64 = 0.0) {
+  if @pressed_by is not none { return }
+  move(grip, at)
+  point = @last_aim
   if @tool.flow is some(flow) {
     @stroke = Stroke { grip, flow, last: point }
 
@@ -51,9 +70,19 @@ pub fn press(grip: Grip, at: Vector) {
 
   if @tool == :larva { keeper.add_larva(point) }
   if @tool == :door { keeper.toggle_door(point) }
+  if @tool == :tweezers {
+    was_holding = keeper.tray.is_holding()
+    if not was_holding { keeper.lift(point) }
+    @pinch = Pinch { grip, from: at, slack, sets_down: was_holding }
+  }
 }
 
 pub fn release(grip: Grip) {
+  if @pinch is some(held) and held.grip == grip {
+    if held.sets_down { keeper.set_down(@last_aim) }
+    @pinch = none
+  }
+
   if @stroke?.grip != grip { return }
 
   // The stroke runs on to where it was let go.
@@ -61,10 +90,11 @@ pub fn release(grip: Grip) {
   @stroke = none
 }
 
-// The pointer or the focus has gone elsewhere.
+// The pointer or the focus has gone elsewhere. The tweezers keep what they hold.
 pub fn withdraw(grip: Grip) {
+  if @pinch?.grip == grip { @pinch = none }
   release(grip)
-  if not @is_flowing { @aim = none }
+  if @pressed_by is none { @aim = none }
 }
 
 // Lets the sand flow for one tick.
@@ -80,5 +110,6 @@ task let_go_when_away {
   loop {
     await Window.wait_for(["blur"])
     @stroke = none
+    @pinch = none
   }
 }

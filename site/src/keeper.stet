@@ -134,6 +134,31 @@ pub fn add_larva(at: Vector) {
   }
 }
 
+pub fn lift(aim: Vector) {
+  @tray.edits += 1
+  if @tray.target(aim) is some(:larva(index)) {
+    larva = @tray.larvae[index]
+    if not larva.can_be_lifted() { return toasts.show(wording.refusal(larva)) }
+    write_note(wording.lifting(larva))
+  }
+
+  @tray.lift(aim)
+}
+
+pub fn set_down(at: Vector) {
+  if not @tray.is_holding() { return }
+  @tray.edits += 1
+  if @tray.held is some(larva) { write_note("{larva.name} was set down.") }
+  @tray.set_down(at)
+}
+
+pub fn put_back() {
+  if not @tray.is_holding() { return }
+  @tray.edits += 1
+  if @tray.held is some(larva) { write_note("{larva.name} was put back.") }
+  @tray.put_back()
+}
+
 pub fn toggle_door(near: Vector) {
   @tray.edits += 1
   if not @tray.colony.toggle_door(near) {

@@ -6,15 +6,20 @@ import ./life/tray { most_larvae }
 import ./wording
 
 pub view Roster() {
+  live roll = keeper.tray.roll()
+
   <section class="roster" aria-label="Larvae">
-    <h2>"Larvae " <small>"{keeper.tray.larvae.size} of {most_larvae}"</small></h2>
-    if keeper.tray.larvae.is_empty() {
+    <h2>"Larvae " <small>"{keeper.tray.population()} of {most_larvae}"</small></h2>
+    if @roll.is_empty() {
       <p class="muted">"Nobody lives here. Pick the Larva tool, and click the sand."</p>
     } else {
       <p class="muted">"A larva moves when either bar fills. Pick one to see where it has been."</p>
     }
     <ul tabindex="-1">
-      for larva in keeper.tray.larvae key larva.id { <li><Row larva={larva}/></li> }
+      for id in @roll {
+        larva = keeper.tray.larva(id) else continue
+        <li><Row larva={larva}/></li>
+      }
     </ul>
   </section>
 }
@@ -27,7 +32,13 @@ view Row(larva: Larva) {
     on.click={keeper.toggle_following(larva.id)}
   >
     <strong>{larva.name}</strong>
-    <span class="activity">{wording.activity(larva, keeper.tray.sand)}</span>
+    <span class="activity">
+      if keeper.tray.held?.id == larva.id {
+        "In the tweezers"
+      } else {
+        {wording.activity(larva, keeper.tray.sand)}
+      }
+    </span>
     <span class="meals" role="img" aria-label="{larva.meals} of {meals_to_pupate} meals">
       for meal in 0..meals_to_pupate { <i class.eaten={meal < larva.meals}></i> }
     </span>

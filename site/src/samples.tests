@@ -89,3 +89,22 @@ pub fn with_ants(take tray: Tray, places: [Vector]) -> Tray {
   tray.colony = json.decode<Colony>("\{\"ants\":{ants},\"entered\":{places.size}}")
   tray
 }
+
+// Level sand, where Moss has eaten so many ants in its first pit, at (60, 64), and lies in wait.
+pub fn moss_in_wait(meals: Int) -> Tray {
+  var sand = landscape.level(1100), rng = random.new(1)
+  var larva = Larva(0, "Moss", at(60, 64), 0.0)
+  while larva.pit() is none { _ = larva.tick(Surroundings {}, edit sand, edit rng) }
+
+  // The pit that it has just begun is moved, by way of its JSON.
+  center = larva.pit()?.center else panic("it's digging")
+  larva = json.decode<Larva>(json.encode(larva).replace(json.encode(center), json.encode(at(60, 64))))
+  while larva.meals < meals or larva.stage is not :waiting(_) {
+    _ = larva.tick(Surroundings {}, edit sand, edit rng)
+    if larva.meals < meals { _ = larva.try_catch(larva.position) }
+    sand.advance()
+  }
+
+  for _ in 0..5 * ticks_per_second { sand.advance() }
+  Tray.resume(sand, Colony(), [larva], 0, 0, 1, 1)
+}

@@ -15,6 +15,9 @@ const longest_frame_ms = 100.0
 
 const cells_per_arrow_press = 4.0
 
+// A click can wander by this many pixels without becoming a drag.
+const slack_pixels = 10.0
+
 fn animate(canvas: HTMLCanvasElement) {
   var easel = Easel.on(canvas) else return
   var last_frame = await Window.next_frame()
@@ -40,6 +43,7 @@ fn animate(canvas: HTMLCanvasElement) {
 }
 
 fn paint_hand(pen: Pen, seconds: F64) {
+  if keeper.tray.is_holding() { return cursor.paint_held(pen, keeper.tray, hand.place) }
   aim = hand.aim else return
   match hand.tool {
     :larva => cursor.paint_ring(pen, aim, first_pit_radius)
@@ -48,6 +52,7 @@ fn paint_hand(pen: Pen, seconds: F64) {
       cursor.paint_door_preview(pen, keeper.tray.colony, aim)
     }
     :fine | :coarse | :scoop | :brush => cursor.paint_ring(pen, aim, hand.spout.radius)
+    :tweezers => cursor.paint_target(pen, keeper.tray, aim)
   }
 
   if hand.is_flowing and hand.tool.flow is some(flow) and flow != :level {
@@ -59,8 +64,13 @@ fn place_of(event: PointerEvent) -> Vector {
   Vector { x: event.x, y: event.y } * (outer_width / event.width) - Vector { x: border, y: border }
 }
 
+fn press_pointer(event: PointerEvent) {
+  if event.button != 0 { return }
+  hand.press(:pointer(event.id), place_of(event), slack: slack_pixels * outer_width / event.width)
+}
+
 fn press_key(event: KeyEvent) {
-  aim = hand.aim else grid.middle
+  aim = copy hand.place
   cells = if event.shift { 1.0 } else { cells_per_arrow_press }
   match event.key {
     "ArrowLeft" => hand.move(:key, aim - Vector { x: cells })
@@ -81,7 +91,7 @@ pub view Stage() {
     aria-label="The sand tray. Arrow keys aim, and Enter uses the tool."
     tabindex="0"
     on.mount={await animate(element)}
-    on.pointerdown={if event.button == 0 { hand.press(:pointer(event.id), place_of(event)) }}
+    on.pointerdown={press_pointer(event)}
     on.pointermove={hand.move(:pointer(event.id), place_of(event))}
     on.pointerup={hand.release(:pointer(event.id))}
     on.pointercancel={hand.withdraw(:pointer(event.id))}

@@ -4,6 +4,7 @@ import ./hand { Tool }
 import ./keeper
 import ./life/colony { Traffic }
 import ./life/pace { clock_face }
+import ./life/tray { Tray }
 import ./sand/spout { Spout }
 
 pub view Toolbar() {
@@ -49,6 +50,9 @@ view ToolIcon(tool: Tool) {
     :coarse => <span class="swatch coarse"></span>
     :scoop => <Icon name={icons.shovel}/>
     :brush => <Icon name={icons.paintbrush}/>
+    :tweezers => <svg class="tweezers" viewBox="0 0 24 24" aria-hidden="true">
+      <path d="M3 16Q8 7 21 3Q17 16 8 21"/>
+    </svg>
   }
 }
 
@@ -59,13 +63,20 @@ table hint(tool: Tool) -> Str {
   :coarse => "Hold to pour. Coarse sand stands steeper, and ants can climb it."
   :scoop  => "Hold to take sand out of the tray."
   :brush  => "Hold to smooth old pits and trails away. No sand is added or lost."
+  :tweezers => "Click a larva or an ant to lift it, and click again to set it down. Or drag it."
+}
+
+fn advice(tool: Tool, tray: Tray) -> Text {
+  if not tray.is_holding() { return hint(tool) }
+  name = tray.held?.name else "an ant"
+  "You're holding {name}. Click the sand to set it down. Escape or another tool puts it back."
 }
 
 pub view Caption() {
   live stock = keeper.tray.sand.stock
 
   <div class="caption">
-    <p class="hint">{hint(hand.tool)}</p>
+    <p class="hint" aria-live="polite">{advice(hand.tool, keeper.tray)}</p>
     <dl class="tallies">
       <div><dt>"Time"</dt><dd id="age">{clock_face(keeper.tray.ticks)}</dd></div>
       <div><dt>"Fine grains"</dt><dd id="fine">{@stock.fine.with_commas()}</dd></div>

@@ -2,6 +2,7 @@
 import json
 import test_tabs { BrowserTab, TestColor, css, open_blank_tab, open_tab, wait }
 import ./life/snapshot { Snapshot }
+import ./life/tray { Tray }
 
 pub fn canvas() -> Text { css("#tray") }
 
@@ -19,6 +20,13 @@ pub fn open_paused(saved: Snapshot) -> BrowserTab {
   tab.visit("/")
   tab.set_frame_rate(10)
   tab
+}
+
+// Hiding a tab makes it save.
+pub fn saved_tray(tab: BrowserTab) -> Tray {
+  tab.hide()
+  tab.show()
+  json.decode<Snapshot>(tab.stored(:local, "tray") else "").restore(0)
 }
 
 pub fn choose_tray(tab: BrowserTab, setup: Str) {

@@ -30,3 +30,13 @@ pub fn headline(name: Str, news: News) -> Text {
     :emerged => "{name} emerged, and flew away."
   }
 }
+
+// This is of the larva as it was just before.
+pub fn lifting(larva: Larva) -> Text {
+  "{larva.name} was lifted{if larva.pit() is none { "" } else { " out of its pit" }}."
+}
+
+pub fn refusal(larva: Larva) -> Text {
+  reason = if larva.stage is :eating(..) { "eating" } else { "in its cocoon" }
+  "{larva.name} is {reason}, and can't be lifted."
+}

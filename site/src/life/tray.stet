@@ -74,6 +74,13 @@ pub fn Tray.everyone(self) -> List<Larva> {
   if @held is some(larva) { @larvae + [larva] } else { @larvae }
 }
 
+// The ids of the larvae that are on the sand or in the tweezers, with the oldest first.
+pub fn Tray.roll(self) -> List<Int> {
+  var ids = @larvae.map(larva => larva.id)
+  if @held is some(larva) { ids.push(larva.id) }
+  ids.sorted()
+}
+
 // The larva with this id, if it's on the sand or in the tweezers.
 pub fn Tray.larva(self, id: Int) -> read Larva? {
   if @held is some(larva) and larva.id == id { return larva }

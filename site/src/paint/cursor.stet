@@ -4,12 +4,14 @@ import math { tau }
 import random
 import ../life/colony { Colony }
 import ../life/door { Door }
+import ../life/tray { Tray }
 import ../sand/grid
 import ../sand/spout { Flow }
 import ../sand/vector { Vector }
-import ./ants { paint_door }
+import ./ants { paint_ant, paint_door }
 import ./frame { Pen }
-import ./shapes { posed, stroke, stroke_circle }
+import ./larvae { paint_larva }
+import ./shapes { fill_oval, posed, stroke, stroke_circle }
 
 const ink = "rgb(60 32 10 / 0.6)"
 
@@ -62,4 +64,45 @@ fn paint_cross(pen: Pen, at: Vector) {
   }
 
   stroke(pen, 0.7, "#ff6b4a")
+}
+
+// Open tweezers, and a ring round what they'd lift. It's red if that can't be lifted.
+pub fn paint_target(pen: Pen, tray: Tray, aim: Vector) {
+  if tray.target(aim) is some(target) {
+    (center, is_free) = match target {
+      :larva(index) => (tray.larvae[index].position, tray.larvae[index].can_be_lifted())
+      :ant(index) => (tray.colony.ants[index].position, true)
+    }
+
+    stroke_circle(pen, center, 4.0, 1.1, "rgb(255 250 235 / 0.9)")
+    stroke_circle(pen, center, 4.0, 0.6, if is_free { "#1d5f8a" } else { "#c8321a" })
+  }
+
+  paint_tweezers(pen, aim, 1.3)
+}
+
+// The animal's shadow falls well to one side, to show that it's off the sand.
+pub fn paint_held(pen: Pen, tray: Tray, aim: Vector) {
+  fill_oval(pen, aim.x + 2.0, aim.y + 2.8, 2.0, 1.6, "rgb(50 28 8 / 0.25)")
+  if tray.held is some(larva) {
+    posed(pen, aim - larva.position, 0.0, 1.0, () => paint_larva(pen, larva))
+  }
+
+  if tray.colony.held is some(ant) {
+    posed(pen, aim - ant.position, 0.0, 1.0, () => paint_ant(pen, ant))
+  }
+
+  paint_tweezers(pen, aim, 0.7)
+}
+
+// `gape` is how far each tip is from the aim.
+fn paint_tweezers(pen: Pen, aim: Vector, gape: F64) {
+  posed(pen, aim, -tau / 7.0, 1.0, () => {
+    pen.begin_path()
+    pen.move_to(0, -gape)
+    pen.quadratic_curve_to(4, -gape - 1.0, 13, 0)
+    pen.quadratic_curve_to(4, gape + 1.0, 0, gape)
+    stroke(pen, 0.75, "#3c4046")
+    stroke(pen, 0.4, "#dfe4ea")
+  })
 }
