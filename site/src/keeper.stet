@@ -97,11 +97,7 @@ task save_now_and_then {
   }
 }
 
-pub fn start_over(setup: Setup) {
-  edits = @tray.edits + 1
-  @tray = setup.make(new_seed(), first_id: @tray.next_id)
-  @tray.edits = edits
-}
+pub fn start_over(setup: Setup) { @tray = setup.replace(@tray, new_seed()) }
 
 // One tick of the keeper's own time. A pause stills the animals, but sand goes on falling.
 pub fn tick() {
@@ -148,14 +144,14 @@ pub fn lift(aim: Vector) {
 pub fn set_down(at: Vector) {
   if not @tray.is_holding() { return }
   @tray.edits += 1
-  if @tray.held is some(larva) { write_note("{larva.name} was set down.") }
+  if @tray.held is some(held) { write_note("{held.larva.name} was set down.") }
   @tray.set_down(at)
 }
 
 pub fn put_back() {
   if not @tray.is_holding() { return }
   @tray.edits += 1
-  if @tray.held is some(larva) { write_note("{larva.name} was put back.") }
+  if @tray.held is some(held) { write_note("{held.larva.name} was put back.") }
   @tray.put_back()
 }
 

@@ -33,7 +33,7 @@ view Row(larva: Larva) {
   >
     <strong>{larva.name}</strong>
     <span class="activity">
-      if keeper.tray.held?.id == larva.id {
+      if keeper.tray.held?.larva.id == larva.id {
         "In the tweezers"
       } else {
         {wording.activity(larva, keeper.tray.sand)}

@@ -108,3 +108,11 @@ pub fn moss_in_wait(meals: Int) -> Tray {
   for _ in 0..5 * ticks_per_second { sand.advance() }
   Tray.resume(sand, Colony(), [larva], 0, 0, 1, 1)
 }
+
+// Puts the first so many of the tray's larvae in the jar.
+pub fn jar_up(edit tray: Tray, count: Int) {
+  for _ in 0..count {
+    tray.lift(tray.larvae[0].position)
+    tray.put_in_jar()
+  }
+}

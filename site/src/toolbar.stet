@@ -68,7 +68,7 @@ table hint(tool: Tool) -> Str {
 
 fn advice(tool: Tool, tray: Tray) -> Text {
   if not tray.is_holding() { return hint(tool) }
-  name = tray.held?.name else "an ant"
+  name = tray.held?.larva.name else "an ant"
   "You're holding {name}. Click the sand to set it down. Escape or another tool puts it back."
 }
 

@@ -2,6 +2,7 @@
 import ../sand/landscape
 import ../sand/sand { Sand }
 import ../sand/vector { Vector }
+import ./larva { Larva }
 import ./pace { ticks_per_second }
 import ./tray { Tray }
 
@@ -12,15 +13,23 @@ pub table Setup | title: Str      | description: Str {
   bare          | "Bare tray"     | "Just the boards. Pour it yourself, by the bucket."
 }
 
-// The larvae are numbered from `first_id`, so that a new tray can have new names.
-pub fn Setup.make(self, seed: Int, first_id: Size = 0) -> Tray {
-  var tray = Tray(@sand(), seed, first_id: first_id)
+// The larvae are numbered from `first_id`, so that a new tray can have new names. It gets only as
+// many as the jar leaves room for.
+pub fn Setup.make(self, seed: Int, first_id: Size = 0, take jar: List<Larva> = []) -> Tray {
+  var tray = Tray(@sand(), seed, first_id: first_id, jar: jar)
   match self {
     :riverbank => stock_riverbank(edit tray)
     :crowd => stock_crowd(edit tray)
     :level | :bare => {}
   }
 
+  tray
+}
+
+// The tray that takes the place of this one, which counts as a change to it.
+pub fn Setup.replace(self, previous: Tray, seed: Int) -> Tray {
+  var tray = @make(seed, first_id: previous.next_id, jar: previous.survivors())
+  tray.edits = previous.edits + 1
   tray
 }
 

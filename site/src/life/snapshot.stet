@@ -16,6 +16,8 @@ type Layers = (u32, u32, u32, u32)
 spec fn fine_in(layers: Layers) -> Int { Int(layers.0) + layers.2 }
 spec fn coarse_in(layers: Layers) -> Int { Int(layers.1) + layers.3 }
 
+// The last `in_jar` of the larvae are in the jar. They share one list so that a page from before
+// there was a jar, which may still be open, finds them in its tray and doesn't lose them.
 pub data Snapshot {
   columns: List<Layers>,
   air: List<Clod>,
@@ -25,7 +27,8 @@ pub data Snapshot {
   next_id: u32,
   edits: Int = 0,
   journal: Journal = Journal(),
-} where columns.size == cell_count and larvae.size <= most_larvae
+  in_jar: Size = 0,
+} where columns.size == cell_count and in_jar <= larvae.size <= most_larvae
 
 pub Snapshot is Json { is_saved = true }
 
@@ -52,15 +55,17 @@ pub fn Snapshot.of_tray(tray: Tray) -> Snapshot {
 
   var colony = tray.colony
   colony.put_back()
+  jarred = tray.jarred()
   Snapshot {
     columns: tray.sand.bed.columns.map(layers_of),
     air: tray.sand.air,
     colony,
-    larvae: tray.everyone(),
+    larvae: tray.residents() + jarred,
     ticks: u32(tray.ticks),
     next_id: u32(tray.next_id),
     edits: tray.edits,
     journal: tray.journal,
+    in_jar: jarred.size,
   }
 }
 
@@ -81,8 +86,11 @@ pub fn Snapshot.restore(self, seed: Int) -> Tray {
     bed.add(cell, Grains { fine: layers.2, coarse: layers.3 })
   }
 
-  larvae = @larvae.map(larva => larva.up_to_date())
-  var tray = Tray.resume(Sand.of_parts(bed, @air), @colony, larvae, @ticks, @edits, @next_id, seed)
+  everyone = @larvae.map(larva => larva.up_to_date())
+  on_sand = everyone.size - @in_jar
+  (larvae, jar) = (everyone[..on_sand], everyone[on_sand..])
+  sand = Sand.of_parts(bed, @air)
+  var tray = Tray.resume(sand, @colony, larvae, @ticks, @edits, @next_id, seed, jar: jar)
   tray.journal = @journal
   tray
 }

@@ -1,4 +1,4 @@
-import ../samples { with_travels }
+import ../samples { jar_up, with_travels }
 import ../sand/grid
 import ../sand/landscape
 import ../sand/spout { Flow, Spout }
@@ -88,6 +88,8 @@ test "a saved tray that breaks one of the rules isn't read" {
     (`"repairs":[]`, `"repairs":[-1200]`),
     (`"meals":[]`, `"meals":[1]`),
     (`"caught":0`, `"caught":1`),
+    (`"in_jar":0`, `"in_jar":13`),
+    (`"carries":[]`, `"carries":[9]`),
     (`"columns":[[1040,`, `"columns":[[-1,`),
   )
   saved = json.encode(Snapshot.of_tray(Setup.crowd.make(1)))
@@ -111,4 +113,14 @@ test "a full tray of the longest lives, on the deepest sand, saves in under 3.5 
   sand = landscape.lay(_ => Grains { fine: 1200, coarse: 1200 })
   tray = Tray.resume(sand, Colony(), List.filled(most_larvae, larva), 0, 0, 12, 1)
   expect 2_500_000 < json.encode(Snapshot.of_tray(tray)).size < 3_500_000
+}
+
+test "a save from before there was a jar opens, and one with a jar has every larva in one list" {
+  var tray = Setup.crowd.make(1)
+  jar_up(edit tray, 3)
+  saved = json.encode(Snapshot.of_tray(tray))
+  added = `,"journal":{"notes":[]},"in_jar":3`
+  expect saved.contains(added)
+  opened = json.decode<Snapshot>(saved.replace(added, "")).restore(0)
+  expect opened.larvae == tray.larvae + tray.jar and opened.jar.is_empty()
 }

@@ -19,14 +19,18 @@ pub const most_larvae = 12
 // Something that has happened to a larva, with the larva as it was just afterward.
 pub data Report { larva: Larva, news: News }
 
+// The larva that's in the tweezers.
+pub data Held { larva: Larva, is_from_jar: Bool = false }
+
 // `edits` counts the keeper's changes, to this tray and to those that it replaced. `brood` is the
-// seed that it was laid or restored with, and is given to the larvae that are set down. `held`
-// is the larva that's in the tweezers, which is out of the others' way and gets no ticks.
+// seed that it was laid or restored with, and is given to the larvae that are set down. `larvae`
+// are those on the sand. Only they get ticks, or are noticed by the others.
 pub type Tray {
   pub readonly sand: Sand,
   pub colony: Colony = Colony(),
   pub readonly larvae: List<Larva> = [],
-  pub readonly held: Larva? = none,
+  pub readonly jar: List<Larva> = [],
+  pub readonly held: Held? = none,
   pub readonly fliers: List<Flier> = [],
   pub readonly ticks: Int = 0,
   pub edits: Int = 0,
@@ -35,15 +39,17 @@ pub type Tray {
   brood: Int,
   pub readonly next_id: Size,
 }
-  claim @larvae.size + (if @held is none { 0 } else { 1 }) <= most_larvae
+  claim @larvae.size + @jar.size + (if @held is none { 0 } else { 1 }) <= most_larvae
   // However long it runs, no larva's travels outgrow their limits.
   claim every larva in @larvae { larva.travels.is_up_to_date() }
   // Only the keeper's tools add sand or take it away.
   claim every pub method except [sweep] { @sand.stock == old @sand.stock }
 
 // The larvae are numbered from `first_id`, which also picks their names.
-pub fn Tray.new(take sand: Sand, seed: Int, first_id: Size = 0) -> Tray {
-  Tray { sand, rng: random.new(seed), brood: seed, next_id: first_id }
+pub fn Tray.new(take sand: Sand, seed: Int, first_id: Size = 0, take jar: List<Larva> = []) -> Tray {
+  require jar.size <= most_larvae
+
+  Tray { sand, jar, rng: random.new(seed), brood: seed, next_id: first_id }
 }
 
 pub fn Tray.resume(
@@ -54,11 +60,12 @@ pub fn Tray.resume(
   edits: Int,
   next_id: Size,
   seed: Int,
+  take jar: List<Larva> = [],
 ) -> Tray {
-  require larvae.size <= most_larvae
+  require larvae.size + jar.size <= most_larvae
   proved require every larva in larvae { larva.travels.is_up_to_date() }
 
-  Tray { sand, colony, larvae, ticks, edits, next_id, rng: random.new(seed), brood: seed }
+  Tray { sand, colony, larvae, jar, ticks, edits, next_id, rng: random.new(seed), brood: seed }
 }
 
 // Of two copies of a tray, the one to keep has had more changes, or failing that has run for
@@ -67,23 +74,32 @@ pub type Progress = (Int, Int)
 
 pub fn Tray.progress(self) -> Progress { (@edits, @ticks) }
 
-pub fn Tray.population(self) -> Int { @larvae.size + (if @held is none { 0 } else { 1 }) }
+pub fn Tray.population(self) -> Int { @larvae.size + @jar.size + (if @held is none { 0 } else { 1 }) }
 
-// Every larva, with any that's held as if it had been put back.
-pub fn Tray.everyone(self) -> List<Larva> {
-  if @held is some(larva) { @larvae + [larva] } else { @larvae }
+// Who would be on the sand, and who in the jar, if what's held were put back.
+pub fn Tray.residents(self) -> List<Larva> {
+  if @held is some(held) and not held.is_from_jar { @larvae + [held.larva] } else { @larvae }
+}
+
+pub fn Tray.jarred(self) -> List<Larva> {
+  if @held is some(held) and held.is_from_jar { @jar + [held.larva] } else { @jar }
+}
+
+// Who goes in the jar of a new tray.
+pub fn Tray.survivors(self) -> List<Larva> {
+  if @held is some(held) { @jar + [held.larva] } else { @jar }
 }
 
 // The ids of the larvae that are on the sand or in the tweezers, with the oldest first.
 pub fn Tray.roll(self) -> List<Int> {
   var ids = @larvae.map(larva => larva.id)
-  if @held is some(larva) { ids.push(larva.id) }
+  if @held is some(held) { ids.push(held.larva.id) }
   ids.sorted()
 }
 
 // The larva with this id, if it's on the sand or in the tweezers.
 pub fn Tray.larva(self, id: Int) -> read Larva? {
-  if @held is some(larva) and larva.id == id { return larva }
+  if @held is some(held) and held.larva.id == id { return held.larva }
   @larvae.first_where(larva => larva.id == id)
 }
 
@@ -114,7 +130,7 @@ pub fn Tray.lift(edit self, aim: Vector) {
     some(:larva(index)) => if @larvae[index].can_be_lifted() {
       var larva = @larvae.remove(index)
       larva.lift()
-      @held = larva
+      @held = Held { larva }
     }
     some(:ant(index)) => @colony.lift(index)
     none => {}
@@ -123,14 +139,26 @@ pub fn Tray.lift(edit self, aim: Vector) {
 
 pub fn Tray.set_down(edit self, at: Vector) {
   @colony.set_down(at)
-  var larva = @held.take() else return
-  larva.carry_to(grid.inside(at, wall_margin))
-  @larvae.push(larva)
+  var held = @held.take() else return
+  held.larva.carry_to(grid.inside(at, wall_margin))
+  @larvae.push(held.larva)
 }
 
 pub fn Tray.put_back(edit self) {
   @colony.put_back()
-  if @held.take() is some(larva) { @larvae.push(larva) }
+  held = @held.take() else return
+  if held.is_from_jar { @jar.push(held.larva) } else { @larvae.push(held.larva) }
+}
+
+// An ant stays held.
+pub fn Tray.put_in_jar(edit self) {
+  if @held.take() is some(held) { @jar.push(held.larva) }
+}
+
+pub fn Tray.take_from_jar(edit self, id: Int) {
+  if @is_holding() { return }
+  index = @jar.find_where(larva => larva.id == id) else return
+  @held = Held { larva: @jar.remove(index), is_from_jar: true }
 }
 
 // A tick for the sand alone, while the animals are paused.

@@ -84,8 +84,8 @@ pub fn paint_target(pen: Pen, tray: Tray, aim: Vector) {
 // The animal's shadow falls well to one side, to show that it's off the sand.
 pub fn paint_held(pen: Pen, tray: Tray, aim: Vector) {
   fill_oval(pen, aim.x + 2.0, aim.y + 2.8, 2.0, 1.6, "rgb(50 28 8 / 0.25)")
-  if tray.held is some(larva) {
-    posed(pen, aim - larva.position, 0.0, 1.0, () => paint_larva(pen, larva))
+  if tray.held is some(held) {
+    posed(pen, aim - held.larva.position, 0.0, 1.0, () => paint_larva(pen, held.larva))
   }
 
   if tray.colony.held is some(ant) {
