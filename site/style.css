@@ -37,7 +37,7 @@ body { background: radial-gradient(90rem 50rem at 15% 0, #33271d, #1a1410) no-re
 h1, h2, h3 { font-family: var(--font-heading); font-weight: 500; letter-spacing: 0; color: var(--sand) }
 h1 { font-size: 1.75rem }
 
-.bench { display: grid; gap: 0.6rem; align-content: start }
+.bench { display: grid; gap: 0.45rem; align-content: start }
 
 /* The ledger takes the tray's height, and scrolls within it. */
 .ledger { display: flex; flex-direction: column; gap: 1rem; height: 0; min-height: 100% }

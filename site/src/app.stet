@@ -4,6 +4,7 @@ import ./album { Album }
 import ./clock { ClockControls }
 import ./guide { Guide, press_shortcut }
 import ./hand
+import ./jar { Jar }
 import ./new_tray { NewTray }
 import ./roster { Journal, Roster }
 import ./sand/landscape
@@ -32,6 +33,7 @@ view Page() {
     <section class="bench" aria-label="The tray">
       <Toolbar/>
       <Stage/>
+      <Jar/>
       <Caption/>
     </section>
     <aside class="ledger"><Roster/><Journal/></aside>

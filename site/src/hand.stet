@@ -77,9 +77,12 @@ pub fn press(grip: Grip, at: Vector, slack: F64 = 0.0) {
   }
 }
 
-pub fn release(grip: Grip) {
+pub fn release(grip: Grip, is_over_jar: Bool = false) {
   if @pinch is some(held) and held.grip == grip {
-    if held.sets_down { keeper.set_down(@last_aim) }
+    if held.sets_down {
+      if is_over_jar { keeper.put_in_jar() } else { keeper.set_down(@last_aim) }
+    }
+
     @pinch = none
   }
 

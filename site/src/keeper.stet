@@ -126,7 +126,8 @@ pub fn sweep(spout: Spout, flow: Flow, from: Vector, to: Vector) {
 pub fn add_larva(at: Vector) {
   @tray.edits += 1
   if @tray.add_larva(at) is none {
-    toasts.show("The tray has room for only {most_larvae} larvae.")
+    counting = if @tray.jar.is_empty() { "" } else { ", counting those in the jar" }
+    toasts.show("The tray has room for only {most_larvae} larvae{counting}.")
   }
 }
 
@@ -153,6 +154,20 @@ pub fn put_back() {
   @tray.edits += 1
   if @tray.held is some(held) { write_note("{held.larva.name} was put back.") }
   @tray.put_back()
+}
+
+pub fn put_in_jar() {
+  if not @tray.is_holding() { return }
+  @tray.edits += 1
+  held = @tray.held else return toasts.show("The jar is only for larvae.")
+  write_note("{held.larva.name} was put in the jar.")
+  @tray.put_in_jar()
+}
+
+pub fn take_from_jar(id: Int) {
+  @tray.edits += 1
+  @tray.take_from_jar(id)
+  if @tray.held is some(held) { write_note("{held.larva.name} was taken out of the jar.") }
 }
 
 pub fn toggle_door(near: Vector) {

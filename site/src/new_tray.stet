@@ -12,7 +12,10 @@ pub view NewTray() {
     <dialog.Dialog aria-label="A new tray" on.close={@is_choosing = false}>
       <div class="stack">
         <h2>"A new tray"</h2>
-        <p class="muted">"The larvae that are here now will be let go. Your drawings are kept."</p>
+        <p class="muted">
+          "The larvae that are on the sand will be let go. Your drawings and the jar are kept, and "
+          "a larva in the tweezers goes into the jar. The jar's larvae count toward the twelve."
+        </p>
         for setup in Setup.all {
           <button
             class="plain choice"

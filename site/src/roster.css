@@ -22,8 +22,9 @@ ul, ol { list-style: none; margin: 0; padding: 0 }
 .larva strong { font: 500 1.05rem var(--font-heading); color: var(--sand) }
 .activity { font-size: 0.8rem; overflow: hidden; text-overflow: ellipsis }
 
-.meals { display: flex; gap: 3px; margin-inline-start: auto }
-.meals i { width: 8px; height: 8px; border-radius: 50%; border: 1px solid #8a7458 }
+.meals { display: flex; gap: calc(var(--meal-size, 8px) / 2 - 1px) }
+.larva .meals { margin-inline-start: auto }
+.meals i { width: var(--meal-size, 8px); aspect-ratio: 1; border-radius: 50%; border: 1px solid #8a7458 }
 .meals .eaten { background: var(--sand); border-color: var(--sand) }
 
 .gauges {

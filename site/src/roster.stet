@@ -10,7 +10,9 @@ pub view Roster() {
 
   <section class="roster" aria-label="Larvae">
     <h2>"Larvae " <small>"{keeper.tray.population()} of {most_larvae}"</small></h2>
-    if @roll.is_empty() {
+    if @roll.is_empty() and not keeper.tray.jar.is_empty() {
+      <p class="muted">"Everybody is in the jar. Click one to take it up."</p>
+    } else if @roll.is_empty() {
       <p class="muted">"Nobody lives here. Pick the Larva tool, and click the sand."</p>
     } else {
       <p class="muted">"A larva moves when either bar fills. Pick one to see where it has been."</p>
@@ -39,14 +41,18 @@ view Row(larva: Larva) {
         {wording.activity(larva, keeper.tray.sand)}
       }
     </span>
-    <span class="meals" role="img" aria-label="{larva.meals} of {meals_to_pupate} meals">
-      for meal in 0..meals_to_pupate { <i class.eaten={meal < larva.meals}></i> }
-    </span>
+    <Meals eaten={larva.meals}/>
   </button>
   <div class="gauges">
     <Gauge label="Hunger" percent={larva.memory.hunger_percent()}/>
     <Gauge label="Repairs" percent={larva.memory.repairs_percent()}/>
   </div>
+}
+
+pub view Meals(eaten: Int) {
+  <span class="meals" role="img" aria-label="{eaten} of {meals_to_pupate} meals">
+    for meal in 0..meals_to_pupate { <i class.eaten={meal < eaten}></i> }
+  </span>
 }
 
 view Gauge(label: Str, percent: Int) {

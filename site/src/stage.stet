@@ -1,6 +1,7 @@
 // The canvas that shows the tray, and takes the keeper's pointer and keys.
 import browser
 import ./hand { Grip }
+import ./jar
 import ./keeper
 import ./life/larva { first_pit_radius }
 import ./life/pace { tick_seconds }
@@ -93,7 +94,7 @@ pub view Stage() {
     on.mount={await animate(element)}
     on.pointerdown={press_pointer(event)}
     on.pointermove={hand.move(:pointer(event.id), place_of(event))}
-    on.pointerup={hand.release(:pointer(event.id))}
+    on.pointerup={hand.release(:pointer(event.id), is_over_jar: jar.is_under(event))}
     on.pointercancel={hand.withdraw(:pointer(event.id))}
     on.pointerleave={hand.withdraw(:pointer(event.id))}
     on.keydown={press_key(event)}

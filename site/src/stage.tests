@@ -1,25 +1,13 @@
 import test_tabs { BrowserTab, becomes_true, css, wait }
 import ./life/colony { Colony }
-import ./life/snapshot { Snapshot }
 import ./life/tray { Tray }
 import ./samples { about_to_emerge, at, moss_in_wait, with_ants }
-import ./visit { canvas, click_at, color_at, open_page, open_paused, pixels, point_at, saved_tray }
+import ./visit {
+  canvas, click_at, color_at, is_empty_handed, is_holding, notes, open_page, open_with_tweezers,
+  pixels, point_at, saved_tray,
+}
 
 with test_tabs
-
-fn open_with_tweezers(tray: Tray) -> BrowserTab {
-  tab = open_paused(Snapshot.of_tray(tray))
-  tab.press("7")
-  tab
-}
-
-fn is_holding(tab: BrowserTab, name: Str) -> Bool {
-  tab.has_text(css(".hint"), "You're holding {name}.")
-}
-
-fn is_empty_handed(tab: BrowserTab) -> Bool { not tab.has_text(css(".hint"), "You're holding") }
-
-fn notes(tab: BrowserTab) -> List<Text> { tab.texts(css(".journal li")) }
 
 type Way = clicks | drag | taps | finger_drag | keys
 

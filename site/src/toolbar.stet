@@ -69,7 +69,8 @@ table hint(tool: Tool) -> Str {
 fn advice(tool: Tool, tray: Tray) -> Text {
   if not tray.is_holding() { return hint(tool) }
   name = tray.held?.larva.name else "an ant"
-  "You're holding {name}. Click the sand to set it down. Escape or another tool puts it back."
+  places = if tray.held is none { "the sand" } else { "the sand or the jar" }
+  "You're holding {name}. Click {places} to set it down. Escape or another tool puts it back."
 }
 
 pub view Caption() {

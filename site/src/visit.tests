@@ -67,3 +67,17 @@ pub fn color_at(tab: BrowserTab, x: Int, y: Int) -> TestColor {
 pub fn figure(tab: BrowserTab, id: Str) -> Int {
   tab.texts(css("#{id}"))[0].replace(",", "").to_int() else panic("that isn't a number")
 }
+
+pub fn open_with_tweezers(tray: Tray) -> BrowserTab {
+  tab = open_paused(Snapshot.of_tray(tray))
+  tab.press("7")
+  tab
+}
+
+pub fn is_holding(tab: BrowserTab, name: Str) -> Bool {
+  tab.has_text(css(".hint"), "You're holding {name}.")
+}
+
+pub fn is_empty_handed(tab: BrowserTab) -> Bool { not tab.has_text(css(".hint"), "You're holding") }
+
+pub fn notes(tab: BrowserTab) -> List<Text> { tab.texts(css(".journal li")) }
