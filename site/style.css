@@ -40,7 +40,7 @@ h1 { font-size: 1.75rem }
 .bench { display: grid; gap: 0.45rem; align-content: start }
 
 /* The ledger takes the tray's height, and scrolls within it. */
-.ledger { display: flex; flex-direction: column; gap: 1rem; height: 0; min-height: 100% }
+.ledger { display: flex; flex-direction: column; gap: 0.6rem; height: 0; min-height: 100% }
 
 #tray {
   display: block;

@@ -4,11 +4,13 @@ h2 small { font: 0.8rem var(--font-sans); color: var(--muted-foreground) }
 p { margin: 0; font-size: 0.8rem }
 ul, ol { list-style: none; margin: 0; padding: 0 }
 
-.roster ul { display: grid; gap: 0.35rem; overflow-y: auto; scrollbar-width: thin; outline: none }
+/* Twelve rows fit beside the tray in a window that's 800 pixels high. */
+.roster ul { display: grid; gap: 0.2rem; overflow-y: auto; scrollbar-width: thin; outline: none }
 .roster li {
   position: relative;
   margin: 0;
-  padding: 0.4rem 0.7rem 0.5rem;
+  padding: 0.15rem 0.6rem 0.2rem;
+  line-height: 1.15;
   border: 1px solid var(--line);
   border-radius: 8px;
   background: var(--panel);
@@ -19,8 +21,8 @@ ul, ol { list-style: none; margin: 0; padding: 0 }
 /* The button answers for its whole row. */
 .larva { display: flex; align-items: baseline; gap: 0.5rem; width: 100%; white-space: nowrap }
 .larva::after { content: ""; position: absolute; inset: 0 }
-.larva strong { font: 500 1.05rem var(--font-heading); color: var(--sand) }
-.activity { font-size: 0.8rem; overflow: hidden; text-overflow: ellipsis }
+.larva strong { font: 500 1rem / 1.15 var(--font-heading); color: var(--sand) }
+.activity { font-size: 0.8rem; line-height: 1.3; overflow: hidden; text-overflow: ellipsis }
 
 .meals { display: flex; gap: calc(var(--meal-size, 8px) / 2 - 1px) }
 .larva .meals { margin-inline-start: auto }
@@ -39,7 +41,7 @@ ul, ol { list-style: none; margin: 0; padding: 0 }
 .gauge i { display: block; height: 100%; background: #c9a25e }
 .gauge.high i { background: #f0734c }
 
-.journal { flex: 1 0 9.6rem }
+.journal { flex: 1 0 7.5rem }
 .journal ol { overflow-y: auto; scrollbar-width: thin }
-.journal li { margin: 0; font-size: 0.8rem; line-height: 1.5rem; white-space: nowrap; overflow: hidden; text-overflow: ellipsis }
+.journal li { margin: 0; font-size: 0.8rem; line-height: 1.35rem; white-space: nowrap; overflow: hidden; text-overflow: ellipsis }
 .journal time { color: var(--muted-foreground); font-variant-numeric: tabular-nums; margin-inline-end: 0.25rem }

@@ -4,7 +4,7 @@ import ./life/snapshot { Snapshot }
 import ./life/travels { Travels }
 import ./samples { dig, walk, with_travels }
 import ./sand/vector { Vector }
-import ./visit { canvas, click_at, color_at, hold_at, open_page, open_paused, pixels }
+import ./visit { canvas, choose_tray, click_at, color_at, hold_at, open_page, open_paused, pixels }
 
 with test_tabs
 
@@ -121,4 +121,19 @@ test "a followed larva's carry is dashed" {
   wait(100ms)
   red = List.filled_by(20, i => color_at(tab, 80 + i, 30).g < 150).count(it => it)
   expect 6 <= red <= 14
+}
+
+test "at 1280 by 800, all twelve larvae and the latest note show without scrolling" {
+  tab = open_page()
+  tab.resize(1280, 800)
+  choose_tray(tab, "Crowded house")
+  tab.click("Tweezers")
+  click_at(tab, 50, 38)
+  list = tab.bounding_box(css(".roster ul"))
+  rows = tab.bounding_boxes(css(".roster li"))
+  expect rows.size == 12 and rows.all(row => row.y + row.height <= list.y + list.height + 0.5)
+  for target in [".roster ul", ".journal li:first-child", "#jar", ".tallies"] {
+    box = tab.bounding_box(css(target))
+    expect box.y + box.height <= 800.0
+  }
 }
