@@ -61,6 +61,18 @@ pub view Guide() {
             "a cocoon and flies, and you keep a drawing of its travels. The hardest lives make "
             "the best drawings."
           </p>
+          <h3>"Tweezers"</h3>
+          <p>
+            "Click to lift the nearest larva or ant, which a ring shows, and click again to set it "
+            "down. Dragging does both, and they work while paused. A larva that's eating or in its "
+            "cocoon can't be lifted. Escape, another tool or a reload puts back what you hold."
+          </p>
+          <p>
+            "A lifted larva loses its pit, even if it's put back. It keeps its name, meals, size "
+            "and travels, and tries to dig close to where it's set down. The carry is a dashed line "
+            "in its trail, and adds no centimeters. An ant just walks on, so you can feed a larva "
+            "by setting one down in its pit."
+          </p>
         </section>
         <section>
           <h3>"Sand and ants"</h3>
@@ -69,11 +81,22 @@ pub view Guide() {
             "and gives them a footing. Ants head from their door across the middle of the tray, "
             "so a pit near the door robs those behind it."
           </p>
+          <h3>"The jar"</h3>
+          <p>
+            "Click the jar, or drag to it, to put in the larva that you hold. It takes no ants. "
+            "With nothing held, click one of its larvae to take that one up. Time stands still in "
+            "the jar and in the tweezers."
+          </p>
+          <p>
+            "The jar is saved with the tray and outlasts New tray, which puts a held larva in it. "
+            "Its larvae count toward the twelve, so a new tray gets only as many as there's room "
+            "for."
+          </p>
           <h3>"Keys"</h3>
           <shortcuts.Sheet commands={commands}/>
           <p>
             "On the tray, the arrow keys aim, and Enter uses the tool. An arrow key moves the aim "
-            "four cells, or one cell with Shift held."
+            "four cells, or one cell with Shift held. Tab goes on from the tray to the jar."
           </p>
         </section>
       </div>

@@ -19,6 +19,8 @@ test "the guide opens by its button or its key, and closes" {
   if each(true, false) { tab.click("Guide") } else { tab.press("?") }
   expect tab.is_visible("Keeping antlions")
   expect tab.has_text(css(".guide"), "four cells, or one cell with Shift held")
+  expect tab.has_text(css(".guide"), "A lifted larva loses its pit")
+  expect tab.has_text(css(".guide"), "outlasts New tray")
   tab.click("Close")
   expect not tab.is_visible("Keeping antlions")
 }
