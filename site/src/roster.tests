@@ -2,7 +2,7 @@ import test_tabs { BrowserTab, becomes_true, css, wait }
 import ./life/setup { Setup }
 import ./life/snapshot { Snapshot }
 import ./life/travels { Travels }
-import ./samples { dig, walk, with_travels }
+import ./samples { at, dig, walk, with_travels }
 import ./sand/vector { Vector }
 import ./visit { canvas, choose_tray, click_at, color_at, hold_at, open_page, open_paused, pixels }
 
@@ -136,4 +136,12 @@ test "at 1280 by 800, all twelve larvae and the latest note show without scrolli
     box = tab.bounding_box(css(target))
     expect box.y + box.height <= 800.0
   }
+}
+
+test "a name is written under its larva, unless that's as near to another" {
+  larvae = [Larva(0, "Mmmm", at(96, 60), 0.0), Larva(1, "Mmmm", at(96, 68), 0.0)]
+  tab = open_paused(Snapshot { ..Snapshot.of_tray(Setup.level.make(1)), larvae })
+  wait(100ms)
+  has_name = [64, 73].map(y => List.filled_by(9, i => color_at(tab, 92 + i, y).g).any(g => g < 150))
+  expect has_name == [false, true]
 }

@@ -5,18 +5,20 @@ import ../sand/grid
 import ../sand/sand { Sand }
 import ./ants { paint_ant, paint_door }
 import ./fliers { paint_flier }
-import ./labels { paint_name, paint_trail }
+import ./labels { paint_names, paint_trail }
 import ./larvae { paint_larva, paint_wake }
 import ./spray { paint_spray }
 import ./frame { Pen, border, lip, outer_height, outer_width, paint_frame }
 import ./relief { Relief, picture_height, picture_width }
 
-// The sand's picture is kept from frame to frame, on a canvas of its own.
+// The sand's picture is kept from frame to frame, on a canvas of its own. So is where each name
+// went.
 pub type Easel {
   pub readonly pen: Pen,
   relief: Relief,
   pixels: ImageData,
   sand_pen: OffscreenCanvasRenderingContext2D,
+  name_choices: Map<Int, Int> = Map(),
 }
 
 pub fn Easel.on(canvas: HTMLCanvasElement) -> Easel? {
@@ -33,7 +35,7 @@ pub fn Easel.paint(edit self, tray: Tray, followed: Int?) {
   @paint_sand(tray.sand)
   for larva in tray.larvae { paint_wake(@pen, larva) }
   if followed is some(id) and tray.larva(id) is some(larva) { paint_trail(@pen, larva) }
-  for larva in tray.larvae { paint_name(@pen, larva, followed == larva.id) }
+  paint_names(@pen, tray.larvae, followed, edit @name_choices)
   for larva in tray.larvae { paint_larva(@pen, larva) }
   for ant in tray.colony.ants { paint_ant(@pen, ant) }
   paint_spray(@pen, tray.sand.air)
