@@ -26,7 +26,19 @@ ul button:hover { rotate: -1deg }
   padding: 1rem;
 }
 .story { display: flex; flex-direction: column; gap: 0.7rem; height: 0; min-height: 100%; font-size: 0.875rem }
-.story ol { flex: 1; margin: 0; padding-inline-start: max(1.8rem, (var(--digits) + 1.5) * 1ch); overflow-y: auto }
+.story ol {
+  flex: 1;
+  display: grid;
+  grid-template-columns: auto minmax(0, 1fr);
+  align-content: start;
+  gap: 0.25rem 0.4rem;
+  margin: 0;
+  padding: 0;
+  list-style: none;
+  overflow-y: auto;
+}
+.story li { display: grid; grid-column: 1 / -1; grid-template-columns: subgrid; margin: 0 }
+.numbers { text-align: end; white-space: nowrap; color: var(--muted-foreground) }
 
 @media (max-width: 50rem) {
   .plate { grid-template-columns: minmax(0, 1fr) }

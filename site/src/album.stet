@@ -110,9 +110,10 @@ view Plate(id: Text, keepsake: Keepsake) {
       <h2>{keepsake.name}</h2>
       <p class="muted">{keepsake.legend()}</p>
       if keepsake.earlier_story() is some(story) { <p>{story}</p> }
-      digits = "{keepsake.pit_count()}".size
-      <ol start={keepsake.first_number()} style.--digits={digits}>
-        for i, stay in keepsake.stays key i { <li>{stay.story()}</li> }
+      <ol>
+        for chapter in keepsake.chapters() {
+          <li><span class="numbers">{chapter.numbers()}</span>" "<span>{chapter.story}</span></li>
+        }
       </ol>
       <button class="primary" on.click={await download(keepsake.name)}>
         <Icon name={icons.download}/>"Download"

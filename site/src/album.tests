@@ -1,5 +1,6 @@
 import json
 import test_tabs { BrowserTab, becomes_true, css, open_blank_tab, wait }
+import ./keepsake { Dot }
 import ./life/setup { Setup }
 import ./life/snapshot { Snapshot }
 import ./life/travels { Travels }
@@ -155,7 +156,7 @@ test "a drawing shows the path, from blue ink, and tells of each pit" {
   tab = open_with(["Moss"])
   tab.click("The travels of Moss")
   expect tab.texts(css(".story li"))
-    == ["Caught nothing, and left hungry.", "Caught 6 ants, and spun its cocoon."]
+    == ["1. Caught nothing, and left hungry.", "2. Caught 6 ants, and spun its cocoon."]
 
   // The travels span 40 to 158.5 across and 15.5 to 108.5 down, so they're scaled by 216 / 93.
   plate = css("#plate")
@@ -213,7 +214,7 @@ test "a larva whose first 70 pits were dropped has all 130 in its caption, and t
   expect description.starts_with("Moss: 130 pits and 6880 cm of trail in ")
   expect description.ends_with(". Only its latest travels are drawn")
   expect tab.texts(css(".story p")).last() == "70 earlier pits caught 2 ants."
-  expect tab.attribute(css(".story ol"), "start") == "71" and tab.count(css(".story li")) == 60
+  expect tab.texts(css(".story li")) == ["71–130. Caught nothing, and left hungry."]
 }
 
 test "the drawing numbers a pit as its list does, and the list has room for the number" {
@@ -226,7 +227,8 @@ test "the drawing numbers a pit as its list does, and the list has room for the 
   expect has_ink(tab, 183.0, 26.0, 6) == (earlier_pits == 1110)
 
   // A digit is eight pixels wide, and so are the stop and the space after the number.
-  room = tab.bounding_box(css(".story li:first-child")).x - tab.bounding_box(css(".story ol")).x
+  story = css(".story li:first-child span:last-child")
+  room = tab.bounding_box(story).x - tab.bounding_box(css(".story ol")).x
   expect room >= 8.0 * F64("{earlier_pits + 2}".size + 1)
 }
 
@@ -278,4 +280,15 @@ test "a carry is a dashed line, and the words beside the drawing explain it" {
   // A dash and its gap are 6.75 long, and this looks at three of each.
   inked = List.filled_by(20, i => has_ink(tab, 100.0 + F64(i), 55.7, 1)).count(it => it)
   expect if is_carried { 10 <= inked <= 16 } else { inked == 20 }
+}
+
+test "a pit's number is on bare paper, even where the trail runs through it" {
+  set_time_limit(120s)
+  moss = sample("Moss", 0)
+
+  // This runs along y = 25.5 on the plate, where the first pit's number is centered on 178.5.
+  path = [Dot { x: 400, y: 170 }, Dot { x: 1400, y: 170 }] + moss.path[2..]
+  tab = open_with_keepsakes([Keepsake { ..moss, path }])
+  tab.click("The travels of Moss")
+  expect has_ink(tab, 170.0, 25.5, 1) and not has_ink(tab, 174.5, 25.5, 1)
 }

@@ -111,6 +111,27 @@ pub fn Keepsake.earlier_story(self) -> Text? {
   "{pits} caught {ants(@earlier_meals)}."
 }
 
+// A line of a drawing's list, for consecutive pits that have the same story.
+pub data Chapter { key first: Int, last: Int, story: Text }
+
+pub fn Chapter.numbers(self) -> Text {
+  if @first == @last { "{@first}." } else { "{@first}–{@last}." }
+}
+
+pub fn Keepsake.chapters(self) -> List<Chapter> {
+  var chapters = List<Chapter>()
+  for i, stay in @stays {
+    (number, story) = (@first_number() + i, stay.story())
+    if chapters.last()?.story == story {
+      chapters[chapters.size - 1].last = number
+    } else {
+      chapters.push(Chapter { first: number, last: number, story })
+    }
+  }
+
+  chapters
+}
+
 fn ants(meals: u8) -> Text {
   if meals == 0 { "nothing" } else { Int(meals).with_noun("ant", "ants") }
 }

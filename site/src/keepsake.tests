@@ -80,3 +80,19 @@ test "a larva that's lifted from its first pit has that story, and one carry, wh
   expect some(keepsake.path[carry - 1]) == lifted_at.map(dot)
   expect keepsake.path[carry] == Dot { x: 1400, y: 640 }
 }
+
+test "the list joins consecutive pits that have the same story, and no others" {
+  [hungry, last] = sample("Moss", 0).stays else panic("it has two pits")
+  tired = Stay { ..hungry, ending: :repairs }
+  keepsake = Keepsake { ..sample("Moss", 0), stays: [hungry, hungry, hungry, tired, last] }
+  expect keepsake.chapters().map(it => "{it.numbers()} {it.story}") == [
+    "1–3. Caught nothing, and left hungry.",
+    "4. Caught nothing, and left tired of repairs.",
+    "5. Caught 6 ants, and spun its cocoon.",
+  ]
+  expect keepsake.summary().starts_with("5 pits")
+
+  stays = [hungry, Stay { ..hungry, meals: 1 }, hungry, hungry]
+  expect Keepsake { ..keepsake, stays, earlier_pits: 8 }.chapters().map(it => it.numbers())
+    == ["9.", "10.", "11–12."]
+}

@@ -7,6 +7,8 @@ import ../sand/vector { Vector }
 import ./ants { paint_ant_body }
 import ./fliers { paint_adult }
 import ./frame { Pen }
+import ./labels { paint_line }
+import ./lettering { Label, Mark, Sheet }
 import ./shapes { fill_oval, follow, posed, stroke, stroke_circle, stroke_dashes, walks }
 
 // The plate's own units. The drawing is above the caption.
@@ -17,6 +19,15 @@ const drawing_center = Vector { x: 200.0, y: 130.0 }
 
 const serif = "Palatino, Georgia, 'Liberation Serif', serif"
 const sepia = "#4a3018"
+const slip = "#fdf7e6"
+
+// The pits' numbers keep inside the border, and above the caption.
+const sheet = Sheet {
+  low: Vector { x: 12.0, y: 12.0 },
+  high: Vector { x: 388.0, y: 246.0 },
+  clearance: 1.6,
+  side: -tau / 4.0,
+}
 
 pub fn paint_plate(canvas: HTMLCanvasElement, keepsake: Keepsake) {
   pen = canvas.get_context("2d") else return
@@ -31,8 +42,10 @@ pub fn paint_plate(canvas: HTMLCanvasElement, keepsake: Keepsake) {
   posed(pen, drawing_center - center * scale, 0.0, scale, () => {
     for stay in keepsake.stays { paint_wash(pen, stay) }
     paint_path(pen, keepsake, 0.75 / scale)
-    for i, stay in keepsake.stays { paint_notes(pen, stay, keepsake.first_number() + i, scale) }
+    for stay in keepsake.stays { paint_catch(pen, stay) }
   })
+
+  paint_numbers(pen, keepsake)
 }
 
 // The middle of the travels, and the scale at which they fit, with room for the notes round a pit.
@@ -113,18 +126,62 @@ fn paint_path(pen: Pen, keepsake: Keepsake, weight: F64) {
   }
 }
 
-// A pit's number goes above it, and the ants that it caught go round below.
-fn paint_notes(pen: Pen, stay: Stay, number: Int, scale: F64) {
-  center = stay.center.point()
+// The ants that a pit caught go round below it.
+fn paint_catch(pen: Pen, stay: Stay) {
   for meal in 0..Int(stay.meals) {
     angle = tau / 4.0 + 0.3 * (F64(meal) - F64(Int(stay.meals) - 1) / 2.0)
-    at = center + Vector.polar(angle, radius_of(stay) + 3.0)
+    at = stay.center.point() + Vector.polar(angle, radius_of(stay) + 3.0)
     posed(pen, at, angle + tau / 2.0, 0.9, () => paint_ant_body(pen, F64(meal)))
   }
+}
 
-  posed(pen, center - Vector { y: radius_of(stay) + 2.0 }, 0.0, 1.0 / scale, () => {
-    pen.font = "italic 10px {serif}"
+// The numbers are smaller when there are many.
+fn number_size(keepsake: Keepsake) -> F64 {
+  (70.0 / F64(keepsake.stays.size).sqrt()).clamp(4.0, 10.0)
+}
+
+// A pit's number goes above its rim. Among other pits, it goes beside a dot in its middle instead.
+fn place_numbers(keepsake: Keepsake) -> List<Label> {
+  (center, scale) = framing(keepsake)
+  type_size = number_size(keepsake)
+  var marks = List<Mark>()
+  for i, stay in keepsake.stays {
+    (middle, reach) = (stay.center.point(), radius_of(stay) + 1.4)
+    is_alone = keepsake.stays.count(it => it.center.point().distance_to(middle) < 3.0 * reach) == 1
+    digits = "{keepsake.first_number() + i}".size
+    marks.push(Mark {
+      at: drawing_center + (middle - center) * scale,
+      size: Vector { x: 0.5 * F64(digits) + 0.5, y: 1.0 } * type_size,
+      gap: if is_alone { reach * scale } else { 2.0 },
+    })
+  }
+
+  sheet.place(marks)
+}
+
+// Each number is on a slip of bare paper, so that the ink doesn't hide it.
+fn paint_numbers(pen: Pen, keepsake: Keepsake) {
+  labels = place_numbers(keepsake)
+  for label in labels { paint_line(pen, label, 0.45, sepia, slip) }
+  for label in labels {
+    fill_oval(pen, label.owner.x, label.owner.y, 1.6, 1.6, slip)
+    fill_oval(pen, label.owner.x, label.owner.y, 1.1, 1.1, sepia)
+  }
+
+  type_size = number_size(keepsake)
+  pen.font = "italic {type_size}px {serif}"
+  for i, label in labels {
+    size = label.size - Vector { x: 0.6, y: 0.6 }
+    pen.begin_path()
+    pen.round_rect(label.center.x - size.x / 2.0, label.center.y - size.y / 2.0, size.x, size.y, 2)
+    pen.fill_style = slip
+    pen.fill()
+    stroke(pen, 0.25, "#9a7c50")
     pen.fill_style = sepia
-    pen.fill_text("{number}", 0, 0)
-  })
+    pen.fill_text(
+      "{keepsake.first_number() + i}",
+      label.center.x,
+      label.center.y + 0.33 * type_size,
+    )
+  }
 }
