@@ -53,6 +53,9 @@ h1 { font-size: 1.75rem }
   user-select: none;
 }
 
+/* An open drawing's buttons are at the bottom right, so notices keep to the top left, and scroll. */
+:root:has(dialog.plate) .toasts { --toasts-inset: 0 auto auto 0.5rem; max-height: 7.5rem !important; overflow-y: auto !important }
+
 @media (max-width: 62rem) {
   .desk { grid-template-columns: minmax(0, 1fr); padding-inline: 0.6rem }
   .ledger { height: auto; min-height: 0 }

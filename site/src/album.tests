@@ -4,7 +4,7 @@ import ./keepsake { Dot }
 import ./life/setup { Setup }
 import ./life/snapshot { Snapshot }
 import ./life/travels { Travels }
-import ./samples { about_to_emerge, dig, sample, walk, with_travels }
+import ./samples { about_to_emerge, dig, renumbered, sample, walk, with_travels }
 import ./sand/vector { Vector }
 import ./visit { choose_tray, open_page }
 
@@ -291,4 +291,21 @@ test "a pit's number is on bare paper, even where the trail runs through it" {
   tab = open_with_keepsakes([Keepsake { ..moss, path }])
   tab.click("The travels of Moss")
   expect has_ink(tab, 170.0, 25.5, 1) and not has_ink(tab, 174.5, 25.5, 1)
+}
+
+test "however many larvae have flown, their notices leave an open drawing's buttons clear" {
+  set_time_limit(120s)
+  moss = about_to_emerge(0, "Moss")
+  tab = open_with_larvae(List.filled_by(12, id => renumbered(moss, id)))
+  wait(2s)
+  tab.click(css(".toast:last-child button", text: "See its drawing"))
+  for (width, height) in [(1280, 800), (390, 800), (844, 390), (700, 390)] {
+    tab.resize(width, height)
+    tab.focus("Download")
+    tab.focus("Close")
+    expect tab.count(css(".toast")) >= 11
+
+    // Pointing fails if something else is in the way.
+    for button in ["Download", "Discard", "Close"] { tab.point_at(button, 20.0, 10.0) }
+  }
 }

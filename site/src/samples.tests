@@ -52,6 +52,10 @@ pub fn with_travels(larva: Larva, travels: Travels) -> Larva {
   json.decode<Larva>(json.encode(larva).replace(json.encode(larva.travels), json.encode(travels)))
 }
 
+pub fn renumbered(larva: Larva, id: Int) -> Larva {
+  json.decode<Larva>(json.encode(larva).replace("\"id\":{larva.id},", "\"id\":{id},"))
+}
+
 // Goes along the x axis, far enough for each step to be a point.
 pub fn walk(edit travels: Travels, steps: Int) {
   for _ in 0..steps {
