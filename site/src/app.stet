@@ -5,6 +5,8 @@ import ./clock { ClockControls }
 import ./guide { Guide, press_shortcut }
 import ./hand
 import ./jar { Jar }
+import ./life/larva { Larva }
+import ./life/tray { Tray }
 import ./new_tray { NewTray }
 import ./roster { Journal, Roster }
 import ./sand/landscape
@@ -16,6 +18,11 @@ import ./toolbar { Caption, Toolbar }
 // Nothing on the page adds sand or takes it away but the keeper's hand, and laying a new tray.
 claim never uses Sand.pour except [hand.work, landscape.lay]
 claim never uses Sand.scoop except [hand.work]
+
+// Only the keeper's hand lifts a larva, and only one that's held is carried.
+claim never uses Larva.lift except [Tray.lift]
+claim never uses Tray.lift except [hand.press]
+claim never uses Larva.carry_to except [Tray.set_down]
 
 // There's no other way to replace the saved tray. Files, such as the drawings, are kept apart from
 // it, and the clock writes only under its own key.

@@ -102,7 +102,8 @@ pub fn moss_in_wait(meals: Int) -> Tray {
 
   // The pit that it has just begun is moved, by way of its JSON.
   center = larva.pit()?.center else panic("it's digging")
-  larva = json.decode<Larva>(json.encode(larva).replace(json.encode(center), json.encode(at(60, 64))))
+  larva =
+    json.decode<Larva>(json.encode(larva).replace(json.encode(center), json.encode(at(60, 64))))
   while larva.meals < meals or larva.stage is not :waiting(_) {
     _ = larva.tick(Surroundings {}, edit sand, edit rng)
     if larva.meals < meals { _ = larva.try_catch(larva.position) }

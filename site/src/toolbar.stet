@@ -57,12 +57,12 @@ view ToolIcon(tool: Tool) {
 }
 
 table hint(tool: Tool) -> Str {
-  :larva  => "Click the sand to set a larva down. It will dig close by."
-  :door   => "Click near a wall to open a door for ants, or click a door to close it."
-  :fine   => "Hold to pour. Fine sand slumps easily, and ants can't grip it."
-  :coarse => "Hold to pour. Coarse sand stands steeper, and ants can climb it."
-  :scoop  => "Hold to take sand out of the tray."
-  :brush  => "Hold to smooth old pits and trails away. No sand is added or lost."
+  :larva    => "Click the sand to set a larva down. It will dig close by."
+  :door     => "Click near a wall to open a door for ants, or click a door to close it."
+  :fine     => "Hold to pour. Fine sand slumps easily, and ants can't grip it."
+  :coarse   => "Hold to pour. Coarse sand stands steeper, and ants can climb it."
+  :scoop    => "Hold to take sand out of the tray."
+  :brush    => "Hold to smooth old pits and trails away. No sand is added or lost."
   :tweezers => "Click a larva or an ant to lift it, and click again to set it down. Or drag it."
 }
 

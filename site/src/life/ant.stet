@@ -38,7 +38,11 @@ pub fn Ant.entering(door: Door, edit rng: Rng) -> Ant {
   Ant(grid.inside(door.position, 0.5), door.bearing() + 0.44 * (rng.float() - 0.5))
 }
 
-pub fn Ant.carry_to(edit self, point: Vector) { @position = grid.inside(point, 0.5) }
+pub fn Ant.carry_to(edit self, point: Vector) {
+  claim identical(self, Ant { ..old self, position: @position })
+
+  @position = grid.inside(point, 0.5)
+}
 
 // An ant that reaches a wall climbs over it.
 pub fn Ant.has_left(self) -> Bool { grid.distance_to_wall(@position) < 0.0 }

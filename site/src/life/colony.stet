@@ -34,8 +34,25 @@ pub type Colony {
   claim @doors.size <= most_doors
   // Every ant that came in is still walking, or is held, or was caught once, or got away.
   claim @entered == @ants.size + (if @held is none { 0 } else { 1 }) + @caught + @escaped
+  claim every pub method except [lift, set_down, put_back] { identical(@held, old @held) }
 
 pub Colony is Json
+
+// Whether as many ants have come in, are here, were caught and got away as in the other.
+pub spec fn Colony.has_same_tally(self, other: Colony) -> Bool {
+  (@entered, @caught, @escaped) == (other.entered, other.caught, other.escaped)
+    and @ants.size + (if @held is none { 0 } else { 1 })
+      == other.ants.size + (if other.held is none { 0 } else { 1 })
+}
+
+// Whether this is `earlier`, with any ant that was held back where it came from.
+pub spec fn Colony.is_put_back_from(self, earlier: Colony) -> Bool {
+  identical(self, Colony { ..earlier, ants: @ants, held: none })
+    and identical(
+      @ants,
+      if earlier.held is some(ant) { earlier.ants + [ant] } else { earlier.ants },
+    )
+}
 
 pub fn Colony.new() -> Colony { Colony {} }
 
@@ -109,5 +126,7 @@ pub fn Colony.set_down(edit self, at: Vector) {
 }
 
 pub fn Colony.put_back(edit self) {
+  claim @is_put_back_from(old self)
+
   if @held.take() is some(ant) { @ants.push(ant) }
 }

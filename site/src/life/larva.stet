@@ -140,14 +140,29 @@ pub fn Larva.try_catch(edit self, ant: Vector) -> Bool {
 
 pub fn Larva.can_be_lifted(self) -> Bool { @stage is not :eating(..) | :cocooned(_) }
 
+// Whether this is `before` in all but its pit, which it has lost and forgotten.
+pub spec fn Larva.is_lifted_from(self, before: Larva) -> Bool {
+  identical(self, Larva { ..before, stage: @stage, memory: @memory, travels: @travels })
+    and @pit() is none
+    and @memory.is_blank()
+    and identical(@travels.path, before.travels.path)
+    and identical(@travels.distance, before.travels.distance)
+    and @travels.pit_count() == before.travels.pit_count()
+}
+
 // It loses any pit at once, so it's ready to be put back just where it is.
 pub fn Larva.lift(edit self) {
+  claim @is_lifted_from(old self)
+
   if @pit() is not none { @travels.lift_out() }
   @memory = Memory()
   @stage = :roaming(Doodle.from_landing(@position, @facing + pi))
 }
 
 pub fn Larva.carry_to(edit self, position: Vector) {
+  claim identical(self, Larva { ..old self, position, stage: @stage, travels: @travels })
+  claim identical(@travels.distance, old @travels.distance)
+
   @travels.note_carry(@position, position)
   @position = position
   @stage = :roaming(Doodle.from_landing(position, @facing + pi))

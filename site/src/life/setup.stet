@@ -16,6 +16,9 @@ pub table Setup | title: Str      | description: Str {
 // The larvae are numbered from `first_id`, so that a new tray can have new names. It gets only as
 // many as the jar leaves room for.
 pub fn Setup.make(self, seed: Int, first_id: Size = 0, take jar: List<Larva> = []) -> Tray {
+  proved require every larva in jar { larva.travels.is_up_to_date() }
+  claim identical(result.jar, jar) and result.held is none
+
   var tray = Tray(@sand(), seed, first_id: first_id, jar: jar)
   match self {
     :riverbank => stock_riverbank(edit tray)
@@ -28,6 +31,8 @@ pub fn Setup.make(self, seed: Int, first_id: Size = 0, take jar: List<Larva> = [
 
 // The tray that takes the place of this one, which counts as a change to it.
 pub fn Setup.replace(self, previous: Tray, seed: Int) -> Tray {
+  claim identical(result.jar, previous.survivors()) and result.held is none
+
   var tray = @make(seed, first_id: previous.next_id, jar: previous.survivors())
   tray.edits = previous.edits + 1
   tray

@@ -34,16 +34,17 @@ pub Snapshot is Json { is_saved = true }
 
 pub fn Snapshot.progress(self) -> Progress { (@edits, @ticks) }
 
-// Whether this has all of a tray's grains of each kind, its animals just as they are, its age
+// Whether this has all of a tray's grains of each kind, its larvae just as they are, its age
 // and its notes. Only an old save's larvae can differ, and only in their pits and their spacing.
 spec fn Snapshot.holds(self, tray: Tray) -> Bool {
   fine = @columns.sum(fine_in) + @air.sum(clod => clod.grains.fine)
   coarse = @columns.sum(coarse_in) + @air.sum(clod => clod.grains.coarse)
+  everyone = tray.residents() + tray.jarred()
   fine == tray.sand.stock.fine
     and coarse == tray.sand.stock.coarse
-    and @larvae.size == tray.larvae.size
-    and (every i, larva in tray.larvae { larva.is_restored_from(@larvae[i]) })
-    and identical(@colony, tray.colony)
+    and @larvae.size == everyone.size
+    and @in_jar == tray.jarred().size
+    and (every i, larva in everyone { larva.is_restored_from(@larvae[i]) })
     and @ticks == tray.ticks
     and @edits == tray.edits
     and identical(@journal, tray.journal)
@@ -51,7 +52,8 @@ spec fn Snapshot.holds(self, tray: Tray) -> Bool {
 
 // What's in the tweezers is saved where it came from.
 pub fn Snapshot.of_tray(tray: Tray) -> Snapshot {
-  claim result.holds(tray) and identical(result.larvae, tray.larvae)
+  claim result.holds(tray) and identical(result.larvae, tray.residents() + tray.jarred())
+  claim result.colony.is_put_back_from(tray.colony)
 
   var colony = tray.colony
   colony.put_back()
@@ -75,7 +77,7 @@ fn layers_of(column: Column) -> Layers {
 }
 
 pub fn Snapshot.restore(self, seed: Int) -> Tray {
-  claim @holds(result)
+  claim @holds(result) and identical(result.colony, @colony) and result.held is none
 
   var bed = Bed()
   for cell, layers in @columns {

@@ -100,6 +100,12 @@ pub fn Travels.note_carry(edit self, from: Vector, to: Vector) {
 }
 
 fn Travels.add_point(edit self, point: Vector) {
+  claim if old @is_up_to_date() { @is_up_to_date() }
+  claim @pit_count() == old @pit_count() and @meal_count() == old @meal_count()
+  claim identical(@distance, old @distance)
+  claim @dropped.points == old @dropped.points
+    or (old @path.size == 4000 and identical(@path, old @path[1000..] + [point]))
+
   // A larva that's never fed roams for ever, so a long path gets coarser. When any coarser would
   // lose its loops, it loses its oldest part instead.
   if @path.size == most_points and not @try_to_thin() { @drop_oldest_points() }
@@ -108,12 +114,31 @@ fn Travels.add_point(edit self, point: Vector) {
 
 // Keeps every other point, and both ends of each carry. Returns whether that made any room.
 fn Travels.try_to_thin(edit self) -> Bool {
+  claim if old @is_up_to_date() { @is_up_to_date() }
+  claim if result { @path.size < old @path.size } else { identical(self, old self) }
+  claim identical(@dropped, old @dropped) and identical(@distance, old @distance)
+  claim @pit_count() == old @pit_count() and @meal_count() == old @meal_count()
+
+  // Each carry has the same two ends as before.
+  claim @carries.size == old @carries.size
+  claim every i, carry in old @carries {
+    identical(@path[@carries[i] - 1], old @path[carry - 1])
+      and if carry < old @path.size { identical(@path.get(@carries[i]), old @path.get(carry)) }
+  }
+
   if not 2.0 * @spacing <= coarsest_spacing { return false }
 
   // `places` has the new place of each point, or of the last one before it that's kept.
   carried_to = Set.of(@carries)
   var kept = List<Vector>(), places = List<Int>()
   for i, point in @path {
+    invariant places.size == i and kept.size <= i and (i == 0 or places[i - 1] == kept.size - 1)
+    invariant every place in places { 0 <= place < kept.size }
+    invariant every carry in @carries {
+      (if carry <= i { identical(kept[places[carry - 1]], @path[carry - 1]) })
+        and if carry < i { identical(kept.get(places[carry - 1] + 1), @path.get(carry)) }
+    }
+
     if i % 2 == 0 or carried_to.has(i) or carried_to.has(i + 1) { kept.push(point) }
     places.push(kept.size - 1)
   }

@@ -42,12 +42,41 @@ pub type Tray {
   claim @larvae.size + @jar.size + (if @held is none { 0 } else { 1 }) <= most_larvae
   // However long it runs, no larva's travels outgrow their limits.
   claim every larva in @larvae { larva.travels.is_up_to_date() }
+  claim every larva in @jar { larva.travels.is_up_to_date() }
+  claim if @held is some(held) { held.larva.travels.is_up_to_date() }
   // Only the keeper's tools add sand or take it away.
   claim every pub method except [sweep] { @sand.stock == old @sand.stock }
+  // Lifting, carrying and setting down move no grain.
+  claim every pub method except [sweep, tick, let_sand_fall] { identical(@sand, old @sand) }
+  // The tweezers and the jar never lose a larva, or double one.
+  claim every pub method except [add_larva, tick] {
+    every id: Int {
+      copies_of(id, @larvae, @jar, @held) == copies_of(id, old @larvae, old @jar, old @held)
+    }
+  }
+  // Between ticks, nothing happens to a larva that's on the sand unless it's lifted.
+  claim every pub method except [tick, lift] {
+    @larvae.size >= old @larvae.size and identical(@larvae[..old @larvae.size], old @larvae)
+  }
+  // Time stands still in the jar and in the tweezers.
+  claim every pub method except [lift, set_down, put_back, put_in_jar, take_from_jar] {
+    identical(@jar, old @jar) and identical(@held, old @held)
+  }
+
+spec fn copies_of(id: Int, larvae: [Larva], jar: [Larva], held: Held?) -> Int {
+  in_tweezers = if held is some(it) and it.larva.id == id { 1 } else { 0 }
+  larvae.count(larva => larva.id == id) + jar.count(larva => larva.id == id) + in_tweezers
+}
 
 // The larvae are numbered from `first_id`, which also picks their names.
-pub fn Tray.new(take sand: Sand, seed: Int, first_id: Size = 0, take jar: List<Larva> = []) -> Tray {
+pub fn Tray.new(
+  take sand: Sand,
+  seed: Int,
+  first_id: Size = 0,
+  take jar: List<Larva> = [],
+) -> Tray {
   require jar.size <= most_larvae
+  proved require every larva in jar { larva.travels.is_up_to_date() }
 
   Tray { sand, jar, rng: random.new(seed), brood: seed, next_id: first_id }
 }
@@ -64,6 +93,7 @@ pub fn Tray.resume(
 ) -> Tray {
   require larvae.size + jar.size <= most_larvae
   proved require every larva in larvae { larva.travels.is_up_to_date() }
+  proved require every larva in jar { larva.travels.is_up_to_date() }
 
   Tray { sand, colony, larvae, jar, ticks, edits, next_id, rng: random.new(seed), brood: seed }
 }
@@ -74,7 +104,9 @@ pub type Progress = (Int, Int)
 
 pub fn Tray.progress(self) -> Progress { (@edits, @ticks) }
 
-pub fn Tray.population(self) -> Int { @larvae.size + @jar.size + (if @held is none { 0 } else { 1 }) }
+pub fn Tray.population(self) -> Int {
+  @larvae.size + @jar.size + (if @held is none { 0 } else { 1 })
+}
 
 // Who would be on the sand, and who in the jar, if what's held were put back.
 pub fn Tray.residents(self) -> List<Larva> {
@@ -85,8 +117,19 @@ pub fn Tray.jarred(self) -> List<Larva> {
   if @held is some(held) and held.is_from_jar { @jar + [held.larva] } else { @jar }
 }
 
+// Those two lists are what's saved, so a reload loses nobody, and doubles nobody.
+pub proof fn nobody_is_left_out(tray: Tray, id: Int) {
+  claim copies_of(id, tray.residents(), tray.jarred(), none)
+    == copies_of(id, tray.larvae, tray.jar, tray.held)
+}
+
 // Who goes in the jar of a new tray.
 pub fn Tray.survivors(self) -> List<Larva> {
+  claim identical(result, if @held is some(held) { @jar + [held.larva] } else { @jar })
+  claim every id: Int {
+    copies_of(id, [], result, none) == copies_of(id, [], @jar, @held)
+  }
+
   if @held is some(held) { @jar + [held.larva] } else { @jar }
 }
 
@@ -125,6 +168,20 @@ pub fn Tray.target(self, aim: Vector) -> Target? { nearest_target(@larvae, @colo
 
 // Lifts the nearest animal, unless that can't be lifted or the tweezers are full.
 pub fn Tray.lift(edit self, aim: Vector) {
+  claim @colony.has_same_tally(old @colony)
+  claim match if old @is_holding() { none } else { old @target(aim) } {
+    some(:larva(index)) if old @larvae[index].stage is not :eating(..) | :cocooned(_) => identical(
+      @larvae,
+      old @larvae[..index] + old @larvae[index + 1..],
+    )
+      and @held is some(held)
+      and not held.is_from_jar
+      and held.larva.is_lifted_from(old @larvae[index])
+    some(:ant(index)) =>
+      identical(@larvae, old @larvae) and identical(@colony.held, some(old @colony.ants[index]))
+    else => identical(self, old self)
+  }
+
   if @is_holding() { return }
   match @target(aim) {
     some(:larva(index)) => if @larvae[index].can_be_lifted() {
@@ -138,6 +195,8 @@ pub fn Tray.lift(edit self, aim: Vector) {
 }
 
 pub fn Tray.set_down(edit self, at: Vector) {
+  claim @colony.has_same_tally(old @colony) and not @is_holding() and identical(@jar, old @jar)
+
   @colony.set_down(at)
   var held = @held.take() else return
   held.larva.carry_to(grid.inside(at, wall_margin))
@@ -145,6 +204,9 @@ pub fn Tray.set_down(edit self, at: Vector) {
 }
 
 pub fn Tray.put_back(edit self) {
+  claim @colony.has_same_tally(old @colony) and not @is_holding()
+  claim identical(@larvae, old @residents()) and identical(@jar, old @jarred())
+
   @colony.put_back()
   held = @held.take() else return
   if held.is_from_jar { @jar.push(held.larva) } else { @larvae.push(held.larva) }
@@ -152,10 +214,14 @@ pub fn Tray.put_back(edit self) {
 
 // An ant stays held.
 pub fn Tray.put_in_jar(edit self) {
+  claim identical(self, Tray { ..old self, jar: old @survivors(), held: none })
+
   if @held.take() is some(held) { @jar.push(held.larva) }
 }
 
 pub fn Tray.take_from_jar(edit self, id: Int) {
+  claim identical(self, Tray { ..old self, jar: @jar, held: @held })
+
   if @is_holding() { return }
   index = @jar.find_where(larva => larva.id == id) else return
   @held = Held { larva: @jar.remove(index), is_from_jar: true }
@@ -181,6 +247,9 @@ pub fn Tray.tick(edit self) -> ignorable List<Report> {
   }
 
   claim every larva in @larvae { not larva.has_emerged() }
+
+  // An ant that's held stands still too, and can't be caught.
+  claim identical(@colony.held, old @colony.held)
 
   // A larva is only ever fed by hunting, which takes the ant out of the tray.
   claim never uses Larva.try_catch except [hunt]

@@ -64,7 +64,10 @@ pub fn paint_line(pen: Pen, label: Label, width: F64, ink: Str, edging: Str) {
 pub fn paint_trail(pen: Pen, larva: Larva) {
   path = larva.travels.path
   for (start, end) in walks(path.size, larva.travels.carries) {
-    if start > 0 { stroke_dashes(pen, path[start - 1], path[start], 0.28, red_ink) }
+    if start > 0 {
+      stroke_dashes(pen, path[start - 1], path[start], 0.28, red_ink)
+    }
+
     follow(pen, path[start..end])
     stroke(pen, 0.28, red_ink)
   }
