@@ -102,13 +102,16 @@ test "a full tray of the longest lives, on the deepest sand, saves in under 3.5 
   set_time_limit(120s)
   long = Vector { x: 100.000_000_000_000_01, y: 100.000_000_000_000_01 }
   var travels = Travels(long)
+  is_carried = each(false, true)
   for step in 1..20_000 {
-    travels.note_step(long, if step % 2 == 1 { long * 1.2 } else { long })
+    (from, to) = if step % 2 == 1 { (long, long * 1.2) } else { (long * 1.2, long) }
+    if is_carried { travels.note_carry(from, to) } else { travels.note_step(from, to) }
     travels.move_in(Pit { center: long, radius: 13.5 })
     travels.move_out(:repairs)
   }
 
   expect travels.path.size == 4000 and travels.homes.size == 100
+  expect travels.carries.size == if is_carried { 3999 } else { 0 }
   larva = with_travels(Larva(0, "Sirocco 1000", long, 0.0), travels)
   sand = landscape.lay(_ => Grains { fine: 1200, coarse: 1200 })
   tray = Tray.resume(sand, Colony(), List.filled(most_larvae, larva), 0, 0, 12, 1)
