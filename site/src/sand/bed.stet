@@ -1,4 +1,5 @@
 // The sand that lies in the tray, and how it slides.
+import random
 import ./column { Column, fine_repose }
 import ./grains { Count, Grains }
 import ./grid { Cell, are_near, cell_at, cell_count, reach, x_of, y_of }
@@ -37,6 +38,32 @@ pub fn Bed.new() -> Bed {
   claim result.fine() == 0 and result.coarse() == 0
 
   Bed { columns: List.filled(cell_count, Column()), is_loose: List.filled(cell_count, true) }
+}
+
+// Shares the grains out among all the cells, as evenly as whole grains allow.
+pub fn Bed.level(grains: Grains) -> Bed {
+  var columns = List<Column>()
+  for place in 0..cell_count {
+    var column = Column()
+    column.add(share_of(grains, place))
+    columns.push(column)
+  }
+
+  // The odd grains would otherwise lie in two bands, one of each kind.
+  var rng = random.new(1)
+  rng.shuffle(edit columns)
+  Bed { columns, is_loose: List.filled(cell_count, true) }
+}
+
+// The odd fine grains go to the first places and the odd coarse ones to the last, so no place gets
+// both while another gets neither.
+fn share_of(grains: Grains, place: Int) -> Grains {
+  has_odd_fine = place < grains.fine % cell_count
+  has_odd_coarse = place >= cell_count - grains.coarse % cell_count
+  Grains {
+    fine: grains.fine / cell_count + (if has_odd_fine { 1 } else { 0 }),
+    coarse: grains.coarse / cell_count + (if has_odd_coarse { 1 } else { 0 }),
+  }
 }
 
 pub fn Bed.add(edit self, cell: Cell, grains: Grains) {

@@ -69,6 +69,12 @@ pub fn Sand.flick(edit self, from: Vector, to: Vector, wanted: Count) {
   @air.push(Clod { grains, from, to: grid.inside(to, 0.5), flight_time })
 }
 
+// Levels and mixes all of the sand. What's in the air goes in too, or it would land in heaps.
+pub fn Sand.shake(edit self) {
+  @bed = Bed.level(@stock)
+  @air.clear()
+}
+
 // One tick, in which flying sand flies on or lands, and every slope that's too steep gives way.
 pub fn Sand.advance(edit self) {
   // The bed that it leaves is one that has just had a step of collapse.

@@ -1,3 +1,4 @@
+import ./landscape
 import ./measures { count_grains, is_at_rest, steepest_degrees }
 
 test "flicked sand is in the air for a while, and then lands where it was thrown" {
@@ -50,4 +51,62 @@ test "any digging keeps every grain, and the ticks alone bring it to rest" (move
   for _ in 0..60 { sand.advance() }
   expect sand.air.is_empty() and steepest_degrees(sand.bed) < 38.7
   expect is_at_rest(sand.bed)
+}
+
+fn shaken(take sand: Sand) -> Sand {
+  sand.shake()
+  sand
+}
+
+// How far apart the cells with the most and the least of something are.
+fn spread(sand: Sand, measure: fn(Column) -> Int) -> Int {
+  amounts = sand.bed.columns.map(measure).sorted()
+  amounts[amounts.size - 1] - amounts[0]
+}
+
+test "a shake gives every cell the average depth, and another leaves it so" {
+  once = shaken(landscape.lay(point => Grains { fine: if point.x < 96.0 { 1000 } else { 1200 } }))
+  expect once.bed.columns.all(column => column.fine() == 1100 and column.coarse() == 0)
+  expect shaken(once) == once
+}
+
+test "a shake mixes coarse sand through every cell, on its surface and beneath" {
+  sand = landscape.lay(point => Grains { fine: 900, coarse: if point.x < 96.0 { 600 } else { 0 } })
+  for column in shaken(sand).bed.columns {
+    expect column.fine() == 900 and column.coarse() == 300
+    expect column.surface == Grains { fine: 45, coarse: 15 }
+  }
+}
+
+test "grains that don't divide evenly are all kept, and no two cells differ by more than one" {
+  fine = each(0, 1, 12_288, 24_575, 59 * 24_576 + 20_000, 26_704_499)
+  coarse = each(0, 1, 12_288, 24_575, 354_599)
+  var sand = Sand()
+  sand.pour(grid.middle, Grains { fine, coarse })
+  sand.shake()
+  expect count_grains(sand) == Grains { fine, coarse } and is_at_rest(sand.bed)
+  expect spread(sand, column => column.height) == min((fine + coarse) % 24_576, 1)
+  expect spread(sand, column => column.fine()) <= 1 and spread(sand, column => column.coarse()) <= 1
+  expect spread(sand, column => column.surface.coarse) <= 1
+}
+
+test "a mere dusting is mixed all over the tray" {
+  var sand = Sand()
+  sand.pour(grid.middle, Grains { fine: 6144, coarse: 6144 })
+  for row in shaken(sand).bed.columns.chunks(grid.width) {
+    expect 24 <= row.sum(column => column.fine()) <= 72
+    expect 24 <= row.sum(column => column.coarse()) <= 72
+  }
+}
+
+test "sand that's in the air is shaken in, and doesn't land afterward" {
+  var sand = landscape.level(1100)
+  sand.flick(grid.middle, Vector { x: 20.0, y: 20.0 }, 600)
+  sand.shake()
+  for _ in 0..60 { sand.advance() }
+  expect sand.bed.columns.all(column => column.height == 1100)
+}
+
+test "a tray that has been heaped over the brim loses nothing by a shake" {
+  expect shaken(landscape.level(2430)).bed.columns.all(column => column.height == 2430)
 }
