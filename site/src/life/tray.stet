@@ -47,7 +47,7 @@ pub type Tray {
   // Only the keeper's tools add sand or take it away.
   claim every pub method except [sweep] { @sand.stock == old @sand.stock }
   // Lifting, carrying and setting down move no grain.
-  claim every pub method except [sweep, tick, let_sand_fall] { identical(@sand, old @sand) }
+  claim every pub method except [sweep, shake, tick, let_sand_fall] { identical(@sand, old @sand) }
   // The tweezers and the jar never lose a larva, or double one.
   claim every pub method except [add_larva, tick] {
     every id: Int {
@@ -160,6 +160,12 @@ pub fn Tray.sweep(edit self, spout: Spout, flow: Flow, from: Vector, to: Vector)
   claim flow.allows(old @sand.stock, @sand.stock)
 
   spout.sweep(flow, from, to, edit @sand)
+}
+
+// The larvae aren't told. Each finds its pit filled in when it next measures it.
+pub fn Tray.shake(edit self) {
+  @sand.shake()
+  @journal.write(@ticks, "The tray was shaken level.")
 }
 
 pub fn Tray.is_holding(self) -> Bool { @held is not none or @colony.held is not none }

@@ -1,3 +1,4 @@
+import ../samples { in_wait, jar_up }
 import ../sand/grains { Grains }
 import ../sand/landscape
 import ../sand/measures { count_grains, is_at_rest, steepest_degrees }
@@ -120,4 +121,46 @@ test "a newcomer digs close to where it was set down" {
 test "a thirteenth larva is refused" {
   var tray = crowded(1)
   expect tray.add_larva(grid.middle) is none and tray.larvae.size == 12
+}
+
+test "a shake fills a jarred larva's three pits, and leaves them in its travels" {
+  var tray = in_wait(grid.middle)
+  while tray.larvae[0].travels.pit_count() < 3 or not tray.larvae[0].is_hunting() { tray.tick() }
+  jar_up(edit tray, 1)
+  _ = pass(edit tray, 5)
+  jarred = copy tray.jar
+  tray.shake()
+  expect tray.sand.bed.columns.all(column => column.fine() == 1100 and column.coarse() == 0)
+  expect tray.jar == jarred and tray.jar[0].travels.homes.size == 3
+  expect tray.journal.notes[0].text == "The tray was shaken level."
+}
+
+test "a larva repairs a pit that a shake has filled, and tires of it in about six seconds" {
+  var tray = in_wait(grid.middle)
+  _ = pass(edit tray, 5)
+  before = copy tray.larvae[0]
+  expect before.stage is :waiting(_) and before.memory.repairs.is_empty()
+  tray.shake()
+  expect tray.larvae == [before]
+  tray.tick()
+  expect tray.larvae[0].stage is :repairing(_) and pass(edit tray, 5).is_empty()
+  expect pass(edit tray, 1).map(report => report.news) == [:left(:repairs)]
+}
+
+test "a busy tray that's shaken again and again keeps every grain, and its larvae all fly" {
+  set_time_limit(120s)
+  var tray = crowded(1)
+  tray.colony.traffic = :swarm
+  for door in [at(0, 64), at(96, 0)] { tray.colony.toggle_door(door) }
+  grains = count_grains(tray.sand)
+  for seconds in 3..15 {
+    _ = pass(edit tray, seconds)
+    tray.shake()
+    expect count_grains(tray.sand) == grains and tray.sand.air.is_empty()
+  }
+
+  while not tray.larvae.is_empty() {
+    tray.tick()
+    expect tray.ticks < 20 * 60 * ticks_per_second
+  }
 }
