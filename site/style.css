@@ -56,12 +56,25 @@ h1 { font-size: 1.75rem }
 /* An open drawing's buttons are at the bottom right, so notices keep to the top left, and scroll. */
 :root:has(dialog.plate) .toasts { --toasts-inset: 0 auto auto 0.5rem; max-height: 7.5rem !important; overflow-y: auto !important }
 
+/* A second row of header would push the tallies out of the window, so the subtitle wraps first. */
+@media (width > 62rem) {
+  .desk > header > hgroup { flex: 1 1 30rem; flex-wrap: nowrap; align-items: last baseline }
+  .desk > header > hgroup h1 { flex: none }
+  .desk > header > hgroup p { line-height: 1 }
+}
+
 @media (max-width: 62rem) {
   .desk { grid-template-columns: minmax(0, 1fr); padding-inline: 0.6rem }
   .ledger { height: auto; min-height: 0 }
 }
 
+/* The clock has one row, and the other buttons have the next. */
+@media (max-width: 36rem) {
+  .desk > header > .row { --gap: 0.35rem; width: 100% }
+  .desk > header > .row > button, .desk > header .segmented > button { flex: auto }
+  .desk > header > .row > :is(.pause, .segmented) { flex: 1 1 45% }
+}
+
 @media (max-width: 28rem) {
-  .desk > header > .row { --gap: 0.35rem; width: 100%; justify-content: space-between }
   .desk > header > .row > button > svg { display: none }
 }

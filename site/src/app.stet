@@ -1,4 +1,5 @@
 // The Antlion Sand Tray.
+import widgets/dialog
 import widgets/toasts
 import ./album { Album }
 import ./clock { ClockControls }
@@ -11,6 +12,7 @@ import ./new_tray { NewTray }
 import ./roster { Journal, Roster }
 import ./sand/landscape
 import ./sand/sand { Sand }
+import ./shake { ShakeLevel }
 import ./shelf
 import ./stage { Stage }
 import ./toolbar { Caption, Toolbar }
@@ -35,7 +37,7 @@ view Page() {
         <h1>"The Antlion Sand Tray"</h1>
         <p>"They dig, they wait, they move house. After six ants, they fly."</p>
       </hgroup>
-      <div class="row"><ClockControls/><NewTray/><Guide/></div>
+      <div class="row"><ClockControls/><ShakeLevel/><NewTray/><Guide/></div>
     </header>
     <section class="bench" aria-label="The tray">
       <Toolbar/>
@@ -45,6 +47,7 @@ view Page() {
     </section>
     <aside class="ledger"><Roster/><Journal/></aside>
     <Album/>
+    <dialog.ConfirmDialog/>
     <toasts.ToastList/>
   </main>
 }

@@ -123,6 +123,11 @@ pub fn sweep(spout: Spout, flow: Flow, from: Vector, to: Vector) {
   @tray.sweep(spout, flow, from, to)
 }
 
+pub fn shake() {
+  @tray.edits += 1
+  @tray.shake()
+}
+
 pub fn add_larva(at: Vector) {
   @tray.edits += 1
   if @tray.add_larva(at) is none {
