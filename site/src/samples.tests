@@ -114,6 +114,13 @@ pub fn moss_in_wait(meals: Int) -> Tray {
   Tray.resume(sand, Colony(), [larva], 0, 0, 1, 1)
 }
 
+// Moss has gone hungry, and has been roaming for ten seconds.
+pub fn moss_on_the_move() -> Tray {
+  var tray = moss_in_wait(0)
+  pass(edit tray, 50)
+  tray
+}
+
 // Puts the first so many of the tray's larvae in the jar.
 pub fn jar_up(edit tray: Tray, count: Int) {
   for _ in 0..count {

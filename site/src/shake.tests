@@ -3,12 +3,12 @@ import test_tabs { BrowserTab, css, wait }
 import ./life/setup { Setup }
 import ./life/snapshot { Snapshot }
 import ./life/tray { Tray }
-import ./samples { at, jar_up, moss_in_wait, pass, with_ants }
+import ./samples { at, jar_up, moss_in_wait, moss_on_the_move, pass, with_ants }
 import ./sand/grains { Grains }
 import ./sand/landscape
 import ./visit {
-  click_at, color_at, figure, is_holding, notes, open_page, open_paused, open_with_tweezers,
-  saved_tray,
+  canvas, choose_tray, click_at, color_at, figure, is_holding, notes, open_page, open_paused,
+  open_with_tweezers, saved_tray,
 }
 
 with test_tabs
@@ -100,6 +100,29 @@ test "a larva's pit is gone from the picture, and it repairs it until it has had
   expect tab.texts(css(".activity")) == ["Repairing"]
   wait(1s)
   expect notes(tab)[0] == "0:10 Moss tired of repairs, and left its pit."
+}
+
+// How green the picture is along the latest of a larva's trail, away from its body and its name.
+fn shades_behind(tab: BrowserTab, tray: Tray) -> List<Int> {
+  larva = tray.larvae[0]
+  scale = tab.bounding_box(canvas()).width / 200.0
+  larva.travels.path[larva.travels.path.size - 60..]
+    .filter(point => point.distance_to(larva.position) > 12.0)
+    .map(point => Int(tab.color_at(canvas(), (point.x + 4.0) * scale, (point.y + 4.0) * scale).g))
+}
+
+test "no groove is left in the picture behind a roaming larva" {
+  set_time_limit(120s)
+  tray = moss_on_the_move()
+  tab = open_paused(Snapshot.of_tray(tray))
+  wait(200ms)
+  before = shades_behind(tab, tray)
+  shake(tab)
+  wait(200ms)
+  after = shades_behind(tab, tray)
+  choose_tray(tab, "Level sand")
+  wait(200ms)
+  expect after == shades_behind(tab, tray) and after != before and after.size > 10
 }
 
 test "a shake keeps an ant held, and reaches a reload and another tab" {

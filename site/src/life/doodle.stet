@@ -8,7 +8,7 @@ import ../sand/vector { Vector, turn_between }
 import ./pace { tick_seconds }
 import ./pit { Pit, scatter }
 
-const stride = 8.5 * tick_seconds
+pub const stride = 8.5 * tick_seconds
 pub const wall_margin = 3.0
 
 // The path is a chain of arcs. `curl` is the present one's turn in radians for each cell, and

@@ -165,8 +165,10 @@ pub fn Tray.sweep(edit self, spout: Spout, flow: Flow, from: Vector, to: Vector)
 // The larvae aren't told. Each finds its pit filled in when it next measures it.
 pub fn Tray.shake(edit self) {
   @sand.shake()
-  @journal.write(@ticks, "The tray was shaken level.")
+  @journal.note_shake(@ticks)
 }
+
+pub fn Tray.ticks_since_shake(self) -> Int? { @ticks - try @journal.shaken_at }
 
 pub fn Tray.is_holding(self) -> Bool { @held is not none or @colony.held is not none }
 

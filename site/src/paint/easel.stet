@@ -33,7 +33,7 @@ pub fn Easel.on(canvas: HTMLCanvasElement) -> Easel? {
 pub fn Easel.paint(edit self, tray: Tray, followed: Int?) {
   fit_to_screen(@pen)
   @paint_sand(tray.sand)
-  for larva in tray.larvae { paint_wake(@pen, larva) }
+  for larva in tray.larvae { paint_wake(@pen, larva, tray.ticks_since_shake()) }
   if followed is some(id) and tray.larva(id) is some(larva) { paint_trail(@pen, larva) }
   paint_names(@pen, tray.larvae, followed, edit @name_choices)
   for larva in tray.larvae { paint_larva(@pen, larva) }

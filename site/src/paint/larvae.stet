@@ -1,6 +1,7 @@
 // Paints a larva at each stage of its life. Each shape faces along the x axis.
 import browser
 import math { tau }
+import ../life/doodle { stride }
 import ../life/larva { Larva, cocoon_ticks, meal_ticks }
 import ../sand/vector { Vector }
 import ./ants { paint_ant_body }
@@ -122,13 +123,23 @@ fn paint_cocoon(pen: Pen, at: Vector, progress: F64) {
 }
 
 // The groove that a roaming larva has just cut. It fades, and leaves the furrow in the sand itself.
-pub fn paint_wake(pen: Pen, larva: Larva) {
-  :roaming(doodle) = larva.stage else return
-  path = larva.travels.path
-  points = (doodle.distance() / larva.travels.spacing).to_int_clamped(0, 120)
-  start = max(path.size - points, larva.travels.carries.last() else 0)
-  for from in start..path.size by 20 {
+pub fn paint_wake(pen: Pen, larva: Larva, ticks_since_shake: Int?) {
+  path = wake_of(larva, ticks_since_shake)
+  for from in 0..path.size by 20 {
     follow(pen, path[from..])
     stroke(pen, 0.4, "rgb(90 55 20 / 0.07)")
   }
+}
+
+fn wake_of(larva: Larva, ticks_since_shake: Int?) -> [Vector] {
+  :roaming(doodle) = larva.stage else return []
+  (path, spacing) = (larva.travels.path, larva.travels.spacing)
+  var points = (doodle.distance() / spacing).to_int_clamped(0, 120)
+
+  // A shake wipes out what was cut before it. Each point since has taken a whole number of strides.
+  if ticks_since_shake is some(ticks) {
+    points = (F64(ticks) / (spacing / stride).ceil()).to_int_clamped(0, points)
+  }
+
+  path[max(path.size - points, larva.travels.carries.last() else 0)..]
 }
