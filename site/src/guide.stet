@@ -81,6 +81,12 @@ pub view Guide() {
             "and gives them a footing. Ants head from their door across the middle of the tray, "
             "so a pit near the door robs those behind it."
           </p>
+          <h3>"Shake level"</h3>
+          <p>
+            "A shake levels the whole tray at once, and mixes its fine and coarse sand. No grain is "
+            "added or lost. It can't be undone, so it asks first. Only the sand changes: larvae and "
+            "ants stay where they are. A larva tries to repair its filled pit, and may tire of it."
+          </p>
           <h3>"The jar"</h3>
           <p>
             "Click the jar, or drag to it, to put in the larva that you hold. It takes no ants. "

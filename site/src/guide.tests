@@ -21,6 +21,7 @@ test "the guide opens by its button or its key, and closes" {
   expect tab.has_text(css(".guide"), "four cells, or one cell with Shift held")
   expect tab.has_text(css(".guide"), "A lifted larva loses its pit")
   expect tab.has_text(css(".guide"), "outlasts New tray")
+  expect tab.has_text(css(".guide"), "A shake levels the whole tray at once")
   tab.click("Close")
   expect not tab.is_visible("Keeping antlions")
 }
