@@ -21,6 +21,9 @@ import ./toolbar { Caption, Toolbar }
 claim never uses Sand.pour except [hand.work, landscape.lay]
 claim never uses Sand.scoop except [hand.work]
 
+// A shake can't be undone, so there's none without a yes.
+claim before Sand.shake(_) { dialog.confirm returned true }
+
 // Only the keeper's hand lifts a larva, and only one that's held is carried.
 claim never uses Larva.lift except [Tray.lift]
 claim never uses Tray.lift except [hand.press]

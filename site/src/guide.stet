@@ -7,7 +7,7 @@ import ./hand { Tool }
 
 type Shortcut = pick_up(Tool) | put_back | pause | help
 
-const commands: List<Command<Shortcut>> = [
+live commands: List<Command<Shortcut>> = [
   Command { id: :pick_up(:larva), label: "Larva", keys: "1" },
   Command { id: :pick_up(:door), label: "Ant door", keys: "2" },
   Command { id: :pick_up(:fine), label: "Fine sand", keys: "3" },
@@ -24,7 +24,7 @@ var listener = shortcuts.Listener()
 var is_open = false
 
 pub fn press_shortcut(event: KeyEvent) {
-  match @listener.press(event, commands) {
+  match @listener.press(event, @commands) {
     some(:pick_up(tool)) => hand.pick_up(tool)
     some(:put_back) => hand.put_back()
     some(:pause) => clock.toggle_pause()
@@ -99,7 +99,7 @@ pub view Guide() {
             "for."
           </p>
           <h3>"Keys"</h3>
-          <shortcuts.Sheet commands={commands}/>
+          <shortcuts.Sheet commands={@commands}/>
           <p>
             "On the tray, the arrow keys aim, and Enter uses the tool. An arrow key moves the aim "
             "four cells, or one cell with Shift held. Tab goes on from the tray to the jar."

@@ -1,6 +1,7 @@
 // The whole tray: its sand, its larvae and its ants.
 import math { tau }
 import random { Rng }
+import ../sand/bed { is_fair_share }
 import ../sand/grid
 import ../sand/sand { Sand }
 import ../sand/spout { Flow, Spout }
@@ -164,6 +165,10 @@ pub fn Tray.sweep(edit self, spout: Spout, flow: Flow, from: Vector, to: Vector)
 
 // The larvae aren't told. Each finds its pit filled in when it next measures it.
 pub fn Tray.shake(edit self) {
+  claim identical(self, Tray { ..old self, sand: @sand, journal: @journal })
+  claim @sand.is_level()
+    and every column in @sand.bed.columns { is_fair_share(column, @sand.stock) }
+
   @sand.shake()
   @journal.note_shake(@ticks)
 }

@@ -42,8 +42,18 @@ pub fn Bed.new() -> Bed {
 
 // Shares the grains out among all the cells, as evenly as whole grains allow.
 pub fn Bed.level(grains: Grains) -> Bed {
+  claim result.fine() == grains.fine and result.coarse() == grains.coarse
+  claim every column in result.columns { is_fair_share(column, grains) }
+
   var columns = List<Column>()
   for place in 0..cell_count {
+    invariant columns.size == place and every column in columns { is_fair_share(column, grains) }
+    invariant columns.sum(column => column.fine())
+      == place * (grains.fine / cell_count) + min(place, grains.fine % cell_count)
+    invariant columns.sum(column => column.coarse())
+      == place * (grains.coarse / cell_count)
+        + max(place - cell_count + grains.coarse % cell_count, 0)
+
     var column = Column()
     column.add(share_of(grains, place))
     columns.push(column)
@@ -53,6 +63,16 @@ pub fn Bed.level(grains: Grains) -> Bed {
   var rng = random.new(1)
   rng.shuffle(edit columns)
   Bed { columns, is_loose: List.filled(cell_count, true) }
+}
+
+// Whether a column is less than a grain from the average in its depth and in each kind, and has its
+// own mix on its surface, to the nearest grain.
+pub spec fn is_fair_share(column: Column, whole: Grains) -> Bool {
+  top = column.surface.fine + column.surface.coarse
+  (column.height * cell_count - whole.fine - whole.coarse).abs() < cell_count
+    and (column.fine() * cell_count - whole.fine).abs() < cell_count
+    and (column.coarse() * cell_count - whole.coarse).abs() < cell_count
+    and 2 * (column.surface.coarse * column.height - top * column.coarse()).abs() <= column.height
 }
 
 // The odd fine grains go to the first places and the odd coarse ones to the last, so no place gets

@@ -2,10 +2,10 @@
 // move a grain.
 import json { Json }
 import math { tau }
-import ./bed { Bed }
+import ./bed { Bed, is_fair_share, stands }
 import ./column { Column }
 import ./grains { Count, Grains }
-import ./grid { cell_under }
+import ./grid { Cell, cell_under }
 import ./vector { Vector }
 
 // The tray takes no more sand where it's this many grains deep.
@@ -69,8 +69,20 @@ pub fn Sand.flick(edit self, from: Vector, to: Vector, wanted: Count) {
   @air.push(Clod { grains, from, to: grid.inside(to, 0.5), flight_time })
 }
 
+// Whether there's no pit, heap or furrow, and nothing that's about to land or slide and make one.
+pub spec fn Sand.is_level(self) -> Bool {
+  @air.is_empty()
+    and (every a in @bed.columns {
+      every b in @bed.columns { a.height - b.height <= 1 }
+    })
+    and every cell: Cell { stands(@bed.columns, cell) }
+}
+
 // Levels and mixes all of the sand. What's in the air goes in too, or it would land in heaps.
 pub fn Sand.shake(edit self) {
+  claim every column in @bed.columns { is_fair_share(column, @stock) }
+  claim @is_level()
+
   @bed = Bed.level(@stock)
   @air.clear()
 }
