@@ -73,6 +73,12 @@ pub view Guide() {
             "in its trail, and adds no centimeters. An ant just walks on, so you can feed a larva "
             "by setting one down in its pit."
           </p>
+          <h3>"Shake level"</h3>
+          <p>
+            "A shake levels the whole tray at once, and mixes its fine and coarse sand. No grain is "
+            "added or lost. It can't be undone, so it asks first. Only the sand changes: larvae and "
+            "ants stay where they are. A larva tries to repair its filled pit, and may tire of it."
+          </p>
         </section>
         <section>
           <h3>"Sand and ants"</h3>
@@ -80,12 +86,6 @@ pub view Guide() {
             "Fine sand slides at 31°, and takes ants down with it. Coarse sand holds until 39°, "
             "and gives them a footing. Ants head from their door across the middle of the tray, "
             "so a pit near the door robs those behind it."
-          </p>
-          <h3>"Shake level"</h3>
-          <p>
-            "A shake levels the whole tray at once, and mixes its fine and coarse sand. No grain is "
-            "added or lost. It can't be undone, so it asks first. Only the sand changes: larvae and "
-            "ants stay where they are. A larva tries to repair its filled pit, and may tire of it."
           </p>
           <h3>"The jar"</h3>
           <p>
