@@ -114,8 +114,13 @@ test "a full tray of the longest lives, on the deepest sand, saves in under 3.5 
   expect travels.carries.size == if is_carried { 3999 } else { 0 }
   larva = with_travels(Larva(0, "Sirocco 1000", long, 0.0), travels)
   sand = landscape.lay(_ => Grains { fine: 1200, coarse: 1200 })
-  tray = Tray.resume(sand, Colony(), List.filled(most_larvae, larva), 0, 0, 12, 1)
+  var tray = Tray.resume(sand, Colony(), List.filled(most_larvae, larva), 0, 0, 12, 1)
   expect 2_500_000 < json.encode(Snapshot.of_tray(tray)).size < 3_500_000
+
+  // Mixed sand takes more digits.
+  tray.shake()
+  expect 2_500_000 < json.encode(Snapshot.of_tray(tray)).size < 3_500_000
+  expect Snapshot.of_tray(tray).restore(1).sand == tray.sand
 }
 
 test "a save from before there was a jar opens, and one with a jar has every larva in one list" {
