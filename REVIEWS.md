@@ -47,3 +47,52 @@ README.md allows these, or doesn't speak of them, but each could hurt or puzzle 
 6. **Should a full jar always fit at 1280 by 800?** After 300 larvae, names are like "Doodle 11".
    Twelve of those, from a save that I wrote by hand, take two rows and push the tallies below the
    window. The shorter names that I tried all fit.
+
+## 2027-01-09, at d70d947
+
+The code is as it was for the review above, so I looked elsewhere, and didn't try its bug again. In
+the built page, in Chromium with emulated touch, I tried phones held sideways, widths from 320 to
+2560, double clicks that open a dialog, clicks outside one, interrupted pours, held and shifted
+keys, filling the jar by finger, notices over an open drawing, downloading, two discards and their
+undos, 1,500 drawings, a drawing of 100 pits on one spot, blocked storage, the Back button, a slow
+processor and a crashed tab. In tests that I didn't commit, I ran full trays on thin, brim-deep,
+mixed and coarse sand, fed larvae by hand, and set them on a heap in a bare tray. Nothing panicked.
+
+### Bugs
+
+**1. On a phone held sideways, the page can get stuck on the tray, and each try to scroll uses the
+tool.**
+
+- Input: open the page by touch at 844 by 390. Flick up from the toolbar, 150 pixels in 160 ms, to
+  see the rest of the tray. Then swipe up or down, in the middle or two pixels from either edge.
+- Right answer: some swipe scrolls on to the jar, the list and the drawings, or back to the tools
+  and Pause. The page is made for fingers and phones, and none of its controls is now in view.
+- What it did: the flick stopped 309 pixels down, where the tray, 825 by 561, fills the screen from
+  top to bottom. None of four swipes moved the page, even those in the margins beside the tray. Each
+  added a larva, from five to nine. After a reload the page was in the same place, with all nine.
+  Turning the phone upright freed it.
+- With the tray scrolled to fill the screen, 667 by 375 and 915 by 412 are stuck in the same way.
+
+**2. A larva that flies again just as the page opens replaces its first drawing.** The harm is
+small: all that I saw change was the time that it flew, and so its place in the album.
+
+- Input: open, paused, a saved tray in which Sirocco has two seconds left in its cocoon. (I set that
+  time by hand, in a real save.) Choose 8×, and let it and ten others fly. Crash the tab after six
+  seconds, before the next save, and open the page again.
+- Right answer: the album is as it was. README.md says "A larva that flies again, after a crash or
+  in another window, keeps its first drawing."
+- What it did: Sirocco's drawing was saved again with a later time, and went from the last place in
+  the album to the first. The others kept theirs. It did so in all six tries, with from 4 to 60
+  ticks left in the cocoon.
+
+### For the owner to decide
+
+1. **Should holding P pause just once?** Each repeat of the key switches between Pause and Resume,
+   so a long press can leave the tray running. A held Enter on the tray sets down just one larva.
+2. **Should notices be able to hide the whole tray in a narrow window?** In a Crowded house with
+   five doors, Swarm and 8×, ten larvae flew within a few seconds. At 390 by 664, their ten notices
+   covered the tools, the tray and the jar.
+3. **Should the guide say that feeding by hand needs fine sand, or good aim?** It says "you can feed
+   a larva by setting one down in its pit". Of 24 ants that I put five cells from the jaws, all were
+   caught on fine sand, 7 on an even mix, and 6 on coarse. From a cell and a half, all were caught
+   on each.
