@@ -81,3 +81,14 @@ pub fn is_holding(tab: BrowserTab, name: Str) -> Bool {
 pub fn is_empty_handed(tab: BrowserTab) -> Bool { not tab.has_text(css(".hint"), "You're holding") }
 
 pub fn notes(tab: BrowserTab) -> List<Text> { tab.texts(css(".journal li")) }
+
+// The page on a touch screen of this size, and paused.
+pub fn open_phone(width: Int, height: Int) -> BrowserTab {
+  tab = open_blank_tab()
+  tab.add_touch_screen()
+  tab.resize(width, height)
+  tab.store(:local, "clock", `{"is_paused":true}`)
+  tab.visit("/")
+  tab.set_frame_rate(10)
+  tab
+}
