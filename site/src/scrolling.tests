@@ -38,3 +38,23 @@ test "a phone held sideways shows the whole tray, scrolls from beside it, and po
   expect swipe(tab, 2.0, middle, -80.0) < -40.0 and swipe(tab, across - 2.0, middle, 80.0) > 40.0
   expect tab.is_visible("5 of 12")
 }
+
+// This is in pixels.
+const fingertip = 44.0
+
+test "in a window of any shape, the whole tray fits, and leaves room for a finger to scroll" {
+  set_time_limit(120s)
+  tab = open_phone(320, 240)
+  for width in 320..=1400 by 60 {
+    for height in 240..=960 by 40 {
+      tab.resize(width, height)
+      tray = tab.bounding_box(canvas())
+      beside = min(tray.x, F64(width) - tray.x - tray.width)
+
+      // However it's scrolled, there's this much either above the tray or below it.
+      beyond = (F64(height) - tray.height) / 2.0
+      expect beyond >= 0.0 and max(beside, beyond) >= fingertip
+      expect (tray.width / tray.height).is_near(200.0 / 136.0, 0.01)
+    }
+  }
+}
