@@ -42,9 +42,11 @@ h1 { font-size: 1.75rem }
 /* The ledger takes the tray's height, and scrolls within it. */
 .ledger { display: flex; flex-direction: column; gap: 0.6rem; height: 0; min-height: 100% }
 
+/* A finger can't scroll from the tray. So it leaves 3rem on each side, or else above and below. */
 #tray {
   display: block;
-  width: 100%;
+  width: min(100%, clamp((100svh - 6rem) * 200 / 136, 100vw - 6rem, (100svh - 1rem) * 200 / 136));
+  margin-inline: auto;
   aspect-ratio: 200 / 136;
   border-radius: 6px;
   box-shadow: 0 14px 40px rgb(0 0 0 / 0.55);
