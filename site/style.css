@@ -55,6 +55,9 @@ h1 { font-size: 1.75rem }
   user-select: none;
 }
 
+/* Zooming in can make it fill the screen all the same, so two fingers can then zoom out or scroll. */
+#tray.magnified { touch-action: pinch-zoom }
+
 /* An open drawing's buttons are at the bottom right, so notices keep to the top left, and scroll. */
 :root:has(dialog.plate) .toasts { --toasts-inset: 0 auto auto 0.5rem; max-height: 7.5rem !important; overflow-y: auto !important }
 

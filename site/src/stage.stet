@@ -19,6 +19,16 @@ const cells_per_arrow_press = 4.0
 // A click can wander by this many pixels without becoming a drag.
 const slack_pixels = 10.0
 
+var is_magnified = false
+
+task watch_zoom {
+  viewport = window.visual_viewport else return
+  loop {
+    @is_magnified = viewport.scale > 1.0
+    _ = await viewport.next_resize()
+  }
+}
+
 fn animate(canvas: HTMLCanvasElement) {
   var easel = Easel.on(canvas) else return
   var last_frame = await Window.next_frame()
@@ -88,6 +98,7 @@ fn press_key(event: KeyEvent) {
 pub view Stage() {
   <canvas
     id="tray"
+    class.magnified={@is_magnified}
     role="application"
     aria-label="The sand tray. Arrow keys aim, and Enter uses the tool."
     tabindex="0"
