@@ -1,11 +1,13 @@
+import json
 import test_tabs { BoundingBox, BrowserTab, css, wait }
 import ./life/setup { Setup }
 import ./life/snapshot { Snapshot }
 import ./life/tray { Tray }
-import ./samples { moss_in_wait }
+import ./samples { jar_up, moss_in_wait, sample }
 import ./sand/vector { Vector }
 import ./visit {
-  canvas, click_at, figure, is_holding, open_paused, open_phone, open_with_tweezers, saved_tray,
+  canvas, choose_tray, click_at, figure, is_holding, open_paused, open_phone, open_with_tweezers,
+  saved_tray,
 }
 
 with test_tabs
@@ -88,4 +90,69 @@ test "a double click on Shake leaves a larva in the tweezers" {
   click_at(tab, 60, 64)
   Pointer.mouse.answer_twice(tab, "Shake level", "Shake")
   expect is_holding(tab, "Moss") and is_level(saved_tray(tab))
+}
+
+// The page with a larva in the tweezers and another in the jar.
+fn open_with_hands_full() -> BrowserTab {
+  var tray = Setup.crowd.make(1)
+  jar_up(edit tray, 2)
+  tab = open_with_tweezers(tray)
+  tab.click("Take up Doodle")
+  tab
+}
+
+test "whatever lies beside a dialog, a double click that closes it from there does nothing else" {
+  set_time_limit(120s)
+  pointer = each(Pointer.mouse, :finger)
+  tab = open_with_hands_full()
+  tray = tab.bounding_box(canvas())
+  points = tab.bounding_boxes(
+    css(each("header button", ".toolbar button", ".jar button", ".larva"))
+  ).map(middle_of) + [Vector { x: tray.x + 30.0, y: tray.y + 30.0 }]
+  before = tab.screen()
+  for point in points {
+    tab.click("New tray")
+    pointer.hit_twice(tab, point)
+    expect tab.screen() == before
+    wait(1s)
+  }
+}
+
+test "a double tap on any button of a dialog or a notice does what one tap does" {
+  set_time_limit(120s)
+
+  // What lies under a button depends on the window's size.
+  (opener, answer, width, height) = each(
+    ("Shake level", "Cancel", 1280, 800),
+    ("Shake level", "Shake", 1280, 800),
+    ("New tray", "Bare tray", 1280, 800),
+    ("New tray", "Keep this tray", 1280, 800),
+    ("Guide", "Close", 1280, 800),
+    ("The travels of Moss", "Close", 700, 1000),
+    ("The travels of Moss", "Discard", 700, 1000),
+    ("Discard", "Undo", 568, 320),
+    ("Discard", "Dismiss", 500, 340),
+  )
+  var outcomes = List<Text>()
+  for taps in 1..=2 {
+    tab = open_phone(width, height, browser: "tapped {taps} times")
+    tab.store_file("keepsakes/Moss", json.encode(sample("Moss", 0)).bytes)
+    choose_tray(tab, "Level sand")
+    wait(1s)
+    if opener == "Discard" { tab.click("The travels of Moss") }
+    tab.click(opener)
+    if opener == "Discard" { tab.focus(canvas()) }
+    tab.focus(answer)
+    wait(1s)
+    point = middle_of(tab.bounding_box(answer))
+    for _ in 0..taps {
+      Pointer.finger.hit(tab, point)
+      wait(130ms)
+    }
+
+    outcomes.push(tab.screen())
+    tab.close()
+  }
+
+  expect outcomes[0] == outcomes[1]
 }

@@ -83,8 +83,8 @@ pub fn is_empty_handed(tab: BrowserTab) -> Bool { not tab.has_text(css(".hint"),
 pub fn notes(tab: BrowserTab) -> List<Text> { tab.texts(css(".journal li")) }
 
 // The page on a touch screen of this size, and paused.
-pub fn open_phone(width: Int, height: Int) -> BrowserTab {
-  tab = open_blank_tab()
+pub fn open_phone(width: Int, height: Int, browser: Str = "tab") -> BrowserTab {
+  tab = open_blank_tab(browser: browser)
   tab.add_touch_screen()
   tab.resize(width, height)
   tab.store(:local, "clock", `{"is_paused":true}`)
