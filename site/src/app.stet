@@ -3,6 +3,7 @@ import widgets/dialog
 import widgets/toasts
 import ./album { Album }
 import ./clock { ClockControls }
+import ./double_click
 import ./guide { Guide, press_shortcut }
 import ./hand
 import ./jar { Jar }
@@ -34,7 +35,7 @@ claim never uses Larva.carry_to except [Tray.set_down]
 claim never uses Storage.set except [shelf.save, Storage.set_file, clock.remember]
 
 view Page() {
-  <main class="desk dark" on.keydown={press_shortcut(event)}>
+  <main class="desk dark" on.mount={double_click.guard()} on.keydown={press_shortcut(event)}>
     <header>
       <hgroup>
         <h1>"The Antlion Sand Tray"</h1>

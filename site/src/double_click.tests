@@ -112,6 +112,7 @@ test "whatever lies beside a dialog, a double click that closes it from there do
   before = tab.screen()
   for point in points {
     tab.click("New tray")
+    wait(1s)
     pointer.hit_twice(tab, point)
     expect tab.screen() == before
     wait(1s)
@@ -155,4 +156,32 @@ test "a double tap on any button of a dialog or a notice does what one tap does"
   }
 
   expect outcomes[0] == outcomes[1]
+}
+
+test "a quick click somewhere else, or a key, works as soon as a dialog has closed" {
+  set_time_limit(120s)
+  tab = open_paused(Snapshot.of_tray(Setup.level.make(1)))
+  tab.click("Shake level")
+  point = middle_of(tab.bounding_box("Cancel"))
+  Pointer.mouse.hit_twice(tab, point)
+  Pointer.mouse.hit(tab, point + Vector { x: 30.0 })
+  expect tab.is_visible("1 of 12")
+  tab.press_in("Guide", "enter")
+  expect tab.is_visible("Keeping antlions")
+}
+
+test "a tap that follows a dialog's is still part of it if the finger has shifted, or stays down" {
+  set_time_limit(120s)
+  tab = open_with_hands_full()
+  jar = tab.bounding_box(css("#jar"))
+  tab.click("New tray")
+  wait(1s)
+  Pointer.finger.hit(tab, Vector { x: jar.x + 25.0, y: jar.y + 20.0 })
+  wait(400ms)
+  tab.finger_down(css("#jar"), 50.0, 20.0)
+  wait(300ms)
+  tab.finger_up()
+  expect is_holding(tab, "Doodle")
+  tab.tap("Put in the jar")
+  expect not is_holding(tab, "Doodle")
 }
