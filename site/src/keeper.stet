@@ -119,17 +119,14 @@ pub fn toggle_following(id: Int) {
 }
 
 pub fn sweep(spout: Spout, flow: Flow, from: Vector, to: Vector) {
-  @tray.edits += 1
   @tray.sweep(spout, flow, from, to)
 }
 
 pub fn shake() {
-  @tray.edits += 1
   @tray.shake()
 }
 
 pub fn add_larva(at: Vector) {
-  @tray.edits += 1
   if @tray.add_larva(at) is none {
     counting = if @tray.jar.is_empty() { "" } else { ", counting those in the jar" }
     toasts.show("The tray has room for only {most_larvae} larvae{counting}.")
@@ -137,7 +134,6 @@ pub fn add_larva(at: Vector) {
 }
 
 pub fn lift(aim: Vector) {
-  @tray.edits += 1
   if @tray.target(aim) is some(:larva(index)) {
     larva = @tray.larvae[index]
     if not larva.can_be_lifted() { return toasts.show(wording.refusal(larva)) }
@@ -148,41 +144,33 @@ pub fn lift(aim: Vector) {
 }
 
 pub fn set_down(at: Vector) {
-  if not @tray.is_holding() { return }
-  @tray.edits += 1
   if @tray.held is some(held) { write_note("{held.larva.name} was set down.") }
   @tray.set_down(at)
 }
 
 pub fn put_back() {
-  if not @tray.is_holding() { return }
-  @tray.edits += 1
   if @tray.held is some(held) { write_note("{held.larva.name} was put back.") }
   @tray.put_back()
 }
 
 pub fn put_in_jar() {
   if not @tray.is_holding() { return }
-  @tray.edits += 1
   held = @tray.held else return toasts.show("The jar is only for larvae.")
   write_note("{held.larva.name} was put in the jar.")
   @tray.put_in_jar()
 }
 
 pub fn take_from_jar(id: Int) {
-  @tray.edits += 1
   @tray.take_from_jar(id)
   if @tray.held is some(held) { write_note("{held.larva.name} was taken out of the jar.") }
 }
 
 pub fn toggle_door(near: Vector) {
-  @tray.edits += 1
-  if not @tray.colony.toggle_door(near) {
+  if not @tray.toggle_door(near) {
     toasts.show("There can be only {most_doors} doors. Click one to close it.")
   }
 }
 
 pub fn set_traffic(traffic: Traffic) {
-  @tray.edits += 1
-  @tray.colony.traffic = traffic
+  @tray.set_traffic(traffic)
 }

@@ -17,7 +17,7 @@ pub table Setup | title: Str      | description: Str {
 // many as the jar leaves room for.
 pub fn Setup.make(self, seed: Int, first_id: Size = 0, take jar: List<Larva> = []) -> Tray {
   proved require every larva in jar { larva.travels.is_up_to_date() }
-  claim identical(result.jar, jar) and result.held is none
+  claim identical(result.jar, jar) and result.held is none and result.edits == 0
 
   var tray = Tray(@sand(), seed, first_id: first_id, jar: jar)
   match self {
@@ -26,6 +26,8 @@ pub fn Setup.make(self, seed: Int, first_id: Size = 0, take jar: List<Larva> = [
     :level | :bare => {}
   }
 
+  // Stocking it was none of the keeper's doing.
+  tray.edits = 0
   tray
 }
 

@@ -6,7 +6,7 @@ import ../sand/grid
 import ../sand/sand { Sand }
 import ../sand/spout { Flow, Spout }
 import ../sand/vector { Vector }
-import ./colony { Colony }
+import ./colony { Colony, Traffic }
 import ./doodle { wall_margin }
 import ./flier { Flier }
 import ./journal { Journal }
@@ -105,6 +105,13 @@ pub type Progress = (Int, Int)
 
 pub fn Tray.progress(self) -> Progress { (@edits, @ticks) }
 
+// Whether this is `before` with one change that's been counted, or else is just as it was. A change
+// outweighs any time that another window has run, so nothing else may count as one.
+spec fn Tray.is_counted_from(self, before: Tray) -> Bool {
+  is_same = identical(Tray { ..self, edits: before.edits }, before)
+  @edits == before.edits + (if is_same { 0 } else { 1 })
+}
+
 pub fn Tray.population(self) -> Int {
   @larvae.size + @jar.size + (if @held is none { 0 } else { 1 })
 }
@@ -149,6 +156,9 @@ pub fn Tray.larva(self, id: Int) -> read Larva? {
 
 // Returns the new larva's id, or none if the tray is full.
 pub fn Tray.add_larva(edit self, at: Vector) -> ignorable Int? {
+  claim @is_counted_from(old self)
+
+  @edits += 1
   if @population() >= most_larvae { return none }
   id = @next_id
   position = grid.inside(at, wall_margin)
@@ -159,16 +169,35 @@ pub fn Tray.add_larva(edit self, at: Vector) -> ignorable Int? {
 
 pub fn Tray.sweep(edit self, spout: Spout, flow: Flow, from: Vector, to: Vector) {
   claim flow.allows(old @sand.stock, @sand.stock)
+  claim if flow != :level { (@edits == old @edits) == (@sand.stock == old @sand.stock) }
 
+  @edits += 1
   spout.sweep(flow, from, to, edit @sand)
+}
+
+// Returns false if there are too many doors to open another.
+pub fn Tray.toggle_door(edit self, near: Vector) -> Bool {
+  claim @is_counted_from(old self)
+
+  @edits += 1
+  @colony.toggle_door(near)
+}
+
+pub fn Tray.set_traffic(edit self, traffic: Traffic) {
+  claim @is_counted_from(old self)
+
+  @edits += 1
+  @colony.traffic = traffic
 }
 
 // The larvae aren't told. Each finds its pit filled in when it next measures it.
 pub fn Tray.shake(edit self) {
-  claim identical(self, Tray { ..old self, sand: @sand, journal: @journal })
+  claim @is_counted_from(old self)
+  claim identical(self, Tray { ..old self, sand: @sand, journal: @journal, edits: @edits })
   claim @sand.is_level()
     and every column in @sand.bed.columns { is_fair_share(column, @sand.stock) }
 
+  @edits += 1
   @sand.shake()
   @journal.note_shake(@ticks)
 }
@@ -181,6 +210,7 @@ pub fn Tray.target(self, aim: Vector) -> Target? { nearest_target(@larvae, @colo
 
 // Lifts the nearest animal, unless that can't be lifted or the tweezers are full.
 pub fn Tray.lift(edit self, aim: Vector) {
+  claim @is_counted_from(old self)
   claim @colony.has_same_tally(old @colony)
   claim match if old @is_holding() { none } else { old @target(aim) } {
     some(:larva(index)) if old @larvae[index].stage is not :eating(..) | :cocooned(_) => identical(
@@ -195,6 +225,7 @@ pub fn Tray.lift(edit self, aim: Vector) {
     else => identical(self, old self)
   }
 
+  @edits += 1
   if @is_holding() { return }
   match @target(aim) {
     some(:larva(index)) => if @larvae[index].can_be_lifted() {
@@ -208,8 +239,11 @@ pub fn Tray.lift(edit self, aim: Vector) {
 }
 
 pub fn Tray.set_down(edit self, at: Vector) {
+  claim @is_counted_from(old self)
   claim @colony.has_same_tally(old @colony) and not @is_holding() and identical(@jar, old @jar)
 
+  if not @is_holding() { return }
+  @edits += 1
   @colony.set_down(at)
   var held = @held.take() else return
   held.larva.carry_to(grid.inside(at, wall_margin))
@@ -217,9 +251,12 @@ pub fn Tray.set_down(edit self, at: Vector) {
 }
 
 pub fn Tray.put_back(edit self) {
+  claim @is_counted_from(old self)
   claim @colony.has_same_tally(old @colony) and not @is_holding()
   claim identical(@larvae, old @residents()) and identical(@jar, old @jarred())
 
+  if not @is_holding() { return }
+  @edits += 1
   @colony.put_back()
   held = @held.take() else return
   if held.is_from_jar { @jar.push(held.larva) } else { @larvae.push(held.larva) }
@@ -227,14 +264,19 @@ pub fn Tray.put_back(edit self) {
 
 // An ant stays held.
 pub fn Tray.put_in_jar(edit self) {
-  claim identical(self, Tray { ..old self, jar: old @survivors(), held: none })
+  claim @is_counted_from(old self)
+  claim identical(self, Tray { ..old self, jar: old @survivors(), held: none, edits: @edits })
 
+  if not @is_holding() { return }
+  @edits += 1
   if @held.take() is some(held) { @jar.push(held.larva) }
 }
 
 pub fn Tray.take_from_jar(edit self, id: Int) {
-  claim identical(self, Tray { ..old self, jar: @jar, held: @held })
+  claim @is_counted_from(old self)
+  claim identical(self, Tray { ..old self, jar: @jar, held: @held, edits: @edits })
 
+  @edits += 1
   if @is_holding() { return }
   index = @jar.find_where(larva => larva.id == id) else return
   @held = Held { larva: @jar.remove(index), is_from_jar: true }
@@ -260,6 +302,9 @@ pub fn Tray.tick(edit self) -> ignorable List<Report> {
   }
 
   claim every larva in @larvae { not larva.has_emerged() }
+
+  // Time passing isn't a change.
+  claim @edits == old @edits
 
   // An ant that's held stands still too, and can't be caught.
   claim identical(@colony.held, old @colony.held)

@@ -2,7 +2,9 @@ import ../samples { in_wait, jar_up }
 import ../sand/grains { Grains }
 import ../sand/landscape
 import ../sand/measures { count_grains, is_at_rest, steepest_degrees }
+import ../sand/sand { brim }
 import ./pace { ticks_per_second }
+import ./setup { Setup }
 
 fn at(x: Int, y: Int) -> Vector { Vector { x: F64(x), y: F64(y) } }
 
@@ -162,5 +164,21 @@ test "a busy tray that's shaken again and again keeps every grain, and its larva
   while not tray.larvae.is_empty() {
     tray.tick()
     expect tray.ticks < 20 * 60 * ticks_per_second
+  }
+}
+
+test "pouring, scooping or brushing counts as a change exactly when it moves a grain" {
+  tray = each(
+    Setup.bare.make(1),
+    Setup.level.make(1),
+    Setup.riverbank.make(1),
+    Tray(landscape.level(brim), 1),
+  )
+  for spout in Spout.all {
+    for flow in [Flow.level, :fine, :coarse, :out] {
+      var swept = copy tray
+      swept.sweep(spout, flow, Vector { x: 30.0, y: 48.0 }, Vector { x: 42.0, y: 48.0 })
+      expect swept.edits == if swept.sand.bed.columns == tray.sand.bed.columns { 0 } else { 1 }
+    }
   }
 }
