@@ -122,9 +122,7 @@ pub fn sweep(spout: Spout, flow: Flow, from: Vector, to: Vector) {
   @tray.sweep(spout, flow, from, to)
 }
 
-pub fn shake() {
-  @tray.shake()
-}
+pub fn shake() { @tray.shake() }
 
 pub fn add_larva(at: Vector) {
   if @tray.add_larva(at) is none {
@@ -171,6 +169,4 @@ pub fn toggle_door(near: Vector) {
   }
 }
 
-pub fn set_traffic(traffic: Traffic) {
-  @tray.set_traffic(traffic)
-}
+pub fn set_traffic(traffic: Traffic) { @tray.set_traffic(traffic) }

@@ -80,7 +80,7 @@ test "a shake leaves a busy tray's animals, doors, jar, tweezers and time as the
   expect tab.texts(css(".tallies, .roster, .hint, .toolbar [aria-pressed=true]")) == shown
   after = Snapshot.of_tray(saved_tray(tab))
   expect after
-    == Snapshot { ..before, columns: after.columns, air: [], journal: after.journal, edits: 2 }
+    == Snapshot { ..before, columns: after.columns, air: [], journal: after.journal, edits: 4 }
   expect after.journal.notes[1..] == before.journal.notes and is_holding(tab, "Doodle")
 }
 

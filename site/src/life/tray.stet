@@ -158,8 +158,8 @@ pub fn Tray.larva(self, id: Int) -> read Larva? {
 pub fn Tray.add_larva(edit self, at: Vector) -> ignorable Int? {
   claim @is_counted_from(old self)
 
-  @edits += 1
   if @population() >= most_larvae { return none }
+  @edits += 1
   id = @next_id
   position = grid.inside(at, wall_margin)
   @larvae.push(Larva(id, name_for(id), position, tau * @rng.float(), brood: @brood))
@@ -171,21 +171,22 @@ pub fn Tray.sweep(edit self, spout: Spout, flow: Flow, from: Vector, to: Vector)
   claim flow.allows(old @sand.stock, @sand.stock)
   claim if flow != :level { (@edits == old @edits) == (@sand.stock == old @sand.stock) }
 
-  @edits += 1
-  spout.sweep(flow, from, to, edit @sand)
+  if spout.sweep(flow, from, to, edit @sand) { @edits += 1 }
 }
 
 // Returns false if there are too many doors to open another.
 pub fn Tray.toggle_door(edit self, near: Vector) -> Bool {
   claim @is_counted_from(old self)
 
+  if not @colony.toggle_door(near) { return false }
   @edits += 1
-  @colony.toggle_door(near)
+  true
 }
 
 pub fn Tray.set_traffic(edit self, traffic: Traffic) {
   claim @is_counted_from(old self)
 
+  if traffic == @colony.traffic { return }
   @edits += 1
   @colony.traffic = traffic
 }
@@ -225,7 +226,6 @@ pub fn Tray.lift(edit self, aim: Vector) {
     else => identical(self, old self)
   }
 
-  @edits += 1
   if @is_holding() { return }
   match @target(aim) {
     some(:larva(index)) => if @larvae[index].can_be_lifted() {
@@ -236,6 +236,8 @@ pub fn Tray.lift(edit self, aim: Vector) {
     some(:ant(index)) => @colony.lift(index)
     none => {}
   }
+
+  if @is_holding() { @edits += 1 }
 }
 
 pub fn Tray.set_down(edit self, at: Vector) {
@@ -267,18 +269,18 @@ pub fn Tray.put_in_jar(edit self) {
   claim @is_counted_from(old self)
   claim identical(self, Tray { ..old self, jar: old @survivors(), held: none, edits: @edits })
 
-  if not @is_holding() { return }
+  held = @held.take() else return
   @edits += 1
-  if @held.take() is some(held) { @jar.push(held.larva) }
+  @jar.push(held.larva)
 }
 
 pub fn Tray.take_from_jar(edit self, id: Int) {
   claim @is_counted_from(old self)
   claim identical(self, Tray { ..old self, jar: @jar, held: @held, edits: @edits })
 
-  @edits += 1
   if @is_holding() { return }
   index = @jar.find_where(larva => larva.id == id) else return
+  @edits += 1
   @held = Held { larva: @jar.remove(index), is_from_jar: true }
 }
 

@@ -24,17 +24,26 @@ pub table Spout | label: Str | radius: F64 | rate: F64 {
 }
 
 // One tick of flow, all along the way that the spout has moved, so a quick stroke has no gaps.
-pub fn Spout.sweep(self, flow: Flow, from: Vector, to: Vector, edit sand: Sand) {
+// Returns whether it added, took or moved any grain.
+pub fn Spout.sweep(self, flow: Flow, from: Vector, to: Vector, edit sand: Sand) -> ignorable Bool {
   claim flow.allows(old sand.stock, sand.stock)
+  claim if flow != :level { result == (sand.stock != old sand.stock) }
 
   stops = (from.distance_to(to) / (0.5 * @radius)).ceil().to_int_clamped(1, 200)
   rate = max(@rate / F64(stops), 0.5 * @rate)
+  stock = copy sand.stock
+  var has_smoothed = false
   for stop in 1..=stops {
-    @hold(flow, from + (to - from) * (F64(stop) / F64(stops)), rate, edit sand)
+    center = from + (to - from) * (F64(stop) / F64(stops))
+    if @hold(flow, center, rate, edit sand) { has_smoothed = true }
   }
+
+  if flow == :level { has_smoothed } else { sand.stock != stock }
 }
 
-fn Spout.hold(self, flow: Flow, center: Vector, rate: F64, edit sand: Sand) {
+// Returns whether it smoothed any sand.
+fn Spout.hold(self, flow: Flow, center: Vector, rate: F64, edit sand: Sand) -> Bool {
+  var has_smoothed = false
   first = grid.cell_under(center - Vector { x: @radius, y: @radius })
   last = grid.cell_under(center + Vector { x: @radius, y: @radius })
   for y in grid.y_of(first)..=grid.y_of(last) {
@@ -47,16 +56,19 @@ fn Spout.hold(self, flow: Flow, center: Vector, rate: F64, edit sand: Sand) {
         :fine => sand.pour(point, Grains { fine: count })
         :coarse => sand.pour(point, Grains { coarse: count })
         :out => sand.scoop(point, count)
-        :level => smooth(point, @radius, nearness, edit sand)
+        :level => if smooth(point, @radius, nearness, edit sand) { has_smoothed = true }
       }
     }
   }
+
+  has_smoothed
 }
 
-// Pushes sand to lower ground, both near at hand and further off.
-fn smooth(point: Vector, radius: F64, strength: F64, edit sand: Sand) {
+// Pushes sand to lower ground, both near at hand and further off. Returns whether any moved.
+fn smooth(point: Vector, radius: F64, strength: F64, edit sand: Sand) -> Bool {
   claim sand.stock == old sand.stock
 
+  var has_moved = false
   for reach in [(0.5 * radius).round(), (0.2 * radius).ceil(), 1.0] {
     for step in [
       Vector { x: reach },
@@ -66,9 +78,13 @@ fn smooth(point: Vector, radius: F64, strength: F64, edit sand: Sand) {
     ] {
       drop = sand.column_under(point).height - sand.column_under(point + step).height
       count = (0.12 * strength * F64(drop)).round().to_int_clamped(0, 100)
-      if count > 0 { sand.shove(point, point + step, count) }
+      if count == 0 { continue }
+      sand.shove(point, point + step, count)
+      has_moved = true
     }
   }
+
+  has_moved
 }
 
 test "a quick stroke leaves an unbroken line, no wider than the spout" {
