@@ -4,6 +4,7 @@ import widgets/toasts
 import ./album
 import ./clock
 import ./life/colony { Traffic, most_doors }
+import ./life/pace { ticks_per_second }
 import ./life/setup { Setup }
 import ./life/snapshot { Snapshot }
 import ./life/tray { Report, Tray, most_larvae }
@@ -11,6 +12,8 @@ import ./sand/spout { Flow, Spout }
 import ./sand/vector { Vector }
 import ./shelf
 import ./wording
+
+const most_ticks_lost_quietly = 5 * ticks_per_second
 
 pub var tray: Tray = (saved_tray() else Setup.riverbank.make(new_seed()))
 
@@ -40,7 +43,17 @@ task recover_from_crash {
 }
 
 fn catch_up() {
-  if shelf.read() is :tray(saved) { take_up_if_further(saved) }
+  :tray(saved) = shelf.read() else return
+  reached = copy @tray.ticks
+  take_up_if_further(saved)
+  if reached - @tray.ticks > most_ticks_lost_quietly { tell_of_replacement() }
+}
+
+action tell_of_replacement() {
+  skip if running
+
+  notice = "This tray was replaced by the one in another window."
+  _ = await toasts.show_with_button(notice, "OK", kind: :warning, duration: 0s)
 }
 
 live other_tabs = storage.watch(shelf.storage_key, on.outside_change: catch_up())

@@ -1,6 +1,8 @@
 // Two windows that share the tray, when one has run further than the other.
+import json
 import test_tabs { BrowserTab, css, wait }
 import ./life/colony { Colony }
+import ./life/pace { clock_face }
 import ./life/setup { Setup }
 import ./life/snapshot { Snapshot }
 import ./life/tray { Tray }
@@ -65,4 +67,51 @@ test "what's refused is explained, and leaves nothing to save" {
   }
 
   expect tab.is_visible(why) and saved_tray(tab).edits == before
+}
+
+test "a real change turns back a window that has run on, and just that window says so" {
+  set_time_limit(120s)
+  has_run_on = each(true, false)
+  (behind, ahead) = open_behind_and_ahead(if has_run_on { 20s } else { 0s })
+  click_at(behind, 180, 120)
+  wait(2s)
+  expect figures(ahead) == figures(behind) and figures(ahead)[0] == "0:22"
+  expect ahead.is_visible("6 of 12")
+  expect ahead.is_visible(notice) == has_run_on and not behind.is_visible(notice)
+}
+
+fn level_sand(edits: Int, ticks: u32) -> Snapshot {
+  Snapshot { ..Snapshot.of_tray(Setup.level.make(1)), edits, ticks }
+}
+
+// Has another window save a tray, and returns how many notices of that now show.
+fn notices_after(tab: BrowserTab, saved: Snapshot) -> Int {
+  tab.store(:local, "tray", json.encode(saved))
+  wait(1s)
+  expect figures(tab)[0] == clock_face(saved.ticks)
+  tab.count(css(".toast"), showing: notice)
+}
+
+test "the notice is for over five seconds, isn't doubled, and stays until it's dismissed" {
+  set_time_limit(120s)
+  tab = open_paused(level_sand(0, 3000))
+  tab.set_frame_rate(1)
+  expect notices_after(tab, level_sand(1, 9000)) == 0
+  expect notices_after(tab, level_sand(2, 8850)) == 0
+  expect notices_after(tab, level_sand(3, 8699)) == 1
+  expect notices_after(tab, level_sand(4, 3000)) == 1
+  wait(1m)
+  expect notices_after(tab, level_sand(5, 9000)) == 1
+  tab.click(each("OK", "Dismiss"))
+  expect notices_after(tab, level_sand(6, 9000)) == 0
+  expect notices_after(tab, level_sand(7, 0)) == 1
+}
+
+test "going back to the spare after a crash isn't blamed on another window" {
+  set_time_limit(120s)
+  tab = open_paused(level_sand(0, 3000))
+  tab.store_file("spare tray", json.encode(level_sand(1, 0)).bytes)
+  tab.reload()
+  wait(1s)
+  expect figures(tab)[0] == "0:00" and not tab.is_visible(notice)
 }
