@@ -1,4 +1,6 @@
-import ../samples { at }
+import ../samples { at, moss_in_wait }
+import ../sand/landscape
+import ./colony { Colony }
 import ./setup { Setup }
 import ./tray { Tray }
 
@@ -36,4 +38,39 @@ test "a larva that's set down by a wall digs close to the nearest place that's a
     center = first_pit(with_larva_at(place, way, seed))
     expect center.distance_to(allowed) < 15.0 and grid.distance_to_wall(center) >= 15.0
   }
+}
+
+// A place by a wall, as a number of cells along it and out from it.
+type Wall = left | right | top | bottom
+type Gap = Int where 0 <= it < 15
+
+fn Wall.place(self, along: u8, gap: Gap) -> Vector {
+  (x, y) = (min(Int(along), grid.width), Int(along) % grid.height)
+  match self {
+    :left => at(gap, y)
+    :right => at(grid.width - gap, y)
+    :top => at(x, gap)
+    :bottom => at(x, grid.height - gap)
+  }
+}
+
+type Meals = Int where 0 <= it <= 5
+
+test "whatever its size, and wherever by a wall it's set down or put back, it digs close by" (
+  wall: Wall,
+  along: u8,
+  gap: Gap,
+  meals: Meals,
+  seed: u16,
+  is_put_back: Bool,
+) {
+  place = wall.place(along, gap)
+  var larva = copy moss_in_wait(meals).larvae[0]
+  larva.lift()
+  larva.carry_to(if is_put_back { grid.inside(place, 3.0) } else { grid.middle })
+  var tray = Tray.resume(landscape.level(1100), Colony(), [larva], 0, 0, 1, seed)
+  tray.lift(larva.position)
+  if is_put_back { tray.put_back() } else { tray.set_down(place) }
+  allowed = Vector { x: place.x.clamp(15.0, 177.0), y: place.y.clamp(15.0, 113.0) }
+  expect first_pit(tray).distance_to(allowed) < 15.0
 }
