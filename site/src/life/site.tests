@@ -1,6 +1,9 @@
+import random
 import ../samples { at, moss_in_wait }
+import ../sand/grains { Grains }
 import ../sand/landscape
 import ./colony { Colony }
+import ./larva { Larva }
 import ./setup { Setup }
 import ./tray { Tray }
 
@@ -73,4 +76,17 @@ test "whatever its size, and wherever by a wall it's set down or put back, it di
   if is_put_back { tray.put_back() } else { tray.set_down(place) }
   allowed = Vector { x: place.x.clamp(15.0, 177.0), y: place.y.clamp(15.0, 113.0) }
   expect first_pit(tray).distance_to(allowed) < 15.0
+}
+
+test "with no room or too little sand by the wall, a larva looks elsewhere, and doesn't linger" {
+  corner = at(15, 15)
+  is_taken = each(true, false)
+  around = Surroundings { pits: if is_taken { [Pit { center: corner, radius: 13.5 }] } else { [] } }
+  var sand = landscape.lay(point => Grains {
+    fine: if is_taken or point.distance_to(corner) > 15.0 { 500 } else { 300 },
+  })
+
+  var larva = Larva(0, "Moss", at(3, 3), 0.0), rng = random.new(each(0..10))
+  while larva.pit() is none { _ = larva.tick(around, edit sand, edit rng) }
+  expect 26 * 30 <= larva.age < 40 * 30 and larva.pit()?.has(corner) == false
 }
