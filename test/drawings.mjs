@@ -1,0 +1,97 @@
+#!/usr/bin/env node
+// Larvae that fly while the page is still reading its drawings. A page test can't stage that, since
+// its clock stands still until they've been read.
+import assert from "node:assert/strict"
+import { withTab } from "./support/chromium.mjs"
+
+// This runs before the page does, and keeps the browser's files busy until `release` is called.
+function holdFiles(databases) {
+  let isHeld = true
+  window.release = () => { isHeld = false }
+  for (const name of databases) {
+    indexedDB.open(name).onsuccess = ({ target: { result: database } }) => {
+      const [first, ...rest] = database.objectStoreNames
+      const store = database.transaction([first, ...rest], "readwrite").objectStore(first)
+      const spin = () => { if (isHeld) store.count().onsuccess = spin }
+      spin()
+    }
+  }
+}
+
+// The text of each drawing that's on disk, by its larva's name.
+async function savedDrawings() {
+  const answer = request => new Promise(resolve => { request.onsuccess = () => resolve(request.result) })
+  const drawings = {}
+  for (const { name } of await indexedDB.databases()) {
+    const database = await answer(indexedDB.open(name))
+    for (const file of await answer(database.transaction("files").objectStore("files").getAll())) {
+      if (!file.key.startsWith("keepsakes/")) continue
+      const text = await new Response(file.body).text()
+      drawings[JSON.parse(text).name] = text
+    }
+
+    database.close()
+  }
+
+  return drawings
+}
+
+const album = tab => tab.run(() =>
+  [...document.querySelectorAll(".album li button")].map(it => it.ariaLabel.split(" of ")[1]))
+
+const shows = text => document.body.textContent.includes(text)
+
+// Leaves the page, and stores a tray where just these larvae have so many ticks left in their cocoons.
+async function stage(tab, tray, ticksLeft) {
+  await tab.visit("/licenses.txt")
+  const larvae = tray.larvae
+    .filter(larva => larva.name in ticksLeft)
+    .map(larva => ({ ...larva, stage: { cocooned: 450 - ticksLeft[larva.name] } }))
+
+  // One more change makes it outweigh the spare.
+  await tab.run(saved => {
+    localStorage.tray = JSON.stringify({ ...saved, edits: JSON.parse(localStorage.tray).edits + 1 })
+    localStorage.clock = JSON.stringify({ speed: "racing" })
+  }, { ...tray, larvae })
+}
+
+// Opens the page, and lets a larva fly before the drawings can be read.
+async function flyEarly(tab, name) {
+  const databases = await tab.run(async () => (await indexedDB.databases()).map(it => it.name))
+  const { identifier } = await tab.send("Page.addScriptToEvaluateOnNewDocument",
+    { source: `(${holdFiles})(${JSON.stringify(databases)})` })
+  await tab.visit("/")
+  await tab.send("Page.removeScriptToEvaluateOnNewDocument", { identifier })
+  await tab.until(shows, `${name} has flown.`)
+}
+
+// Waits until the album shows this drawing, and it's on disk.
+async function awaitDrawing(tab, name) {
+  await tab.until(label => document.querySelector(`[aria-label="${label}"]`) !== null,
+    `The travels of ${name}`)
+  await tab.until(`async name => name in await (${savedDrawings})()`, name)
+}
+
+await withTab(async tab => {
+  await tab.send("Page.enable")
+  await tab.visit("/")
+  await tab.until(() => "tray" in localStorage)
+  const tray = await tab.run(() => JSON.parse(localStorage.tray))
+
+  await stage(tab, tray, { Doodle: 4, Pumice: 200 })
+  await flyEarly(tab, "Doodle")
+  await tab.run(() => release())
+  await awaitDrawing(tab, "Pumice")
+  assert.deepEqual(await album(tab), ["Pumice", "Doodle"])
+  const first = await tab.run(savedDrawings)
+
+  // A crash has put the tray back. Sienna flies for the first time, in the same tick as Doodle.
+  await stage(tab, tray, { Doodle: 4, Sienna: 4, Pumice: 200 })
+  await flyEarly(tab, "Doodle")
+  await tab.run(() => release())
+  await awaitDrawing(tab, "Sienna")
+  await tab.until(shows, "Pumice has flown.")
+  assert.deepEqual(await album(tab), ["Sienna", "Pumice", "Doodle"])
+  const { Sienna, ...earlier } = await tab.run(savedDrawings)
+  assert.deepEqual(earlier, first)
+})
