@@ -31,12 +31,19 @@ task retry_saving {
   }
 }
 
+// A drawing that's saved is never replaced, and until they've been read, any may be saved.
+fn write(id: Text, keepsake: Keepsake) {
+  proved require not @saved.is_loading and not @saved.all.has(id)
+
+  @saved.set(id, keepsake)
+}
+
 pub action keep(larva: Larva) {
   overlap if running
 
   // A larva can fly again, after a crash or in another window. Its first drawing is the one kept.
   id = larva.identity()
-  if not @saved.all.has(id) { @saved.set(id, Keepsake.of_larva(larva, Clock.now())) }
+  if not @saved.all.has(id) { write(id, Keepsake.of_larva(larva, Clock.now())) }
   if await toasts.show_with_button("{larva.name} has flown.", "See its drawing") { @opened = id }
 }
 
@@ -47,7 +54,7 @@ action discard(id: Text) {
   @opened = none
   @saved.remove(id)
   if await toasts.show_with_button("{keepsake.name}'s drawing was discarded.", "Undo") {
-    @saved.set(id, keepsake)
+    write(id, keepsake)
   }
 }
 

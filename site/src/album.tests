@@ -108,6 +108,20 @@ test "however its last moments are run again, each larva has one drawing" {
   expect tab.is_visible("0 of 12") and count_drawings(tab) == 2
 }
 
+test "undoing a discard doesn't replace a drawing that the larva has left since" {
+  set_time_limit(120s)
+  tab = open_with_larvae([about_to_emerge(0, "Moss")])
+  earlier = json.decode<Snapshot>(tab.stored(:local, "tray") else "")
+  wait(2s)
+  discard_drawing(tab, "Moss")
+  tab.store(:local, "tray", json.encode(Snapshot { ..earlier, edits: 1 }))
+  wait(2s)
+  second = tab.stored_file("keepsakes/0-0") else panic("it has flown again")
+  tab.click("Undo")
+  wait(1s)
+  expect tab.stored_file("keepsakes/0-0") == second and count_drawings(tab) == 1
+}
+
 test "a drawing that the browser had no room for is saved once it has" {
   set_time_limit(120s)
   tab = open_with_larvae([about_to_emerge(0, "Moss")])
