@@ -94,4 +94,11 @@ await withTab(async tab => {
   assert.deepEqual(await album(tab), ["Sienna", "Pumice", "Doodle"])
   const { Sienna, ...earlier } = await tab.run(savedDrawings)
   assert.deepEqual(earlier, first)
+
+  // The page is left before it has read its drawings.
+  await stage(tab, tray, { Grit: 4 })
+  await flyEarly(tab, "Grit")
+  await tab.visit("/licenses.txt")
+  await tab.visit("/")
+  await awaitDrawing(tab, "Grit")
 })

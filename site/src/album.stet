@@ -38,12 +38,22 @@ fn write(id: Text, keepsake: Keepsake) {
   @saved.set(id, keepsake)
 }
 
+// A larva can fly again, after a crash or in another window. Its first drawing is the one kept.
+action add(id: Text, keepsake: Keepsake) {
+  overlap if running
+
+  while @saved.is_loading { await until not @saved.is_loading }
+  if not @saved.all.has(id) { write(id, keepsake) }
+}
+
+// Whether a new drawing is waiting for the others to be read.
+pub live is_waiting = add.running
+
 pub action keep(larva: Larva) {
   overlap if running
 
-  // A larva can fly again, after a crash or in another window. Its first drawing is the one kept.
   id = larva.identity()
-  if not @saved.all.has(id) { write(id, Keepsake.of_larva(larva, Clock.now())) }
+  add(id, Keepsake.of_larva(larva, Clock.now()))
   if await toasts.show_with_button("{larva.name} has flown.", "See its drawing") { @opened = id }
 }
 
@@ -54,7 +64,7 @@ action discard(id: Text) {
   @opened = none
   @saved.remove(id)
   if await toasts.show_with_button("{keepsake.name}'s drawing was discarded.", "Undo") {
-    write(id, keepsake)
+    add(id, keepsake)
   }
 }
 

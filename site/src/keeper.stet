@@ -68,6 +68,10 @@ task catch_up_on_return {
 
 fn save() {
   if @tray.progress() == @saved_progress { return }
+
+  // If the page is left now, a waiting drawing is lost. So its larva stays in the saved tray, to
+  // fly again, unless there's a change of the keeper's to save.
+  if album.is_waiting and @tray.edits == @saved_progress.0 { return }
   @is_save_refused = not shelf.save(Snapshot.of_tray(@tray))
   if not @is_save_refused { @saved_progress = @tray.progress() }
 }
