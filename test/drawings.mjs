@@ -18,16 +18,21 @@ function holdFiles(databases) {
   }
 }
 
-// The text of each drawing that's on disk, by its larva's name.
+// This runs before the page does, and makes every use of its files fail until `release` is called.
+function refuseFiles() {
+  const { transaction } = IDBDatabase.prototype
+  IDBDatabase.prototype.transaction = () => { throw new DOMException("refused", "UnknownError") }
+  window.release = () => { IDBDatabase.prototype.transaction = transaction }
+}
+
+// The text of each drawing that's on disk.
 async function savedDrawings() {
   const answer = request => new Promise(resolve => { request.onsuccess = () => resolve(request.result) })
-  const drawings = {}
+  const drawings = []
   for (const { name } of await indexedDB.databases()) {
     const database = await answer(indexedDB.open(name))
     for (const file of await answer(database.transaction("files").objectStore("files").getAll())) {
-      if (!file.key.startsWith("keepsakes/")) continue
-      const text = await new Response(file.body).text()
-      drawings[JSON.parse(text).name] = text
+      if (file.key.startsWith("keepsakes/")) drawings.push(await new Response(file.body).text())
     }
 
     database.close()
@@ -56,10 +61,10 @@ async function stage(tab, tray, ticksLeft) {
 }
 
 // Opens the page, and lets a larva fly before the drawings can be read.
-async function flyEarly(tab, name) {
+async function flyEarly(tab, name, obstacle = holdFiles) {
   const databases = await tab.run(async () => (await indexedDB.databases()).map(it => it.name))
   const { identifier } = await tab.send("Page.addScriptToEvaluateOnNewDocument",
-    { source: `(${holdFiles})(${JSON.stringify(databases)})` })
+    { source: `(${obstacle})(${JSON.stringify(databases)})` })
   await tab.visit("/")
   await tab.send("Page.removeScriptToEvaluateOnNewDocument", { identifier })
   await tab.until(shows, `${name} has flown.`)
@@ -69,7 +74,8 @@ async function flyEarly(tab, name) {
 async function awaitDrawing(tab, name) {
   await tab.until(label => document.querySelector(`[aria-label="${label}"]`) !== null,
     `The travels of ${name}`)
-  await tab.until(`async name => name in await (${savedDrawings})()`, name)
+  await tab.until(
+    `async name => (await (${savedDrawings})()).some(text => JSON.parse(text).name === name)`, name)
 }
 
 await withTab(async tab => {
@@ -84,6 +90,10 @@ await withTab(async tab => {
   await awaitDrawing(tab, "Pumice")
   assert.deepEqual(await album(tab), ["Pumice", "Doodle"])
   const first = await tab.run(savedDrawings)
+  const areFirstKept = async () => {
+    const saved = await tab.run(savedDrawings)
+    return first.every(text => saved.includes(text))
+  }
 
   // A crash has put the tray back. Sienna flies for the first time, in the same tick as Doodle.
   await stage(tab, tray, { Doodle: 4, Sienna: 4, Pumice: 200 })
@@ -92,8 +102,7 @@ await withTab(async tab => {
   await awaitDrawing(tab, "Sienna")
   await tab.until(shows, "Pumice has flown.")
   assert.deepEqual(await album(tab), ["Sienna", "Pumice", "Doodle"])
-  const { Sienna, ...earlier } = await tab.run(savedDrawings)
-  assert.deepEqual(earlier, first)
+  assert.ok(await areFirstKept())
 
   // The page is left before it has read its drawings.
   await stage(tab, tray, { Grit: 4 })
@@ -101,4 +110,12 @@ await withTab(async tab => {
   await tab.visit("/licenses.txt")
   await tab.visit("/")
   await awaitDrawing(tab, "Grit")
+
+  // The drawings can't be read at all, and the browser later lets them be written.
+  await stage(tab, tray, { Doodle: 4, Loess: 4 })
+  await flyEarly(tab, "Doodle", refuseFiles)
+  await tab.until(() => document.querySelector(".album li") !== null)
+  await tab.run(() => release())
+  await awaitDrawing(tab, "Loess")
+  assert.ok(await areFirstKept(), "a drawing that couldn't be read was replaced")
 })
