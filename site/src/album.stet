@@ -1,6 +1,7 @@
 // The saved drawings of the larvae that have flown.
 import browser
 import icons { Icon }
+import page
 import storage
 import widgets/dialog
 import widgets/toasts
@@ -31,6 +32,13 @@ task retry_saving {
   }
 }
 
+var visit = page.uuid()
+
+// If the browser wouldn't read the drawings, any id may be taken, so this visit uses its own.
+fn safe_id(id: Str) -> Text {
+  if @saved.is_unavailable { "{id} {@visit}" } else { id }
+}
+
 // A drawing that's saved is never replaced, and until they've been read, any may be saved.
 fn write(id: Text, keepsake: Keepsake) {
   proved require not @saved.is_loading and not @saved.all.has(id)
@@ -39,10 +47,11 @@ fn write(id: Text, keepsake: Keepsake) {
 }
 
 // A larva can fly again, after a crash or in another window. Its first drawing is the one kept.
-action add(id: Text, keepsake: Keepsake) {
+action add(wanted_id: Text, keepsake: Keepsake) {
   overlap if running
 
   while @saved.is_loading { await until not @saved.is_loading }
+  id = safe_id(wanted_id)
   if not @saved.all.has(id) { write(id, keepsake) }
 }
 
@@ -54,7 +63,9 @@ pub action keep(larva: Larva) {
 
   id = larva.identity()
   add(id, Keepsake.of_larva(larva, Clock.now()))
-  if await toasts.show_with_button("{larva.name} has flown.", "See its drawing") { @opened = id }
+  if await toasts.show_with_button("{larva.name} has flown.", "See its drawing") {
+    @opened = safe_id(id)
+  }
 }
 
 action discard(id: Text) {
