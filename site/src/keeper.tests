@@ -1,5 +1,6 @@
 import test_tabs { BrowserTab, css, open_blank_tab, wait }
-import ./visit { canvas, click_at, color_at, figure, hold_at, open_page, choose_tray }
+import ./life/setup { Setup }
+import ./visit { canvas, click_at, color_at, figure, hold_at, open_page, open_paused, choose_tray }
 
 with test_tabs
 
@@ -303,4 +304,17 @@ test "the field notes are kept with the tray, for a reload and for another tab" 
   expect tab.texts(css(".journal li")) == notes
   other.show()
   expect other.texts(css(".journal li")) == notes
+}
+
+test "a tray goes on running and saving once it's over 4,294,967,295 ticks old" {
+  set_time_limit(120s)
+  tab = open_paused(Snapshot { ..Snapshot.of_tray(Setup.riverbank.make(1)), ticks: 4_294_967_290 })
+  expect tab.texts(css("#age")) == ["2386092:56"]
+  tab.click("1×")
+  wait(2s)
+  tab.click("Pause")
+  click_at(tab, 170, 100)
+  expect tab.texts(css("#age")) == ["2386092:58"]
+  tab.reload()
+  expect tab.texts(css("#age")) == ["2386092:58"] and tab.is_visible("6 of 12")
 }
