@@ -96,3 +96,16 @@ test "the list joins consecutive pits that have the same story, and no others" {
   expect Keepsake { ..keepsake, stays, earlier_pits: 8 }.chapters().map(it => it.numbers())
     == ["9.", "10.", "11–12."]
 }
+
+test "however long a life was, its drawing can be saved, and has its true figures" {
+  large = each(4_294_967_296, 1_000_000_000_000)
+  (age, centimeters, pits) = each((large, 0, 0), (0, large, 0), (0, 0, large))
+  text = json.encode(Larva(0, "Moss", Vector {}, 0.0))
+    .replace(`"age":0`, "\"age\":{age}")
+    .replace(`"distance":0`, "\"distance\":{5 * centimeters}")
+    .replace(`"pits":0`, "\"pits\":{pits}")
+  keepsake = Keepsake.of_larva(json.decode<Larva>(text), Clock.now())
+  saved = json.decode<Keepsake>(json.encode(keepsake))
+  expect saved.lifetime_ticks == age and saved.centimeters == centimeters
+  expect saved.pit_count() == pits
+}

@@ -55,6 +55,9 @@ pub fn Snapshot.of_tray(tray: Tray) -> Snapshot {
   claim result.holds(tray) and identical(result.larvae, tray.residents() + tray.jarred())
   claim result.colony.is_put_back_from(tray.colony)
 
+  // However long a tray has run, it can be saved. A cell's depth doesn't grow with age.
+  claim never panics except [layers_of]
+
   var colony = tray.colony
   colony.put_back()
   jarred = tray.jarred()
