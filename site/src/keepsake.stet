@@ -22,12 +22,12 @@ Stay is Json
 pub data Keepsake {
   name: Text,
   emerged_at: Moment,
-  lifetime_ticks: u32,
-  centimeters: u32,
+  lifetime_ticks: Size,
+  centimeters: Size,
   path: List<Dot>,
   stays: List<Stay>,
   is_path_cut: Bool = false,
-  earlier_pits: u32 = 0,
+  earlier_pits: Size = 0,
   earlier_meals: u8 = 0,
   carries: List<u16> = [],
 }
@@ -46,12 +46,12 @@ pub fn Keepsake.of_larva(larva: Larva, emerged_at: Moment) -> Keepsake {
   Keepsake {
     name: larva.name,
     emerged_at,
-    lifetime_ticks: u32(larva.age),
-    centimeters: u32(larva.travels.centimeters()),
+    lifetime_ticks: larva.age,
+    centimeters: larva.travels.centimeters(),
     path: larva.travels.path.map(dot),
     stays: larva.travels.homes.map(stay_in),
     is_path_cut: larva.travels.start() is none,
-    earlier_pits: u32(larva.travels.dropped.pits),
+    earlier_pits: larva.travels.dropped.pits,
     earlier_meals: u8(larva.travels.dropped.meals),
     carries: larva.travels.carries.map(place => u16(place)),
   }
@@ -76,14 +76,14 @@ table ending(left_for: Grievance?) -> Ending {
   none           => :cocoon
 }
 
-pub fn Keepsake.pit_count(self) -> Int { Int(@earlier_pits) + @stays.size }
+pub fn Keepsake.pit_count(self) -> Int { @earlier_pits + @stays.size }
 
 // The number of the first pit that's drawn.
-pub fn Keepsake.first_number(self) -> Int { Int(@earlier_pits) + 1 }
+pub fn Keepsake.first_number(self) -> Int { @earlier_pits + 1 }
 
 pub fn Keepsake.summary(self) -> Text {
   pits = @pit_count().with_noun("pit", "pits")
-  seconds = Int(@lifetime_ticks) / ticks_per_second
+  seconds = @lifetime_ticks / ticks_per_second
   "{pits} and {@centimeters} cm of trail in {seconds / 60} min {seconds % 60} s"
 }
 
@@ -107,7 +107,7 @@ pub fn Keepsake.legend(self) -> Text {
 
 pub fn Keepsake.earlier_story(self) -> Text? {
   if @earlier_pits == 0 { return none }
-  pits = Int(@earlier_pits).with_noun("earlier pit", "earlier pits")
+  pits = @earlier_pits.with_noun("earlier pit", "earlier pits")
   "{pits} caught {ants(@earlier_meals)}."
 }
 

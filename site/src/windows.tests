@@ -80,7 +80,7 @@ test "a real change turns back a window that has run on, and just that window sa
   expect ahead.is_visible(notice) == has_run_on and not behind.is_visible(notice)
 }
 
-fn level_sand(edits: Int, ticks: u32) -> Snapshot {
+fn level_sand(edits: Int, ticks: Size) -> Snapshot {
   Snapshot { ..Snapshot.of_tray(Setup.level.make(1)), edits, ticks }
 }
 

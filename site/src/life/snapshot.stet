@@ -23,8 +23,8 @@ pub data Snapshot {
   air: List<Clod>,
   colony: Colony,
   larvae: List<Larva>,
-  ticks: u32,
-  next_id: u32,
+  ticks: Size,
+  next_id: Size,
   edits: Int = 0,
   journal: Journal = Journal(),
   in_jar: Size = 0,
@@ -66,8 +66,8 @@ pub fn Snapshot.of_tray(tray: Tray) -> Snapshot {
     air: tray.sand.air,
     colony,
     larvae: tray.residents() + jarred,
-    ticks: u32(tray.ticks),
-    next_id: u32(tray.next_id),
+    ticks: tray.ticks,
+    next_id: tray.next_id,
     edits: tray.edits,
     journal: tray.journal,
     in_jar: jarred.size,

@@ -33,7 +33,7 @@ pub type Tray {
   pub readonly jar: List<Larva> = [],
   pub readonly held: Held? = none,
   pub readonly fliers: List<Flier> = [],
-  pub readonly ticks: Int = 0,
+  pub readonly ticks: Size = 0,
   pub edits: Int = 0,
   pub journal: Journal = Journal(),
   rng: Rng,
@@ -86,7 +86,7 @@ pub fn Tray.resume(
   take sand: Sand,
   take colony: Colony,
   take larvae: List<Larva>,
-  ticks: Int,
+  ticks: Size,
   edits: Int,
   next_id: Size,
   seed: Int,
