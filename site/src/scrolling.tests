@@ -39,6 +39,23 @@ test "a phone held sideways shows the whole tray, scrolls from beside it, and po
   expect tab.is_visible("5 of 12")
 }
 
+test "a swipe that begins however near beside the tray scrolls, and a tap on its edge is on it" {
+  set_time_limit(120s)
+  (width, height) = each((568, 320), (390, 600))
+  tab = open_phone(width, height)
+  center_tray(tab, height)
+  (tray, middle) = (tab.bounding_box(canvas()), F64(height) / 2.0)
+  for gap in [2.0, 8.0] {
+    expect swipe(tab, tray.x - gap, middle, -80.0) < -40.0
+    expect swipe(tab, tray.x + tray.width + gap, middle, 80.0) > 40.0
+  }
+
+  expect tab.is_visible("5 of 12")
+  tab.finger_down(canvas(), 2.0, 100.0)
+  tab.finger_up()
+  expect tab.is_visible("6 of 12")
+}
+
 // This is in pixels.
 const fingertip = 44.0
 
