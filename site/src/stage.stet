@@ -96,20 +96,23 @@ fn press_key(event: KeyEvent) {
 }
 
 pub view Stage() {
-  <canvas
-    id="tray"
-    class.magnified={@is_magnified}
-    role="application"
-    aria-label="The sand tray. Arrow keys aim, and Enter uses the tool."
-    tabindex="0"
-    on.mount={await animate(element)}
-    on.pointerdown={press_pointer(event)}
-    on.pointermove={hand.move(:pointer(event.id), place_of(event))}
-    on.pointerup={hand.release(:pointer(event.id), is_over_jar: jar.is_under(event))}
-    on.pointercancel={hand.withdraw(:pointer(event.id))}
-    on.pointerleave={hand.withdraw(:pointer(event.id))}
-    on.keydown={press_key(event)}
-    on.keyup={if event.key is "Enter" | " " { hand.release(:key) }}
-    on.blur={hand.withdraw(:key)}
-  ></canvas>
+  <div class="stage">
+    <div class="verge"></div>
+    <canvas
+      id="tray"
+      class.magnified={@is_magnified}
+      role="application"
+      aria-label="The sand tray. Arrow keys aim, and Enter uses the tool."
+      tabindex="0"
+      on.mount={await animate(element)}
+      on.pointerdown={press_pointer(event)}
+      on.pointermove={hand.move(:pointer(event.id), place_of(event))}
+      on.pointerup={hand.release(:pointer(event.id), is_over_jar: jar.is_under(event))}
+      on.pointercancel={hand.withdraw(:pointer(event.id))}
+      on.pointerleave={hand.withdraw(:pointer(event.id))}
+      on.keydown={press_key(event)}
+      on.keyup={if event.key is "Enter" | " " { hand.release(:key) }}
+      on.blur={hand.withdraw(:key)}
+    ></canvas>
+  </div>
 }
