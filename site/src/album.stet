@@ -1,7 +1,6 @@
 // The saved drawings of the larvae that have flown.
 import browser
 import icons { Icon }
-import page
 import storage
 import widgets/dialog
 import widgets/toasts
@@ -32,11 +31,11 @@ task retry_saving {
   }
 }
 
-var visit = page.uuid()
+var visit_began = Clock.now()
 
 // If the browser wouldn't read the drawings, any id may be taken, so this visit uses its own.
 fn safe_id(id: Str) -> Text {
-  if @saved.is_unavailable { "{id} {@visit}" } else { id }
+  if @saved.is_unavailable { "{id} {@visit_began.ms()}" } else { id }
 }
 
 // A drawing that's saved is never replaced, and until they've been read, any may be saved.
