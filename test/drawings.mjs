@@ -27,7 +27,8 @@ function refuseFiles() {
 
 // The text of each drawing that's on disk.
 async function savedDrawings() {
-  const answer = request => new Promise(resolve => { request.onsuccess = () => resolve(request.result) })
+  const answer = request =>
+    new Promise(resolve => { request.onsuccess = () => resolve(request.result) })
   const drawings = []
   for (const { name } of await indexedDB.databases()) {
     const database = await answer(indexedDB.open(name))
@@ -46,7 +47,7 @@ const album = tab => tab.run(() =>
 
 const shows = text => document.body.textContent.includes(text)
 
-// Leaves the page, and stores a tray where just these larvae have so many ticks left in their cocoons.
+// Leaves the page, and stores a tray of just these larvae, with so long left in their cocoons.
 async function stage(tab, tray, ticksLeft) {
   await tab.visit("/licenses.txt")
   const larvae = tray.larvae

@@ -11,15 +11,19 @@ async function pinch(tab, x, y, from, to) {
   for (let step = 0; step <= 12; step++) {
     const distance = from + (to - from) * step / 12
     const scale = await tab.run(() => visualViewport.scale)
+    const touchPoints = [y - distance, y + distance]
+      .map((at, id) => ({ id, x: x / scale, y: at / scale }))
     await tab.send("Input.dispatchTouchEvent", {
       type: step === 0 ? "touchStart" : "touchMove",
-      touchPoints: [y - distance, y + distance].map((at, id) => ({ id, x: x / scale, y: at / scale })),
+      touchPoints,
     })
     await sleep(25)
   }
 
   await tab.send("Input.dispatchTouchEvent", { type: "touchEnd", touchPoints: [] })
-  await tab.run(async () => { for (let i = 0; i < 10; i++) await new Promise(requestAnimationFrame) })
+  await tab.run(async () => {
+    for (let frame = 0; frame < 10; frame++) await new Promise(requestAnimationFrame)
+  })
 }
 
 await withTab(async tab => {

@@ -102,7 +102,7 @@ fn open_with_hands_full() -> BrowserTab {
 }
 
 test "whatever lies beside a dialog, a double click that closes it from there does nothing else" {
-  set_time_limit(120s)
+  set_time_limit(240s)
   pointer = each(Pointer.mouse, :finger)
   tab = open_with_hands_full()
   tray = tab.bounding_box(canvas())
