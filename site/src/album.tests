@@ -1,12 +1,11 @@
 import json
-import test_tabs { BrowserTab, becomes_true, css, open_blank_tab, wait }
+import test_tabs { BrowserTab, becomes_true, css, wait }
 import ./keepsake { Dot }
-import ./life/setup { Setup }
 import ./life/snapshot { Snapshot }
 import ./life/travels { Travels }
-import ./samples { about_to_emerge, dig, renumbered, sample, walk, with_travels }
+import ./samples { about_to_emerge, dig, level_sand_with, renumbered, sample, walk, with_travels }
 import ./sand/vector { Vector }
-import ./visit { choose_tray, open_page }
+import ./visit { choose_tray, open_page, open_running, store_tray, stored_tray }
 
 with test_tabs
 
@@ -50,21 +49,9 @@ test "a larva that flies leaves the list, and its drawing is still there after a
   expect tab.is_visible(title) and not tab.has_text(css(".album"), "is kept here")
 }
 
-fn open_with_larvae(larvae: [Larva]) -> BrowserTab {
-  tab = open_blank_tab()
-  tab.store(:local, "tray", json.encode(Snapshot {
-    ..Snapshot.of_tray(Setup.level.make(1)),
-    larvae,
-  }))
-
-  tab.visit("/")
-  tab.set_frame_rate(10)
-  tab
-}
-
 test "larvae that fly in the same tick each leave one drawing" {
   set_time_limit(120s)
-  tab = open_with_larvae([about_to_emerge(0, "Moss"), about_to_emerge(1, "Fern")])
+  tab = open_running(level_sand_with([about_to_emerge(0, "Moss"), about_to_emerge(1, "Fern")]))
   wait(2s)
   tab.reload()
   wait(2s)
@@ -75,7 +62,7 @@ test "larvae that fly in the same tick each leave one drawing" {
 test "a larva that flies again, because a crash lost the last save, leaves no second drawing" {
   set_time_limit(120s)
   for _ in 0..2 {
-    tab = open_with_larvae([about_to_emerge(0, "Moss")])
+    tab = open_running(level_sand_with([about_to_emerge(0, "Moss")]))
     wait(2s)
     expect tab.is_visible("Moss has flown.") and count_drawings(tab) == 1
     tab.hide()
@@ -90,8 +77,8 @@ type Rerun = second_window | turned_back
 test "however its last moments are run again, each larva has one drawing" {
   set_time_limit(120s)
   rerun = each(Rerun.second_window, :turned_back)
-  tab = open_with_larvae([about_to_emerge(0, "Moss"), about_to_emerge(1, "Moss")])
-  earlier = json.decode<Snapshot>(tab.stored(:local, "tray") else "")
+  tab = open_running(level_sand_with([about_to_emerge(0, "Moss"), about_to_emerge(1, "Moss")]))
+  earlier = stored_tray(tab)
   if rerun == :second_window {
     // They're hurried, so that the larvae fly in both before either has saved.
     for window in [open_page(), tab] { window.click("8×") }
@@ -100,7 +87,7 @@ test "however its last moments are run again, each larva has one drawing" {
   wait(2s)
   if rerun == :turned_back {
     // Another window was paused before the flight, and the keeper has now changed something there.
-    tab.store(:local, "tray", json.encode(Snapshot { ..earlier, edits: 1 }))
+    store_tray(tab, Snapshot { ..earlier, edits: 1 })
     expect becomes_true(1s, () => tab.is_visible("2 of 12"))
     wait(2s)
   }
@@ -110,11 +97,11 @@ test "however its last moments are run again, each larva has one drawing" {
 
 test "undoing a discard doesn't replace a drawing that the larva has left since" {
   set_time_limit(120s)
-  tab = open_with_larvae([about_to_emerge(0, "Moss")])
-  earlier = json.decode<Snapshot>(tab.stored(:local, "tray") else "")
+  tab = open_running(level_sand_with([about_to_emerge(0, "Moss")]))
+  earlier = stored_tray(tab)
   wait(2s)
   discard_drawing(tab, "Moss")
-  tab.store(:local, "tray", json.encode(Snapshot { ..earlier, edits: 1 }))
+  store_tray(tab, Snapshot { ..earlier, edits: 1 })
   wait(2s)
   second = tab.stored_file("keepsakes/0-0") else panic("it has flown again")
   tab.click("Undo")
@@ -124,7 +111,7 @@ test "undoing a discard doesn't replace a drawing that the larva has left since"
 
 test "a drawing that the browser had no room for is saved once it has" {
   set_time_limit(120s)
-  tab = open_with_larvae([about_to_emerge(0, "Moss")])
+  tab = open_running(level_sand_with([about_to_emerge(0, "Moss")]))
   tab.set_storage_full(true)
   wait(2s)
   tab.set_storage_full(false)
@@ -143,7 +130,7 @@ fn belongings(tab: BrowserTab) -> (Int, List<Text>) {
 test "whichever change was refused, it's saved later with no more help, even in a hidden tab" {
   set_time_limit(120s)
   change = each(Change.flight, :discard, :undo, :new_tray)
-  tab = open_with_larvae([about_to_emerge(0, "Moss")])
+  tab = open_running(level_sand_with([about_to_emerge(0, "Moss")]))
   if change != :flight { wait(2s) }
   if change == :undo { discard_drawing(tab, "Moss") }
   wait(100ms)
@@ -219,7 +206,7 @@ test "a larva whose first 70 pits were dropped has all 130 in its caption, and t
 
   walk(edit travels, 7300)
   for _ in 71..=130 { dig(edit travels, 10) }
-  tab = open_with_larvae([with_travels(about_to_emerge(0, "Moss"), travels)])
+  tab = open_running(level_sand_with([with_travels(about_to_emerge(0, "Moss"), travels)]))
   wait(2s)
   tab.reload()
   wait(500ms)
@@ -310,7 +297,7 @@ test "a pit's number is on bare paper, even where the trail runs through it" {
 test "however many larvae have flown, their notices leave an open drawing's buttons clear" {
   set_time_limit(120s)
   moss = about_to_emerge(0, "Moss")
-  tab = open_with_larvae(List.filled_by(12, id => renumbered(moss, id)))
+  tab = open_running(level_sand_with(List.filled_by(12, id => renumbered(moss, id))))
   wait(2s)
   tab.click(css(".toast:last-child button", text: "See its drawing"))
   for (width, height) in [(1280, 800), (390, 800), (844, 390), (700, 390)] {

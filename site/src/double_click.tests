@@ -2,8 +2,8 @@ import json
 import test_tabs { BoundingBox, BrowserTab, css, wait }
 import ./life/setup { Setup }
 import ./life/snapshot { Snapshot }
-import ./life/tray { Tray }
 import ./samples { jar_up, moss_in_wait, sample }
+import ./sand/measures { is_level_at }
 import ./sand/vector { Vector }
 import ./visit {
   canvas, choose_tray, click_at, figure, is_holding, open_paused, open_phone, open_with_tweezers,
@@ -52,8 +52,6 @@ fn Pointer.answer_twice(self, tab: BrowserTab, opener: Str, answer: Str) -> igno
   point
 }
 
-fn is_level(tray: Tray) -> Bool { tray.sand.bed.columns.all(column => column.height == 1100) }
-
 test "a double click on a dialog's button doesn't use the tool, and one on the tray uses it twice" {
   set_time_limit(120s)
   pointer = each(Pointer.mouse, :finger)
@@ -67,7 +65,7 @@ test "a double click on a dialog's button doesn't use the tool, and one on the t
   tab.click("Level sand")
   tab.click("Scoop")
   point = pointer.answer_twice(tab, "Shake level", "Cancel")
-  expect figure(tab, "fine") == 27_033_600 and is_level(saved_tray(tab))
+  expect figure(tab, "fine") == 27_033_600 and is_level_at(saved_tray(tab).sand, 1100)
 
   tab.click("Larva")
   for (opener, answer) in [
@@ -89,7 +87,7 @@ test "a double click on Shake leaves a larva in the tweezers" {
   tab = open_with_tweezers(moss_in_wait(0))
   click_at(tab, 60, 64)
   Pointer.mouse.answer_twice(tab, "Shake level", "Shake")
-  expect is_holding(tab, "Moss") and is_level(saved_tray(tab))
+  expect is_holding(tab, "Moss") and is_level_at(saved_tray(tab).sand, 1100)
 }
 
 // The page with a larva in the tweezers and another in the jar.

@@ -1,8 +1,7 @@
-import json
 import test_tabs { wait }
-import ./life/snapshot { Snapshot }
 import ./visit {
   canvas, choose_tray, click_at, color_at, figure, hold_at, open_page, pixels, point_at,
+  stored_tray,
 }
 
 with test_tabs
@@ -159,6 +158,5 @@ test "with Shift held, an arrow key moves the aim one cell and not four" {
   tab.focus(canvas())
   for key in [first, second, "enter"] { tab.press(key) }
   tab.hide()
-  saved = json.decode<Snapshot>(tab.stored(:local, "tray") else "")
-  expect saved.larvae.map(larva => larva.position) == [Vector { x, y }]
+  expect stored_tray(tab).larvae.map(larva => larva.position) == [Vector { x, y }]
 }

@@ -1,8 +1,7 @@
 import test_tabs { BrowserTab, becomes_true, css, wait }
 import ./life/setup { Setup }
-import ./life/snapshot { Snapshot }
 import ./life/travels { Travels }
-import ./samples { at, dig, walk, with_travels }
+import ./samples { at, dig, level_sand_with, walk, with_travels }
 import ./sand/vector { Vector }
 import ./visit { canvas, choose_tray, click_at, color_at, hold_at, open_page, open_paused, pixels }
 
@@ -95,9 +94,7 @@ test "a trail that has lost its oldest part has no mark for where the larva was 
 
   expect travels.path[0] == here
   larva = with_travels(Larva(0, "Moss", Vector { x: 90.0, y: 100.0 }, 0.0), travels)
-  saved = Snapshot { ..Snapshot.of_tray(Setup.level.make(1)), larvae: [larva] }
-
-  tab = open_paused(saved)
+  tab = open_paused(level_sand_with([larva]))
   tab.click("Follow Moss")
   wait(100ms)
   beside = tab.color_at(canvas(), pixels(tab, 40), pixels(tab, 30) - 0.5 * pixels(tab, -3))
@@ -116,7 +113,7 @@ test "a roaming larva still says why it left its last pit, once that pit has bee
 test "a followed larva's carry is dashed" {
   var larva = Larva(0, "Moss", Vector { x: 40.0, y: 30.0 }, 0.0)
   larva.carry_to(Vector { x: 140.0, y: 30.0 })
-  tab = open_paused(Snapshot { ..Snapshot.of_tray(Setup.level.make(1)), larvae: [larva] })
+  tab = open_paused(level_sand_with([larva]))
   tab.click("Follow Moss")
   wait(100ms)
   red = List.filled_by(20, i => color_at(tab, 80 + i, 30).g < 150).count(it => it)
@@ -140,7 +137,7 @@ test "at 1280 by 800, all twelve larvae and the latest note show without scrolli
 
 test "a name is written under its larva, unless that's as near to another" {
   larvae = [Larva(0, "Mmmm", at(96, 60), 0.0), Larva(1, "Mmmm", at(96, 68), 0.0)]
-  tab = open_paused(Snapshot { ..Snapshot.of_tray(Setup.level.make(1)), larvae })
+  tab = open_paused(level_sand_with(larvae))
   wait(100ms)
   has_name = [64, 73].map(y => List.filled_by(9, i => color_at(tab, 92 + i, y).g).any(g => g < 150))
   expect has_name == [false, true]

@@ -9,8 +9,9 @@ import ./life/pace { ticks_per_second }
 import ./life/pit { Pit }
 import ./life/setup { Setup }
 import ./life/site { Surroundings }
+import ./life/snapshot { Snapshot }
 import ./life/travels { Travels }
-import ./life/tray { Tray }
+import ./life/tray { Report, Tray }
 import ./sand/grid
 import ./sand/landscape
 import ./sand/vector { Vector }
@@ -75,16 +76,20 @@ pub fn dig(edit travels: Travels, steps: Int, meals: Int = 0) {
 
 pub fn at(x: Int, y: Int) -> Vector { Vector { x: F64(x), y: F64(y) } }
 
-pub fn pass(edit tray: Tray, seconds: Int) {
-  for _ in 0..seconds * ticks_per_second { tray.tick() }
+pub fn pass(edit tray: Tray, seconds: Int) -> ignorable List<Report> {
+  var reports = List<Report>()
+  for _ in 0..seconds * ticks_per_second { reports.append(tray.tick()) }
+  reports
 }
 
-// Level sand, where Doodle has just finished a pit near this place.
-pub fn in_wait(near: Vector) -> Tray {
-  var tray = Setup.level.make(1)
-  tray.add_larva(near)
-  while not tray.larvae[0].is_hunting() { tray.tick() }
-  tray
+// The tray after it has been saved as text, and read back.
+pub fn reloaded(tray: Tray, seed: Int = 0) -> Tray {
+  json.decode<Snapshot>(json.encode(Snapshot.of_tray(tray))).restore(seed)
+}
+
+// A save of level sand, with just these larvae.
+pub fn level_sand_with(larvae: [Larva]) -> Snapshot {
+  Snapshot { ..Snapshot.of_tray(Setup.level.make(1)), larvae }
 }
 
 // The same tray with no doors, and with just these ants, which are heading right.

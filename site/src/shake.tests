@@ -1,4 +1,3 @@
-import json
 import test_tabs { BrowserTab, css, wait }
 import ./life/setup { Setup }
 import ./life/snapshot { Snapshot }
@@ -6,9 +5,10 @@ import ./life/tray { Tray }
 import ./samples { at, jar_up, moss_in_wait, moss_on_the_move, pass, with_ants }
 import ./sand/grains { Grains }
 import ./sand/landscape
+import ./sand/measures { is_level_at }
 import ./visit {
   canvas, choose_tray, click_at, color_at, figure, is_holding, notes, open_page, open_paused,
-  open_with_tweezers, saved_tray,
+  open_with_tweezers, saved_tray, stored_tray,
 }
 
 with test_tabs
@@ -16,10 +16,6 @@ with test_tabs
 fn shake(tab: BrowserTab) {
   tab.click("Shake level")
   tab.click("Shake")
-}
-
-fn is_level_at(tray: Tray, depth: Int) -> Bool {
-  tray.sand.bed.columns.all(column => column.fine() == depth and column.coarse() == 0)
 }
 
 fn stepped() -> Tray {
@@ -51,7 +47,7 @@ test "a shake by mouse, finger or keys levels the tray, and each one is noted an
 
     expect notes(tab) == List.filled(count, Text("0:00 The tray was shaken level."))
     saved = saved_tray(tab)
-    expect is_level_at(saved, 1100) and saved.edits == count
+    expect is_level_at(saved.sand, 1100) and saved.edits == count
   }
 }
 
@@ -142,7 +138,7 @@ test "a shake keeps an ant held, and reaches a reload and another tab" {
   wait(200ms)
   for each_tab in [tab, other] {
     expect notes(each_tab) == ["0:00 The tray was shaken level."]
-    expect color_at(each_tab, 57, 61).g > 170 and is_level_at(saved_tray(each_tab), 1100)
+    expect color_at(each_tab, 57, 61).g > 170 and is_level_at(saved_tray(each_tab).sand, 1100)
   }
 }
 
@@ -153,14 +149,14 @@ test "a running tray can be shaken, keeps its grains, and is saved a second late
   shake(tab)
   wait(1100ms)
   expect (figure(tab, "fine"), figure(tab, "coarse")) == grains and tab.is_visible("Pause")
-  saved = json.decode<Snapshot>(tab.stored(:local, "tray") else "").restore(0)
+  saved = stored_tray(tab).restore(0)
   expect saved.edits == 1 and saved.sand.column_under(at(190, 2)).surface.coarse == 1
 }
 
 test "a bare tray is still bare after a shake, and the notes tell of it" {
   tab = open_paused(Snapshot.of_tray(Setup.bare.make(1)))
   shake(tab)
-  expect notes(tab) == ["0:00 The tray was shaken level."] and is_level_at(saved_tray(tab), 0)
+  expect notes(tab) == ["0:00 The tray was shaken level."] and is_level_at(saved_tray(tab).sand, 0)
 }
 
 test "the header's buttons stay beside the title in a laptop's window, running or paused" {

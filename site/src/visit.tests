@@ -13,20 +13,48 @@ pub fn open_page() -> BrowserTab {
   tab
 }
 
-pub fn open_paused(saved: Snapshot) -> BrowserTab {
-  tab = open_blank_tab()
-  tab.store(:local, "clock", `{"is_paused":true}`)
-  tab.store(:local, "tray", json.encode(saved))
+// Loads the page in a blank tab, once the test has set its browser up.
+fn load(tab: BrowserTab, saved: Snapshot?, is_paused: Bool = false) -> BrowserTab {
+  if saved is some(tray) { store_tray(tab, tray) }
+  if is_paused { tab.store(:local, "clock", `{"is_paused":true}`) }
   tab.visit("/")
   tab.set_frame_rate(10)
   tab
 }
 
-// Hiding a tab makes it save.
+pub fn open_running(saved: Snapshot) -> BrowserTab { load(open_blank_tab(), saved) }
+
+pub fn open_paused(saved: Snapshot) -> BrowserTab { load(open_blank_tab(), saved, is_paused: true) }
+
+pub fn open_with_tweezers(tray: Tray) -> BrowserTab {
+  tab = open_paused(Snapshot.of_tray(tray))
+  tab.press("7")
+  tab
+}
+
+// The page on a touch screen of this size, and paused.
+pub fn open_phone(width: Int, height: Int, browser: Str = "tab") -> BrowserTab {
+  tab = open_blank_tab(browser: browser)
+  tab.add_touch_screen()
+  tab.resize(width, height)
+  load(tab, none, is_paused: true)
+}
+
+// Saves a tray in this tab's browser, as another window would.
+pub fn store_tray(tab: BrowserTab, saved: Snapshot) {
+  tab.store(:local, "tray", json.encode(saved))
+}
+
+// What the browser has now, which may be behind the page.
+pub fn stored_tray(tab: BrowserTab) -> Snapshot {
+  json.decode<Snapshot>(tab.stored(:local, "tray") else "")
+}
+
+// The page's tray as it is now. Hiding a tab makes it save.
 pub fn saved_tray(tab: BrowserTab) -> Tray {
   tab.hide()
   tab.show()
-  json.decode<Snapshot>(tab.stored(:local, "tray") else "").restore(0)
+  stored_tray(tab).restore(0)
 }
 
 pub fn choose_tray(tab: BrowserTab, setup: Str) {
@@ -68,12 +96,6 @@ pub fn figure(tab: BrowserTab, id: Str) -> Int {
   tab.texts(css("#{id}"))[0].replace(",", "").to_int() else panic("that isn't a number")
 }
 
-pub fn open_with_tweezers(tray: Tray) -> BrowserTab {
-  tab = open_paused(Snapshot.of_tray(tray))
-  tab.press("7")
-  tab
-}
-
 pub fn is_holding(tab: BrowserTab, name: Str) -> Bool {
   tab.has_text(css(".hint"), "You're holding {name}.")
 }
@@ -81,14 +103,3 @@ pub fn is_holding(tab: BrowserTab, name: Str) -> Bool {
 pub fn is_empty_handed(tab: BrowserTab) -> Bool { not tab.has_text(css(".hint"), "You're holding") }
 
 pub fn notes(tab: BrowserTab) -> List<Text> { tab.texts(css(".journal li")) }
-
-// The page on a touch screen of this size, and paused.
-pub fn open_phone(width: Int, height: Int, browser: Str = "tab") -> BrowserTab {
-  tab = open_blank_tab(browser: browser)
-  tab.add_touch_screen()
-  tab.resize(width, height)
-  tab.store(:local, "clock", `{"is_paused":true}`)
-  tab.visit("/")
-  tab.set_frame_rate(10)
-  tab
-}

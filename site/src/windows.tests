@@ -8,7 +8,7 @@ import ./life/snapshot { Snapshot }
 import ./life/tray { Tray }
 import ./samples { about_to_emerge, at, renumbered, with_ants }
 import ./sand/landscape
-import ./visit { click_at, open_page, open_paused, saved_tray }
+import ./visit { click_at, open_page, open_paused, saved_tray, store_tray }
 
 with test_tabs
 
@@ -86,7 +86,7 @@ fn level_sand(edits: Int, ticks: Size) -> Snapshot {
 
 // Has another window save a tray, and returns how many notices of that now show.
 fn notices_after(tab: BrowserTab, saved: Snapshot) -> Int {
-  tab.store(:local, "tray", json.encode(saved))
+  store_tray(tab, saved)
   wait(1s)
   expect figures(tab)[0] == clock_face(saved.ticks)
   tab.count(css(".toast"), showing: notice)

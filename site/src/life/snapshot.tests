@@ -1,4 +1,4 @@
-import ../samples { jar_up, with_travels }
+import ../samples { jar_up, reloaded, with_travels }
 import ../sand/grid
 import ../sand/landscape
 import ../sand/spout { Flow, Spout }
@@ -53,7 +53,7 @@ test "whatever the keeper does, the save can be read, and has every grain where 
     }
   }
 
-  restored = json.decode<Snapshot>(json.encode(Snapshot.of_tray(tray))).restore(0)
+  restored = reloaded(tray)
   expect restored.sand.bed.columns == tray.sand.bed.columns and restored.sand.air == tray.sand.air
   expect restored.larvae == tray.larvae and restored.colony == tray.colony
 }

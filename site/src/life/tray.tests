@@ -1,18 +1,10 @@
-import ../samples { in_wait, jar_up }
+import ../samples { at, jar_up, moss_in_wait, pass }
 import ../sand/grains { Grains }
 import ../sand/landscape
-import ../sand/measures { count_grains, is_at_rest, steepest_degrees }
+import ../sand/measures { count_grains, is_at_rest, is_level_at, steepest_degrees }
 import ../sand/sand { brim }
 import ./pace { ticks_per_second }
 import ./setup { Setup }
-
-fn at(x: Int, y: Int) -> Vector { Vector { x: F64(x), y: F64(y) } }
-
-fn pass(edit tray: Tray, seconds: Int) -> List<Report> {
-  var reports = List<Report>()
-  for _ in 0..seconds * ticks_per_second { reports.append(tray.tick()) }
-  reports
-}
 
 fn crowded(seed: Int) -> Tray {
   var tray = Tray(
@@ -29,7 +21,7 @@ test "a busy tray keeps every grain, and its slopes come to rest once the animal
   tray.colony.toggle_door(at(0, 60))
   before = count_grains(tray.sand)
   for _ in 0..12 {
-    _ = pass(edit tray, 5)
+    pass(edit tray, 5)
     expect count_grains(tray.sand) == before
   }
 
@@ -48,7 +40,7 @@ test "a heap up to the brim, or a hole down to the boards, comes to rest in twen
   }
 
   expect not is_at_rest(tray.sand.bed)
-  _ = pass(edit tray, 20)
+  pass(edit tray, 20)
   expect is_at_rest(tray.sand.bed)
 }
 
@@ -72,7 +64,7 @@ fn meals_downstream(seed: Int, has_rivals: Bool) -> Int {
     for i in 0..6 { tray.add_larva(at(25 + 25 * (i % 2), 44 + 20 * (i / 2))) }
   }
 
-  _ = pass(edit tray, 25)
+  pass(edit tray, 25)
   tray.colony.toggle_door(at(0, 64))
   pass(edit tray, 50).count(report => report.news == :caught and report.larva.id == 0)
 }
@@ -126,20 +118,20 @@ test "a thirteenth larva is refused" {
 }
 
 test "a shake fills a jarred larva's three pits, and leaves them in its travels" {
-  var tray = in_wait(grid.middle)
+  var tray = moss_in_wait(0)
   while tray.larvae[0].travels.pit_count() < 3 or not tray.larvae[0].is_hunting() { tray.tick() }
   jar_up(edit tray, 1)
-  _ = pass(edit tray, 5)
+  pass(edit tray, 5)
   jarred = copy tray.jar
   tray.shake()
-  expect tray.sand.bed.columns.all(column => column.fine() == 1100 and column.coarse() == 0)
+  expect is_level_at(tray.sand, 1100)
   expect tray.jar == jarred and tray.jar[0].travels.homes.size == 3
   expect tray.journal.notes[0].text == "The tray was shaken level."
 }
 
 test "a larva repairs a pit that a shake has filled, and tires of it in about six seconds" {
-  var tray = in_wait(grid.middle)
-  _ = pass(edit tray, 5)
+  var tray = moss_in_wait(0)
+  pass(edit tray, 5)
   before = copy tray.larvae[0]
   expect before.stage is :waiting(_) and before.memory.repairs.is_empty()
   tray.shake()
@@ -156,7 +148,7 @@ test "a busy tray that's shaken again and again keeps every grain, and its larva
   for door in [at(0, 64), at(96, 0)] { tray.colony.toggle_door(door) }
   grains = count_grains(tray.sand)
   for seconds in 3..15 {
-    _ = pass(edit tray, seconds)
+    pass(edit tray, seconds)
     tray.shake()
     expect count_grains(tray.sand) == grains and tray.sand.air.is_empty()
   }

@@ -1,16 +1,10 @@
-import json
 import ../keepsake { Keepsake }
-import ../samples { about_to_emerge, at, in_wait, jar_up, pass, with_ants }
+import ../samples { about_to_emerge, at, jar_up, moss_in_wait, pass, reloaded, with_ants }
 import ../sand/measures { count_grains }
 import ../sand/landscape
 import ./colony { Colony }
 import ./setup { Setup }
-import ./snapshot { Snapshot }
 import ./tray { Tray }
-
-fn reloaded(tray: Tray) -> Tray {
-  json.decode<Snapshot>(json.encode(Snapshot.of_tray(tray))).restore(7)
-}
 
 type Lifted = nothing | larva | ant
 
@@ -35,13 +29,13 @@ test "the nearest animal within six cells is lifted, and a larva wins a tie" {
     (7.0, 6.0, :larva),
     (6.02, 6.02, :nothing),
   )
-  tray = in_wait(at(60, 64))
+  tray = moss_in_wait(0)
   aim = tray.larvae[0].position + Vector { x: to_larva }
   expect lifted(with_ants(tray, [aim + Vector { y: to_ant }]), aim) == expected
 }
 
 test "nothing is lifted if the nearest is eating or in its cocoon" {
-  var larva = in_wait(at(60, 64)).larvae[0]
+  var larva = moss_in_wait(0).larvae[0]
   expect larva.try_catch(larva.position)
   busy = each(larva, about_to_emerge(0, "Moss"))
   aim = busy.position + Vector { x: 2.0 }
@@ -51,7 +45,7 @@ test "nothing is lifted if the nearest is eating or in its cocoon" {
 }
 
 test "a larva is carried without moving a grain, and its time stands still meanwhile" {
-  var tray = in_wait(at(60, 64))
+  var tray = moss_in_wait(0)
   before = copy tray
   tray.lift(tray.larvae[0].position)
   held = copy tray.held
@@ -66,7 +60,7 @@ test "a larva is carried without moving a grain, and its time stands still meanw
 }
 
 test "a held ant isn't caught, and is counted once when it is" {
-  var tray = with_ants(in_wait(at(60, 64)), [at(120, 30)])
+  var tray = with_ants(moss_in_wait(0), [at(120, 30)])
   tray.lift(at(120, 30))
   pass(edit tray, 10)
   expect (tray.colony.caught, tray.colony.entered) == (0, 1)
@@ -84,7 +78,7 @@ test "an ant that's set down walks on the way that it was heading" {
 }
 
 test "an animal that's set down on a wall is still in the tray" {
-  var tray = with_ants(in_wait(at(60, 64)), [at(120, 30)])
+  var tray = with_ants(moss_in_wait(0), [at(120, 30)])
   for from in [at(120, 30), tray.larvae[0].position] {
     tray.lift(from)
     tray.set_down(at(0, 0))
@@ -94,12 +88,12 @@ test "an animal that's set down on a wall is still in the tray" {
 }
 
 test "what's put back, or saved while it's held, is where it was, and a larva has lost its pit" {
-  before = with_ants(in_wait(at(60, 64)), [at(120, 30)])
+  before = with_ants(moss_in_wait(0), [at(120, 30)])
   is_larva = each(true, false)
   var tray = copy before
   tray.lift(if is_larva { before.larvae[0].position } else { at(120, 30) })
   expect tray.is_holding()
-  if each(true, false) { tray.put_back() } else { tray = reloaded(tray) }
+  if each(true, false) { tray.put_back() } else { tray = reloaded(tray, seed: 7) }
   [larva] = tray.larvae else panic("it's there once")
   expect not tray.is_holding() and tray.colony == before.colony
   expect larva.position == before.larvae[0].position and larva.travels.carries.is_empty()
@@ -150,7 +144,7 @@ test "a larva's caption counts only its time in trays, and its drawing has its t
   jar_up(edit tray, 1)
   jarred = copy tray.jar[0]
   pass(edit tray, 300)
-  tray = reloaded(Setup.level.replace(tray, 2))
+  tray = reloaded(Setup.level.replace(tray, 2), seed: 7)
   expect tray.jar == [jarred]
   tray.take_from_jar(jarred.id)
   tray.set_down(at(140, 64))
@@ -214,7 +208,7 @@ test "whatever the keeper does, and whenever the page reloads, nobody is lost or
       :take_from_jar(i) => if tray.jar.get(i)?.id is some(id) { tray.take_from_jar(id) }
       :add_larva => _ = tray.add_larva(at(96, 64))
       :watch(seconds) => pass(edit tray, seconds)
-      :reload => tray = reloaded(tray)
+      :reload => tray = reloaded(tray, seed: 7)
       :new_tray => tray = Setup.crowd.replace(tray, 2)
     }
 

@@ -1,7 +1,5 @@
-import json
-import ../life/snapshot { Snapshot }
 import ../life/tray { Tray }
-import ../samples { moss_on_the_move, pass }
+import ../samples { moss_on_the_move, pass, reloaded }
 
 fn wake_in(tray: Tray) -> List<Vector> { wake_of(tray.larvae[0], tray.ticks_since_shake()) }
 
@@ -12,7 +10,7 @@ test "after a shake, a wake has only what has been cut since, even once the note
   expect wake_in(tray).is_empty()
   shaken_at = tray.larvae[0].travels.path.size
   for _ in 0..12 { tray.journal.write(tray.ticks, "Something else happened.") }
-  tray = json.decode<Snapshot>(json.encode(Snapshot.of_tray(tray))).restore(1)
+  tray = reloaded(tray, seed: 1)
   for _ in 0..10 {
     pass(edit tray, 1)
     since = tray.larvae[0].travels.path.size - shaken_at

@@ -23,6 +23,11 @@ pub fn steepest_degrees(bed: Bed) -> F64 {
 // Whether every slope stands for its own sand, which one angle can't tell of a mixed tray.
 pub fn is_at_rest(take bed: Bed) -> Bool { not bed.slump() }
 
+// Whether every cell has just this many fine grains, and no coarse ones.
+pub fn is_level_at(sand: Sand, depth: Int) -> Bool {
+  sand.bed.columns.all(column => column.fine() == depth and column.coarse() == 0)
+}
+
 // Counts the grains one column and one clod at a time, without looking at the stock.
 pub fn count_grains(sand: Sand) -> Grains {
   var counted = Grains {}

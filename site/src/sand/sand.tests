@@ -1,5 +1,5 @@
 import ./landscape
-import ./measures { count_grains, is_at_rest, steepest_degrees }
+import ./measures { count_grains, is_at_rest, is_level_at, steepest_degrees }
 
 test "flicked sand is in the air for a while, and then lands where it was thrown" {
   (from, to) = (Vector { x: 20.5, y: 20.5 }, Vector { x: 45.5, y: 20.5 })
@@ -66,7 +66,7 @@ fn spread(sand: Sand, measure: fn(Column) -> Int) -> Int {
 
 test "a shake gives every cell the average depth, and another leaves it so" {
   once = shaken(landscape.lay(point => Grains { fine: if point.x < 96.0 { 1000 } else { 1200 } }))
-  expect once.bed.columns.all(column => column.fine() == 1100 and column.coarse() == 0)
+  expect is_level_at(once, 1100)
   expect shaken(once) == once
 }
 
@@ -104,9 +104,9 @@ test "sand that's in the air is shaken in, and doesn't land afterward" {
   sand.flick(grid.middle, Vector { x: 20.0, y: 20.0 }, 600)
   sand.shake()
   for _ in 0..60 { sand.advance() }
-  expect sand.bed.columns.all(column => column.height == 1100)
+  expect is_level_at(sand, 1100)
 }
 
 test "a tray that has been heaped over the brim loses nothing by a shake" {
-  expect shaken(landscape.level(2430)).bed.columns.all(column => column.height == 2430)
+  expect is_level_at(shaken(landscape.level(2430)), 2430)
 }
