@@ -32,6 +32,18 @@ test "ants that cross an empty tray are counted, at the chosen rate, and none is
   expect fewest <= entered <= most
 }
 
+test "the header's buttons stay beside the title in a laptop's window, running or paused" {
+  set_time_limit(120s)
+  tab = open_page()
+  for height in [800, 720] {
+    tab.resize(1280, height)
+    for _ in 0..2 {
+      expect tab.bounding_box(css(".desk > header")).height < 40.0
+      tab.press("p")
+    }
+  }
+}
+
 test "the page fits a phone" {
   tab = open_page()
   tab.resize(360, 740)

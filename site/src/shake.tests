@@ -159,18 +159,6 @@ test "a bare tray is still bare after a shake, and the notes tell of it" {
   expect notes(tab) == ["0:00 The tray was shaken level."] and is_level_at(saved_tray(tab).sand, 0)
 }
 
-test "the header's buttons stay beside the title in a laptop's window, running or paused" {
-  set_time_limit(120s)
-  tab = open_page()
-  for height in [800, 720] {
-    tab.resize(1280, height)
-    for _ in 0..2 {
-      expect tab.bounding_box(css(".desk > header")).height < 40.0
-      tab.press("p")
-    }
-  }
-}
-
 test "the button and its question fit a phone" {
   tab = open_page()
   tab.resize(360, 740)

@@ -1,16 +1,122 @@
-// Two windows that share the tray, when one has run further than the other.
+// Two windows or tabs that share the tray.
 import json
-import test_tabs { BrowserTab, css, wait }
-import ./life/colony { Colony }
+import test_tabs { BrowserTab, becomes_true, css, open_blank_tab, wait }
 import ./life/pace { clock_face }
 import ./life/setup { Setup }
 import ./life/snapshot { Snapshot }
-import ./life/tray { Tray }
-import ./samples { about_to_emerge, at, renumbered, with_ants }
-import ./sand/landscape
-import ./visit { click_at, open_page, open_paused, saved_tray, store_tray }
+import ./samples { moss_in_wait }
+import ./visit {
+  choose_tray, click_at, figure, is_empty_handed, is_holding, open_page, open_paused,
+  open_with_tweezers, store_tray,
+}
 
 with test_tabs
+
+test "closing a forgotten tab doesn't overwrite the tray that's in use" {
+  set_time_limit(120s)
+  forgotten = open_page()
+  forgotten.hide()
+  tab = open_page()
+  choose_tray(tab, "Bare tray")
+  tab.close()
+  wait(40s)
+  forgotten.close()
+  expect figure(open_page(), "fine") == 0
+}
+
+test "a tab that opens in the background, and is never looked at, doesn't overwrite it either" {
+  set_time_limit(120s)
+  tab = open_page()
+  unseen = open_blank_tab()
+  unseen.hide()
+  unseen.visit("/")
+  choose_tray(tab, "Bare tray")
+  tab.close()
+  wait(40s)
+  expect unseen.texts(css("#age")) == ["0:00"]
+  unseen.close()
+  expect figure(open_page(), "fine") == 0
+}
+
+test "a forgotten tab that's looked at again shows the tray that's in use, and leaves that saved" {
+  set_time_limit(120s)
+  forgotten = open_page()
+  forgotten.hide()
+  tab = open_page()
+  choose_tray(tab, "Bare tray")
+  tab.close()
+  forgotten.show()
+  wait(300ms)
+  expect figure(forgotten, "fine") == 0
+  forgotten.close()
+  expect figure(open_page(), "fine") == 0
+}
+
+test "a tab that was frozen, and heard nothing, takes up the newer tray as it's shown" {
+  set_time_limit(120s)
+  elsewhere = open_blank_tab(browser: "elsewhere")
+  elsewhere.visit("/")
+  choose_tray(elsewhere, "Bare tray")
+  elsewhere.hide()
+  frozen = open_page()
+  frozen.hide()
+  frozen.store(:local, "tray", elsewhere.stored(:local, "tray"), is_heard: false)
+  frozen.show()
+  expect figure(frozen, "fine") == 0
+}
+
+test "two windows that are both in use keep one tray, with all that was done in each" {
+  set_time_limit(120s)
+  windows = [open_page(), open_page()]
+  choose_tray(windows[0], "Bare tray")
+  for turn in 1..=4 {
+    wait(2s)
+    click_at(windows[turn % 2], 30 * turn, 60)
+  }
+
+  windows[0].close()
+  windows[1].close()
+  expect open_page().texts(css(".roster strong")) == ["Ochre", "Mica", "Sirocco", "Pebble"]
+}
+
+test "of two windows that are only being watched, the one that has run further is kept" {
+  set_time_limit(120s)
+  (slow, fast) = (open_page(), open_page())
+  fast.click("8×")
+  wait(2s)
+  fast.click("Pause")
+  reached = fast.texts(css("#age"))
+  for window in each([slow, fast], [fast, slow]) { window.close() }
+  expect open_page().texts(css("#age")) == reached
+}
+
+test "the field notes are kept with the tray, for a reload and for another tab" {
+  set_time_limit(120s)
+  other = open_page()
+  other.hide()
+  tab = open_page()
+  tab.click("8×")
+  wait(2s)
+  tab.click("Pause")
+  notes = tab.texts(css(".journal li"))
+  expect notes.size > 1
+  tab.reload()
+  expect tab.texts(css(".journal li")) == notes
+  other.show()
+  expect other.texts(css(".journal li")) == notes
+}
+
+test "another window finds a held larva where it was, and its own change empties the tweezers" {
+  set_time_limit(120s)
+  tab = open_with_tweezers(moss_in_wait(0))
+  other = open_page()
+  click_at(tab, 60, 64)
+  wait(2s)
+  expect is_holding(tab, "Moss") and other.texts(css(".larva")) == ["Moss Looking for a spot"]
+  click_at(other, 150, 30)
+  expect becomes_true(3s, () => is_empty_handed(tab))
+  expect tab.texts(css(".roster strong")) == ["Moss", "Pumice"]
+}
 
 const notice = "This tray was replaced by the one in another window."
 
@@ -39,34 +145,6 @@ test "clicks that do nothing in a paused window don't turn back another that has
   expect figures(ahead) == reached and not ahead.is_visible(notice)
   ahead.reload()
   expect figures(ahead) == reached
-}
-
-type Refusal = larva | door | cocoon | jar
-
-test "what's refused is explained, and leaves nothing to save" {
-  set_time_limit(120s)
-  moss = about_to_emerge(0, "Moss")
-  larvae = List.filled_by(12, id => renumbered(moss, id))
-  var tray =
-    with_ants(Tray.resume(landscape.level(1100), Colony(), larvae, 0, 0, 12, 1), [at(20, 20)])
-  for door in 1..=5 { tray.colony.toggle_door(at(20 * door, 0)) }
-  tab = open_paused(Snapshot.of_tray(tray))
-  (refusal, tool, why) = each(
-    (Refusal.larva, "Larva", "The tray has room for only 12 larvae."),
-    (:door, "Ant door", "There can be only 5 doors. Click one to close it."),
-    (:cocoon, "Tweezers", "Moss is in its cocoon, and can't be lifted."),
-    (:jar, "Tweezers", "The jar is only for larvae."),
-  )
-  tab.click(tool)
-  if refusal == :jar { click_at(tab, 20, 20) }
-  before = saved_tray(tab).edits
-  if refusal == :jar {
-    tab.click("Put in the jar")
-  } else {
-    click_at(tab, moss.position.x.to_int_clamped(), moss.position.y.to_int_clamped())
-  }
-
-  expect tab.is_visible(why) and saved_tray(tab).edits == before
 }
 
 test "a real change turns back a window that has run on, and just that window says so" {

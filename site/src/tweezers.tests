@@ -1,10 +1,11 @@
-import test_tabs { BrowserTab, becomes_true, css, wait }
+// Lifting and carrying on the page, by mouse, finger and keys.
+import test_tabs { BrowserTab, css, wait }
 import ./life/colony { Colony }
 import ./life/tray { Tray }
 import ./samples { about_to_emerge, at, moss_in_wait, with_ants }
 import ./visit {
-  canvas, click_at, color_at, is_empty_handed, is_holding, notes, open_page, open_with_tweezers,
-  pixels, point_at, saved_tray,
+  canvas, click_at, color_at, is_empty_handed, is_holding, notes, open_with_tweezers, pixels,
+  point_at, saved_tray,
 }
 
 with test_tabs
@@ -123,16 +124,4 @@ test "a drag that's interrupted keeps its larva, and a second finger doesn't tak
   expect is_holding(tab, "Moss")
   click_at(tab, 140, 64)
   expect is_empty_handed(tab)
-}
-
-test "another window finds a held larva where it was, and its own change empties the tweezers" {
-  set_time_limit(120s)
-  tab = open_with_tweezers(moss_in_wait(0))
-  other = open_page()
-  click_at(tab, 60, 64)
-  wait(2s)
-  expect is_holding(tab, "Moss") and other.texts(css(".larva")) == ["Moss Looking for a spot"]
-  click_at(other, 150, 30)
-  expect becomes_true(3s, () => is_empty_handed(tab))
-  expect tab.texts(css(".roster strong")) == ["Moss", "Pumice"]
 }

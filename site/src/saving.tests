@@ -1,5 +1,7 @@
+// When the tray is saved, and what comes of a crash, a refusal or a save that can't be read.
 import test_tabs { BrowserTab, css, open_blank_tab, wait }
 import ./life/setup { Setup }
+import ./life/snapshot { Snapshot }
 import ./visit { canvas, click_at, color_at, figure, hold_at, open_page, open_paused, choose_tray }
 
 with test_tabs
@@ -96,32 +98,6 @@ test "the tray is saved as soon as its tab is hidden" {
   expect reopen_as_if_crashed(tab, "after the kill").is_visible("12 of 12")
 }
 
-test "closing a forgotten tab doesn't overwrite the tray that's in use" {
-  set_time_limit(120s)
-  forgotten = open_page()
-  forgotten.hide()
-  tab = open_page()
-  choose_tray(tab, "Bare tray")
-  tab.close()
-  wait(40s)
-  forgotten.close()
-  expect figure(open_page(), "fine") == 0
-}
-
-test "a tab that opens in the background, and is never looked at, doesn't overwrite it either" {
-  set_time_limit(120s)
-  tab = open_page()
-  unseen = open_blank_tab()
-  unseen.hide()
-  unseen.visit("/")
-  choose_tray(tab, "Bare tray")
-  tab.close()
-  wait(40s)
-  expect unseen.texts(css("#age")) == ["0:00"]
-  unseen.close()
-  expect figure(open_page(), "fine") == 0
-}
-
 test "a tab with nothing new leaves alone what it can't compare its tray with" {
   set_time_limit(120s)
   stored: Text? = each(none, `{"columns":"from a later version"}`)
@@ -130,58 +106,6 @@ test "a tab with nothing new leaves alone what it can't compare its tray with" {
   tab.store(:local, "tray", stored)
   wait(1m)
   expect tab.stored(:local, "tray") == stored
-}
-
-test "a forgotten tab that's looked at again shows the tray that's in use, and leaves that saved" {
-  set_time_limit(120s)
-  forgotten = open_page()
-  forgotten.hide()
-  tab = open_page()
-  choose_tray(tab, "Bare tray")
-  tab.close()
-  forgotten.show()
-  wait(300ms)
-  expect figure(forgotten, "fine") == 0
-  forgotten.close()
-  expect figure(open_page(), "fine") == 0
-}
-
-test "a tab that was frozen, and heard nothing, takes up the newer tray as it's shown" {
-  set_time_limit(120s)
-  elsewhere = open_blank_tab(browser: "elsewhere")
-  elsewhere.visit("/")
-  choose_tray(elsewhere, "Bare tray")
-  elsewhere.hide()
-  frozen = open_page()
-  frozen.hide()
-  frozen.store(:local, "tray", elsewhere.stored(:local, "tray"), is_heard: false)
-  frozen.show()
-  expect figure(frozen, "fine") == 0
-}
-
-test "two windows that are both in use keep one tray, with all that was done in each" {
-  set_time_limit(120s)
-  windows = [open_page(), open_page()]
-  choose_tray(windows[0], "Bare tray")
-  for turn in 1..=4 {
-    wait(2s)
-    click_at(windows[turn % 2], 30 * turn, 60)
-  }
-
-  windows[0].close()
-  windows[1].close()
-  expect open_page().texts(css(".roster strong")) == ["Ochre", "Mica", "Sirocco", "Pebble"]
-}
-
-test "of two windows that are only being watched, the one that has run further is kept" {
-  set_time_limit(120s)
-  (slow, fast) = (open_page(), open_page())
-  fast.click("8×")
-  wait(2s)
-  fast.click("Pause")
-  reached = fast.texts(css("#age"))
-  for window in each([slow, fast], [fast, slow]) { window.close() }
-  expect open_page().texts(css("#age")) == reached
 }
 
 test "what's done just after a save is kept, even if the page is left before its next frame" {
@@ -288,22 +212,6 @@ test "the keeper is told, just once, if the tray can't be saved" {
   tab.hide()
   tab.show()
   expect not tab.is_visible(warning)
-}
-
-test "the field notes are kept with the tray, for a reload and for another tab" {
-  set_time_limit(120s)
-  other = open_page()
-  other.hide()
-  tab = open_page()
-  tab.click("8×")
-  wait(2s)
-  tab.click("Pause")
-  notes = tab.texts(css(".journal li"))
-  expect notes.size > 1
-  tab.reload()
-  expect tab.texts(css(".journal li")) == notes
-  other.show()
-  expect other.texts(css(".journal li")) == notes
 }
 
 test "a tray goes on running and saving once it's over 4,294,967,295 ticks old" {

@@ -1,0 +1,38 @@
+// What the page counts as a change to the tray.
+import test_tabs
+import ./life/colony { Colony }
+import ./life/snapshot { Snapshot }
+import ./life/tray { Tray }
+import ./samples { about_to_emerge, at, renumbered, with_ants }
+import ./sand/landscape
+import ./visit { click_at, open_paused, saved_tray }
+
+with test_tabs
+
+type Refusal = larva | door | cocoon | jar
+
+test "what's refused is explained, and leaves nothing to save" {
+  set_time_limit(120s)
+  moss = about_to_emerge(0, "Moss")
+  larvae = List.filled_by(12, id => renumbered(moss, id))
+  var tray =
+    with_ants(Tray.resume(landscape.level(1100), Colony(), larvae, 0, 0, 12, 1), [at(20, 20)])
+  for door in 1..=5 { tray.colony.toggle_door(at(20 * door, 0)) }
+  tab = open_paused(Snapshot.of_tray(tray))
+  (refusal, tool, why) = each(
+    (Refusal.larva, "Larva", "The tray has room for only 12 larvae."),
+    (:door, "Ant door", "There can be only 5 doors. Click one to close it."),
+    (:cocoon, "Tweezers", "Moss is in its cocoon, and can't be lifted."),
+    (:jar, "Tweezers", "The jar is only for larvae."),
+  )
+  tab.click(tool)
+  if refusal == :jar { click_at(tab, 20, 20) }
+  before = saved_tray(tab).edits
+  if refusal == :jar {
+    tab.click("Put in the jar")
+  } else {
+    click_at(tab, moss.position.x.to_int_clamped(), moss.position.y.to_int_clamped())
+  }
+
+  expect tab.is_visible(why) and saved_tray(tab).edits == before
+}
