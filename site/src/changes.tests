@@ -1,11 +1,11 @@
 // What the page counts as a change to the tray.
-import test_tabs
+import test_tabs { css }
 import ./life/colony { Colony }
 import ./life/snapshot { Snapshot }
 import ./life/tray { Tray }
-import ./samples { about_to_emerge, at, renumbered, with_ants }
+import ./samples { about_to_emerge, at, level_sand_with, renumbered, with_ants }
 import ./sand/landscape
-import ./visit { click_at, open_paused, saved_tray }
+import ./visit { choose_tray, click_at, open_paused, saved_tray }
 
 with test_tabs
 
@@ -35,4 +35,18 @@ test "what's refused is explained, and leaves nothing to save" {
   }
 
   expect tab.is_visible(why) and saved_tray(tab).edits == before
+}
+
+test "a new tray is one more change, whatever it's laid with" {
+  set_time_limit(120s)
+  tab = open_paused(level_sand_with([]))
+  click_at(tab, 96, 64)
+  tab.click("Swarm")
+  expect tab.texts(css(".roster strong")) == ["Doodle"] and saved_tray(tab).edits == 2
+  choose_tray(tab, "Riverbank")
+  expect saved_tray(tab).edits == 3
+  expect tab.texts(css(".roster strong")) == ["Pumice", "Sienna", "Grit", "Loess", "Ochre"]
+  expect tab.texts(css("[aria-label=Ants] [aria-pressed=true]")) == ["Steady"]
+  expect tab.texts(css("#age, #doors")) == ["0:22", "2"]
+  expect tab.is_visible("Resume") and tab.is_visible("No news yet.")
 }

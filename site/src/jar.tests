@@ -125,3 +125,23 @@ test "with eleven in the jar and the twelfth held, a new tray has none, and the 
   tab.resize(360, 740)
   expect not tab.overflows_horizontally(css("html"))
 }
+
+test "each move of a larva between the sand, the tweezers and the jar is one change and one note" {
+  set_time_limit(120s)
+  tab = open_with_tweezers(moss_in_wait(0))
+  click_at(tab, 60, 64)
+  tab.press("escape")
+  click_at(tab, 60, 64)
+  click_jar(tab)
+  tab.click("Take up Moss")
+  tab.click("Brush")
+  expect in_jar(tab) == ["Moss"] and saved_tray(tab).edits == 6
+  expect notes(tab).reversed() == [
+    "0:00 Moss was lifted out of its pit.",
+    "0:00 Moss was put back.",
+    "0:00 Moss was lifted.",
+    "0:00 Moss was put in the jar.",
+    "0:00 Moss was taken out of the jar.",
+    "0:00 Moss was put back.",
+  ]
+}

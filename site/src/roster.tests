@@ -1,9 +1,9 @@
 import test_tabs { BrowserTab, becomes_true, css, wait }
 import ./life/setup { Setup }
 import ./life/travels { Travels }
-import ./samples { dig, walk, with_travels }
+import ./samples { at, dig, level_sand_with, walk, with_travels }
 import ./sand/vector { Vector }
-import ./visit { choose_tray, click_at, hold_at, open_page }
+import ./visit { canvas, choose_tray, click_at, hold_at, open_page, open_paused, saved_tray }
 
 with test_tabs
 
@@ -92,4 +92,15 @@ test "at 1280 by 800, all twelve larvae and the latest note show without scrolli
     box = tab.bounding_box(css(target))
     expect box.y + box.height <= 800.0
   }
+}
+
+test "Space sets a larva down at the aim, and only the last that's picked in the list is followed" {
+  tab = open_paused(level_sand_with([]))
+  tab.focus(canvas())
+  for key in ["space", "right", "space"] { tab.press(key) }
+  expect saved_tray(tab).larvae.map(larva => (larva.name, larva.position))
+    == [("Doodle", at(96, 64)), ("Pumice", at(100, 64))]
+  tab.click("Follow Doodle")
+  tab.click("Follow Pumice")
+  expect tab.texts(css(".larva[aria-pressed=true] strong")) == ["Pumice"]
 }

@@ -125,3 +125,33 @@ test "a drag that's interrupted keeps its larva, and a second finger doesn't tak
   click_at(tab, 140, 64)
   expect is_empty_handed(tab)
 }
+
+test "the hint says what's held, and where it can go" {
+  set_time_limit(120s)
+  (x, y, advice) = each(
+    (60, 64, "You're holding Moss. Click the sand or the jar to set it down."),
+    (120, 30, "You're holding an ant. Click the sand to set it down."),
+  )
+  tab = open_with_tweezers(with_ants(moss_in_wait(0), [at(120, 30)]))
+  click_at(tab, x, y)
+  expect tab.texts(css(".hint")) == ["{advice} Escape or another tool puts it back."]
+}
+
+test "lifting an ant and setting it down is two changes, and writes no note" {
+  set_time_limit(120s)
+  tab = open_with_tweezers(with_ants(moss_in_wait(0), [at(120, 30)]))
+  click_at(tab, 120, 30)
+  click_at(tab, 150, 100)
+  expect is_empty_handed(tab) and notes(tab).is_empty() and saved_tray(tab).edits == 2
+}
+
+test "a drag that ends beyond the frame sets the larva down at the tray's edge" {
+  set_time_limit(120s)
+  tab = open_with_tweezers(moss_in_wait(0))
+  point_at(tab, 60, 64)
+  tab.pointer_down()
+  tab.point_at(canvas(), tab.bounding_box(canvas()).width + 100.0, pixels(tab, 64))
+  tab.pointer_up()
+  [moss] = saved_tray(tab).larvae else panic("it's on the sand")
+  expect is_empty_handed(tab) and moss.position.x == 189.0 and moss.position.y.is_near(64.0, 0.3)
+}

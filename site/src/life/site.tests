@@ -1,5 +1,5 @@
 import random
-import ../samples { at, moss_in_wait }
+import ../samples { at, moss_in_wait, pass, reloaded }
 import ../sand/grains { Grains }
 import ../sand/landscape
 import ./colony { Colony }
@@ -40,6 +40,16 @@ test "a larva that's set down by a wall digs close to the nearest place that's a
   for seed in 0..100 {
     center = first_pit(with_larva_at(place, way, seed))
     expect center.distance_to(allowed) < 15.0 and grid.distance_to_wall(center) >= 15.0
+  }
+}
+
+test "a larva that's set down in a corner still digs close by after a save and a restore" {
+  set_time_limit(120s)
+  way = each(Way.larva_tool, :tweezers)
+  for seed in 0..100 {
+    var tray = with_larva_at(at(3, 3), way, seed)
+    pass(edit tray, 1)
+    expect first_pit(reloaded(tray, seed: 100 + seed)).distance_to(at(15, 15)) < 13.0
   }
 }
 
