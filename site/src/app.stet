@@ -13,6 +13,7 @@ import ./new_tray { NewTray }
 import ./roster { Journal, Roster }
 import ./sand/landscape
 import ./sand/sand { Sand }
+import ./saving  // Importing this starts its tasks.
 import ./shake { ShakeLevel }
 import ./shelf
 import ./stage { Stage }

@@ -1,10 +1,8 @@
 // The tray that's on the page, and what its keeper does to it.
-import storage
 import widgets/toasts
 import ./album
 import ./clock
 import ./life/colony { Traffic, most_doors }
-import ./life/pace { ticks_per_second }
 import ./life/setup { Setup }
 import ./life/snapshot { Snapshot }
 import ./life/tray { Report, Tray, most_larvae }
@@ -13,106 +11,19 @@ import ./sand/vector { Vector }
 import ./shelf
 import ./wording
 
-const most_ticks_lost_quietly = 5 * ticks_per_second
-
-pub var tray: Tray = (saved_tray() else Setup.riverbank.make(new_seed()))
+pub var tray = first_tray()
 
 // The id of the larva whose trail is shown.
 pub var followed: Int? = none
 
-// How far this tab's tray had got when it was last read or saved.
-var saved_progress = @tray.progress()
-var is_save_refused = false
-
 fn new_seed() -> Int { Random.below(1_000_000_000) }
 
-fn saved_tray() -> Tray? {
-  :tray(snapshot) = shelf.read() else return none
-  snapshot.restore(new_seed())
+fn first_tray() -> Tray {
+  :tray(saved) = shelf.read() else return Setup.riverbank.make(new_seed())
+  saved.restore(new_seed())
 }
 
-fn take_up_if_further(saved: Snapshot) {
-  if saved.progress() <= @tray.progress() { return }
-  @tray = saved.restore(new_seed())
-  @saved_progress = @tray.progress()
-  @is_save_refused = false
-}
-
-task recover_from_crash {
-  if await shelf.read_spare() is some(spare) { take_up_if_further(spare) }
-}
-
-fn catch_up() {
-  :tray(saved) = shelf.read() else return
-  reached = copy @tray.ticks
-  take_up_if_further(saved)
-  if reached - @tray.ticks > most_ticks_lost_quietly { tell_of_replacement() }
-}
-
-action tell_of_replacement() {
-  skip if running
-
-  notice = "This tray was replaced by the one in another window."
-  _ = await toasts.show_with_button(notice, "OK", kind: :warning, duration: 0s)
-}
-
-live other_tabs = storage.watch(shelf.storage_key, on.outside_change: catch_up())
-
-// A tab that was frozen has heard nothing from the others.
-task catch_up_on_return {
-  loop {
-    await Window.wait_for(["visibilitychange"])
-    catch_up()
-  }
-}
-
-fn save() {
-  if @tray.progress() == @saved_progress { return }
-
-  // If the page is left now, a waiting drawing is lost. So its larva stays in the saved tray, to
-  // fly again, unless there's a change of the keeper's to save.
-  if album.is_waiting and @tray.edits == @saved_progress.0 { return }
-  @is_save_refused = not shelf.save(Snapshot.of_tray(@tray))
-  if not @is_save_refused { @saved_progress = @tray.progress() }
-}
-
-// The tab may be hidden, so the warning stays until it's been read, or is no longer true.
-task warn_of_refusal {
-  run while @is_save_refused
-
-  warning = "This browser won't save the tray, so it will be lost when you leave."
-  _ = await toasts.show_with_button(warning, "OK", kind: :warning, duration: 0s)
-}
-
-task tell_of_unreadable_tray {
-  run while shelf.has_found_unreadable
-
-  notice = "The saved tray couldn't be read, so this one has taken its place."
-  toasts.show(notice, kind: :warning, duration: 0s)
-}
-
-task save_on_leaving {
-  loop {
-    await Window.wait_for(["visibilitychange", "pagehide"])
-    save()
-  }
-}
-
-// Another window has to have a change before the keeper goes on from there.
-task save_after_edits {
-  restart on @tray.edits
-
-  await sleep(1s)
-  save()
-}
-
-// This is in case the browser crashes, or refused the last save.
-task save_now_and_then {
-  loop {
-    await sleep(30s)
-    save()
-  }
-}
+pub fn take_up(saved: Snapshot) { @tray = saved.restore(new_seed()) }
 
 pub fn start_over(setup: Setup) { @tray = setup.replace(@tray, new_seed()) }
 

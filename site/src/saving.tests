@@ -1,7 +1,5 @@
-// When the tray is saved, and what comes of a crash, a refusal or a save that can't be read.
 import test_tabs { BrowserTab, css, open_blank_tab, wait }
 import ./life/setup { Setup }
-import ./life/snapshot { Snapshot }
 import ./visit { canvas, click_at, color_at, figure, hold_at, open_page, open_paused, choose_tray }
 
 with test_tabs

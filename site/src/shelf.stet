@@ -26,7 +26,7 @@ pub fn save(snapshot: Snapshot) -> Bool {
   }
 
   match read() {
-    :tray(saved) => if saved.progress() >= snapshot.progress() { return true }
+    :tray(saved) => if not snapshot.progress().is_beyond(saved.progress()) { return true }
     :unreadable(text) => set_aside(text)
     :nothing => {}
   }

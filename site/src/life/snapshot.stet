@@ -8,7 +8,8 @@ import ../sand/sand { Clod, Sand }
 import ./colony { Colony }
 import ./journal { Journal }
 import ./larva { Larva }
-import ./tray { Progress, Tray, most_larvae }
+import ./progress { Progress }
+import ./tray { Tray, most_larvae }
 
 // A column's fine and coarse grains that are buried, and then those on its surface.
 type Layers = (u32, u32, u32, u32)
@@ -32,7 +33,7 @@ pub data Snapshot {
 
 pub Snapshot is Json { is_saved = true }
 
-pub fn Snapshot.progress(self) -> Progress { (@edits, @ticks) }
+pub fn Snapshot.progress(self) -> Progress { Progress { edits: @edits, ticks: @ticks } }
 
 // Whether this has all of a tray's grains of each kind, its larvae just as they are, its age
 // and its notes. Only an old save's larvae can differ, and only in their pits and their spacing.

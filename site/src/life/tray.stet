@@ -12,6 +12,7 @@ import ./flier { Flier }
 import ./journal { Journal }
 import ./larva { Larva, News }
 import ./names { name_for }
+import ./progress { Progress }
 import ./site { Surroundings }
 import ./tweezers { Target, nearest_target }
 
@@ -99,11 +100,7 @@ pub fn Tray.resume(
   Tray { sand, colony, larvae, jar, ticks, edits, next_id, rng: random.new(seed), brood: seed }
 }
 
-// Of two copies of a tray, the one to keep has had more changes, or failing that has run for
-// longer.
-pub type Progress = (Int, Int)
-
-pub fn Tray.progress(self) -> Progress { (@edits, @ticks) }
+pub fn Tray.progress(self) -> Progress { Progress { edits: @edits, ticks: @ticks } }
 
 // Whether this is `before` with one change that's been counted, or else is just as it was. A change
 // outweighs any time that another window has run, so nothing else may count as one.
