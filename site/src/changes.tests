@@ -1,9 +1,7 @@
 // What the page counts as a change to the tray.
 import test_tabs { css }
-import ./life/colony { Colony }
 import ./life/snapshot { Snapshot }
-import ./life/tray { Tray }
-import ./samples { about_to_emerge, at, level_sand_with, renumbered, with_ants }
+import ./samples { about_to_emerge, at, level_sand_with, renumbered, tray_of, with_ants }
 import ./sand/landscape
 import ./visit { choose_tray, click_at, open_paused, saved_tray }
 
@@ -15,8 +13,7 @@ test "what's refused is explained, and leaves nothing to save" {
   set_time_limit(120s)
   moss = about_to_emerge(0, "Moss")
   larvae = List.filled_by(12, id => renumbered(moss, id))
-  var tray =
-    with_ants(Tray.resume(landscape.level(1100), Colony(), larvae, 0, 0, 12, 1), [at(20, 20)])
+  var tray = with_ants(tray_of(landscape.level(1100), larvae), [at(20, 20)])
   for door in 1..=5 { tray.colony.toggle_door(at(20 * door, 0)) }
   tab = open_paused(Snapshot.of_tray(tray))
   (refusal, tool, why) = each(

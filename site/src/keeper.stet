@@ -3,6 +3,7 @@ import widgets/toasts
 import ./album
 import ./clock
 import ./life/colony { Traffic, most_doors }
+import ./life/journal { Event }
 import ./life/setup { Setup }
 import ./life/snapshot { Snapshot }
 import ./life/tray { Report, Tray, most_larvae }
@@ -35,10 +36,8 @@ pub fn tick() {
   }
 }
 
-fn write_note(text: Str) { @tray.journal.write(@tray.ticks, text) }
-
 fn take_note(report: Report) {
-  write_note(wording.headline(report.larva.name, report.news))
+  @tray.note(report.larva.name, :did(report.news))
   if report.news == :emerged { album.keep(report.larva) }
 }
 
@@ -63,32 +62,37 @@ pub fn lift(aim: Vector) {
   if @tray.target(aim) is some(:larva(index)) {
     larva = @tray.larvae[index]
     if not larva.can_be_lifted() { return toasts.show(wording.refusal(larva)) }
-    write_note(wording.lifting(larva))
+    @tray.note(larva.name, :lifted(had_pit: larva.pit() is not none))
   }
 
   @tray.lift(aim)
 }
 
+// An ant gets no notes.
+fn note_held_larva(event: Event) {
+  if @tray.held is some(held) { @tray.note(held.larva.name, event) }
+}
+
 pub fn set_down(at: Vector) {
-  if @tray.held is some(held) { write_note("{held.larva.name} was set down.") }
+  note_held_larva(:set_down)
   @tray.set_down(at)
 }
 
 pub fn put_back() {
-  if @tray.held is some(held) { write_note("{held.larva.name} was put back.") }
+  note_held_larva(:put_back)
   @tray.put_back()
 }
 
 pub fn put_in_jar() {
   if not @tray.is_holding() { return }
-  held = @tray.held else return toasts.show("The jar is only for larvae.")
-  write_note("{held.larva.name} was put in the jar.")
+  if @tray.held is none { return toasts.show("The jar is only for larvae.") }
+  note_held_larva(:put_in_jar)
   @tray.put_in_jar()
 }
 
 pub fn take_from_jar(id: Int) {
   @tray.take_from_jar(id)
-  if @tray.held is some(held) { write_note("{held.larva.name} was taken out of the jar.") }
+  note_held_larva(:taken_from_jar)
 }
 
 pub fn toggle_door(near: Vector) {

@@ -11,9 +11,10 @@ import ./life/setup { Setup }
 import ./life/site { Surroundings }
 import ./life/snapshot { Snapshot }
 import ./life/travels { Travels }
-import ./life/tray { Report, Tray }
+import ./life/tray { Contents, Report, Tray }
 import ./sand/grid
 import ./sand/landscape
+import ./sand/sand { Sand }
 import ./sand/vector { Vector }
 
 // A larva that went right along the top, dug once in vain, and then fed well further down.
@@ -92,6 +93,11 @@ pub fn level_sand_with(larvae: [Larva]) -> Snapshot {
   Snapshot { ..Snapshot.of_tray(Setup.level.make(1)), larvae }
 }
 
+// A tray of just this sand and these larvae, with no notes, no changes and no time on its clock.
+pub fn tray_of(take sand: Sand, take larvae: List<Larva>, seed: Int = 1) -> Tray {
+  Tray.resume(Contents { sand, next_id: larvae.size, larvae }, seed)
+}
+
 // The same tray with no doors, and with just these ants, which are heading right.
 pub fn with_ants(take tray: Tray, places: [Vector]) -> Tray {
   ants = json.encode(places.map(place => Ant(place, 0.0)))
@@ -116,7 +122,7 @@ pub fn moss_in_wait(meals: Int) -> Tray {
   }
 
   for _ in 0..5 * ticks_per_second { sand.advance() }
-  Tray.resume(sand, Colony(), [larva], 0, 0, 1, 1)
+  tray_of(sand, [larva])
 }
 
 // Moss has gone hungry, and has been roaming for ten seconds.

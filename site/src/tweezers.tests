@@ -1,8 +1,6 @@
 // Lifting and carrying on the page, by mouse, finger and keys.
 import test_tabs { BrowserTab, css, wait }
-import ./life/colony { Colony }
-import ./life/tray { Tray }
-import ./samples { about_to_emerge, at, moss_in_wait, with_ants }
+import ./samples { about_to_emerge, at, moss_in_wait, tray_of, with_ants }
 import ./visit {
   canvas, click_at, color_at, is_empty_handed, is_holding, notes, open_with_tweezers, pixels,
   point_at, saved_tray,
@@ -80,7 +78,7 @@ test "a click lifts nothing that's seven cells off, and says why if the nearest 
   expect eating.try_catch(eating.position)
   (larva, why) = each((eating, "eating"), (about_to_emerge(0, "Moss"), "in its cocoon"))
   (x, y) = (larva.position.x.round().to_int_clamped(), larva.position.y.round().to_int_clamped())
-  tray = Tray.resume(moss_in_wait(0).sand, Colony(), [larva], 0, 0, 1, 1)
+  tray = tray_of(moss_in_wait(0).sand, [larva])
   tab = open_with_tweezers(with_ants(tray, [at(x + 7, y)]))
   refusal = "Moss is {why}, and can't be lifted."
   click_at(tab, x + 14, y)

@@ -1,5 +1,5 @@
-// The tray's goings-on, in words.
-import ./life/larva { Larva, News }
+// What a larva is doing, in words.
+import ./life/larva { Larva }
 import ./sand/sand { Sand }
 
 pub fn activity(larva: Larva, sand: Sand) -> Str {
@@ -17,23 +17,6 @@ pub fn activity(larva: Larva, sand: Sand) -> Str {
     :eating(..) => "Eating"
     :cocooned(_) => "In its cocoon"
   }
-}
-
-pub fn headline(name: Str, news: News) -> Text {
-  match news {
-    :settled => "{name} began a pit."
-    :left(:hunger) => "{name} went hungry, and left its pit."
-    :left(:repairs) => "{name} tired of repairs, and left its pit."
-    :caught => "{name} caught an ant."
-    :molted => "{name} grew, and is widening its pit."
-    :pupated => "{name} spun a cocoon."
-    :emerged => "{name} emerged, and flew away."
-  }
-}
-
-// This is of the larva as it was just before.
-pub fn lifting(larva: Larva) -> Text {
-  "{larva.name} was lifted{if larva.pit() is none { "" } else { " out of its pit" }}."
 }
 
 pub fn refusal(larva: Larva) -> Text {

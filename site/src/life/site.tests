@@ -1,8 +1,7 @@
 import random
-import ../samples { at, moss_in_wait, pass, reloaded }
+import ../samples { at, moss_in_wait, pass, reloaded, tray_of }
 import ../sand/grains { Grains }
 import ../sand/landscape
-import ./colony { Colony }
 import ./larva { Larva }
 import ./setup { Setup }
 import ./tray { Tray }
@@ -81,7 +80,7 @@ test "whatever its size, and wherever by a wall it's set down or put back, it di
   var larva = copy moss_in_wait(meals).larvae[0]
   larva.lift()
   larva.carry_to(if is_put_back { grid.inside(place, 3.0) } else { grid.middle })
-  var tray = Tray.resume(landscape.level(1100), Colony(), [larva], 0, 0, 1, seed)
+  var tray = tray_of(landscape.level(1100), [larva], seed: seed)
   tray.lift(larva.position)
   if is_put_back { tray.put_back() } else { tray.set_down(place) }
   allowed = Vector { x: place.x.clamp(15.0, 177.0), y: place.y.clamp(15.0, 113.0) }

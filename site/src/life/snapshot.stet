@@ -9,7 +9,7 @@ import ./colony { Colony }
 import ./journal { Journal }
 import ./larva { Larva }
 import ./progress { Progress }
-import ./tray { Tray, most_larvae }
+import ./tray { Contents, Tray, most_larvae }
 
 // A column's fine and coarse grains that are buried, and then those on its surface.
 type Layers = (u32, u32, u32, u32)
@@ -94,9 +94,15 @@ pub fn Snapshot.restore(self, seed: Int) -> Tray {
 
   everyone = @larvae.map(larva => larva.up_to_date())
   on_sand = everyone.size - @in_jar
-  (larvae, jar) = (everyone[..on_sand], everyone[on_sand..])
-  sand = Sand.of_parts(bed, @air)
-  var tray = Tray.resume(sand, @colony, larvae, @ticks, @edits, @next_id, seed, jar: jar)
-  tray.journal = @journal
-  tray
+  contents = Contents {
+    sand: Sand.of_parts(bed, @air),
+    colony: @colony,
+    larvae: everyone[..on_sand],
+    jar: everyone[on_sand..],
+    journal: @journal,
+    progress: @progress(),
+    next_id: @next_id,
+  }
+
+  Tray.resume(contents, seed)
 }

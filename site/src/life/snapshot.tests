@@ -1,4 +1,4 @@
-import ../samples { jar_up, reloaded, with_travels }
+import ../samples { jar_up, reloaded, tray_of, with_travels }
 import ../sand/grid
 import ../sand/landscape
 import ../sand/spout { Flow, Spout }
@@ -114,7 +114,7 @@ test "a full tray of the longest lives, on the deepest sand, saves in under 3.5 
   expect travels.carries.size == if is_carried { 3999 } else { 0 }
   larva = with_travels(Larva(0, "Sirocco 1000", long, 0.0), travels)
   sand = landscape.lay(_ => Grains { fine: 1200, coarse: 1200 })
-  var tray = Tray.resume(sand, Colony(), List.filled(most_larvae, larva), 0, 0, 12, 1)
+  var tray = tray_of(sand, List.filled(most_larvae, larva))
   expect 2_500_000 < json.encode(Snapshot.of_tray(tray)).size < 3_500_000
 
   // Mixed sand takes more digits.

@@ -9,7 +9,7 @@ import ../sand/vector { Vector }
 import ./colony { Colony, Traffic }
 import ./doodle { wall_margin }
 import ./flier { Flier }
-import ./journal { Journal }
+import ./journal { Event, Journal }
 import ./larva { Larva, News }
 import ./names { name_for }
 import ./progress { Progress }
@@ -36,7 +36,7 @@ pub type Tray {
   pub readonly fliers: List<Flier> = [],
   pub readonly ticks: Size = 0,
   pub edits: Int = 0,
-  pub journal: Journal = Journal(),
+  pub readonly journal: Journal = Journal(),
   rng: Rng,
   brood: Int,
   pub readonly next_id: Size,
@@ -83,21 +83,26 @@ pub fn Tray.new(
   Tray { sand, jar, rng: random.new(seed), brood: seed, next_id: first_id }
 }
 
-pub fn Tray.resume(
-  take sand: Sand,
-  take colony: Colony,
-  take larvae: List<Larva>,
-  ticks: Size,
-  edits: Int,
+// All of a tray that outlasts a visit.
+pub data Contents {
+  sand: Sand,
+  colony: Colony = Colony(),
+  larvae: List<Larva> = [],
+  jar: List<Larva> = [],
+  journal: Journal = Journal(),
+  progress: Progress = Progress {},
   next_id: Size,
-  seed: Int,
-  take jar: List<Larva> = [],
-) -> Tray {
-  require larvae.size + jar.size <= most_larvae
-  proved require every larva in larvae { larva.travels.is_up_to_date() }
-  proved require every larva in jar { larva.travels.is_up_to_date() }
+}
 
-  Tray { sand, colony, larvae, jar, ticks, edits, next_id, rng: random.new(seed), brood: seed }
+pub fn Tray.resume(take contents: Contents, seed: Int) -> Tray {
+  require contents.larvae.size + contents.jar.size <= most_larvae
+  proved require every larva in contents.larvae { larva.travels.is_up_to_date() }
+  proved require every larva in contents.jar { larva.travels.is_up_to_date() }
+
+  Contents { sand, colony, larvae, jar, journal, progress, next_id } = take contents
+  Progress { edits, ticks } = progress
+  rng = random.new(seed)
+  Tray { sand, colony, larvae, jar, journal, edits, ticks, next_id, rng, brood: seed }
 }
 
 pub fn Tray.progress(self) -> Progress { Progress { edits: @edits, ticks: @ticks } }
@@ -198,6 +203,13 @@ pub fn Tray.shake(edit self) {
   @edits += 1
   @sand.shake()
   @journal.note_shake(@ticks)
+}
+
+// Writes a field note about the larva of this name.
+pub fn Tray.note(edit self, name: Str, event: Event) {
+  claim identical(self, Tray { ..old self, journal: @journal })
+
+  @journal.note(@ticks, name, event)
 }
 
 pub fn Tray.ticks_since_shake(self) -> Int? { @ticks - try @journal.shaken_at }

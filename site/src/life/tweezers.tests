@@ -1,5 +1,5 @@
 import ../keepsake { Keepsake }
-import ../samples { about_to_emerge, at, jar_up, moss_in_wait, pass, reloaded, with_ants }
+import ../samples { about_to_emerge, at, jar_up, moss_in_wait, pass, reloaded, tray_of, with_ants }
 import ../sand/measures { count_grains }
 import ../sand/landscape
 import ./colony { Colony }
@@ -39,7 +39,7 @@ test "nothing is lifted if the nearest is eating or in its cocoon" {
   expect larva.try_catch(larva.position)
   busy = each(larva, about_to_emerge(0, "Moss"))
   aim = busy.position + Vector { x: 2.0 }
-  tray = Tray.resume(landscape.level(1100), Colony(), [busy], 0, 0, 1, 1)
+  tray = tray_of(landscape.level(1100), [busy])
   expect lifted(with_ants(tray, [aim + Vector { x: 5.0 }]), aim) == :nothing
   expect lifted(with_ants(tray, [aim + Vector { x: 1.0 }]), aim) == :ant
 }

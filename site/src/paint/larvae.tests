@@ -9,7 +9,7 @@ test "after a shake, a wake has only what has been cut since, even once the note
   tray.shake()
   expect wake_in(tray).is_empty()
   shaken_at = tray.larvae[0].travels.path.size
-  for _ in 0..12 { tray.journal.write(tray.ticks, "Something else happened.") }
+  for _ in 0..12 { tray.note("Moss", :did(:caught)) }
   tray = reloaded(tray, seed: 1)
   for _ in 0..10 {
     pass(edit tray, 1)
