@@ -14,7 +14,7 @@ test "what's refused is explained, and leaves nothing to save" {
   moss = about_to_emerge(0, "Moss")
   larvae = List.filled_by(12, id => renumbered(moss, id))
   var tray = with_ants(tray_of(landscape.level(1100), larvae), [at(20, 20)])
-  for door in 1..=5 { tray.colony.toggle_door(at(20 * door, 0)) }
+  for door in 1..=5 { tray.toggle_door(at(20 * door, 0)) }
   tab = open_paused(Snapshot.of_tray(tray))
   (refusal, tool, why) = each(
     (Refusal.larva, "Larva", "The tray has room for only 12 larvae."),

@@ -94,15 +94,15 @@ pub fn level_sand_with(larvae: [Larva]) -> Snapshot {
 }
 
 // A tray of just this sand and these larvae, with no notes, no changes and no time on its clock.
-pub fn tray_of(take sand: Sand, take larvae: List<Larva>, seed: Int = 1) -> Tray {
+pub fn tray_of(take sand: Sand, take larvae: List<Larva> = [], seed: Int = 1) -> Tray {
   Tray.resume(Contents { sand, next_id: larvae.size, larvae }, seed)
 }
 
-// The same tray with no doors, and with just these ants, which are heading right.
-pub fn with_ants(take tray: Tray, places: [Vector]) -> Tray {
+// The same tray, restored with no doors and with just these ants, which are heading right.
+pub fn with_ants(tray: Tray, places: [Vector]) -> Tray {
   ants = json.encode(places.map(place => Ant(place, 0.0)))
-  tray.colony = json.decode<Colony>("\{\"ants\":{ants},\"entered\":{places.size}}")
-  tray
+  colony = json.decode<Colony>("\{\"ants\":{ants},\"entered\":{places.size}}")
+  Snapshot { ..Snapshot.of_tray(tray), colony }.restore(1)
 }
 
 // Level sand, where Moss has eaten so many ants in its first pit, at (60, 64), and lies in wait.

@@ -2,7 +2,7 @@ import test_tabs { BrowserTab, css, wait }
 import ./life/setup { Setup }
 import ./life/snapshot { Snapshot }
 import ./life/tray { Tray }
-import ./samples { at, jar_up, moss_in_wait, moss_on_the_move, pass, with_ants }
+import ./samples { at, jar_up, moss_in_wait, moss_on_the_move, pass, tray_of, with_ants }
 import ./sand/grains { Grains }
 import ./sand/landscape
 import ./sand/measures { is_level_at }
@@ -19,7 +19,7 @@ fn shake(tab: BrowserTab) {
 }
 
 fn stepped() -> Tray {
-  Tray(landscape.lay(point => Grains { fine: if point.x < 96.0 { 1000 } else { 1200 } }), 1)
+  tray_of(landscape.lay(point => Grains { fine: if point.x < 96.0 { 1000 } else { 1200 } }))
 }
 
 fn bars(tab: BrowserTab) -> List<Text?> {
@@ -126,7 +126,7 @@ test "a shake keeps an ant held, and reaches a reload and another tab" {
   var tray = moss_in_wait(0)
   jar_up(edit tray, 1)
   tray = with_ants(tray, [at(120, 30)])
-  for door in [at(0, 64), at(96, 0)] { tray.colony.toggle_door(door) }
+  for door in [at(0, 64), at(96, 0)] { tray.toggle_door(door) }
   tab = open_with_tweezers(tray)
   other = open_page()
   expect color_at(other, 57, 61).g < 150

@@ -48,7 +48,7 @@ test "whatever the keeper does, the save can be read, and has every grain where 
     match deed {
       :sweep(spout, flow, from, to) => tray.sweep(spout, flow, from.point(), to.point())
       :larva(place) => _ = tray.add_larva(place.point())
-      :door(place) => _ = tray.colony.toggle_door(place.point())
+      :door(place) => _ = tray.toggle_door(place.point())
       :watch(ticks) => for _ in 0..Int(ticks) { tray.tick() }
     }
   }

@@ -12,6 +12,8 @@ import ./flier { Flier }
 import ./journal { Event, Journal }
 import ./larva { Larva, News }
 import ./names { name_for }
+import ./pace { ticks_per_second }
+import ./plan { Arrival, Plan }
 import ./progress { Progress }
 import ./site { Surroundings }
 import ./tweezers { Target, nearest_target }
@@ -29,13 +31,13 @@ pub data Held { larva: Larva, is_from_jar: Bool = false }
 // are those on the sand. Only they get ticks, or are noticed by the others.
 pub type Tray {
   pub readonly sand: Sand,
-  pub colony: Colony = Colony(),
+  pub readonly colony: Colony = Colony(),
   pub readonly larvae: List<Larva> = [],
   pub readonly jar: List<Larva> = [],
   pub readonly held: Held? = none,
   pub readonly fliers: List<Flier> = [],
   pub readonly ticks: Size = 0,
-  pub edits: Int = 0,
+  pub readonly edits: Int = 0,
   pub readonly journal: Journal = Journal(),
   rng: Rng,
   brood: Int,
@@ -46,6 +48,8 @@ pub type Tray {
   claim every larva in @larvae { larva.travels.is_up_to_date() }
   claim every larva in @jar { larva.travels.is_up_to_date() }
   claim if @held is some(held) { held.larva.travels.is_up_to_date() }
+  // The keeper's acts count as a change exactly when they make one. Time and notes never count.
+  claim every pub method except [sweep, note, tick, let_sand_fall] { @is_counted_from(old self) }
   // Only the keeper's tools add sand or take it away.
   claim every pub method except [sweep] { @sand.stock == old @sand.stock }
   // Lifting, carrying and setting down move no grain.
@@ -70,17 +74,39 @@ spec fn copies_of(id: Int, larvae: [Larva], jar: [Larva], held: Held?) -> Int {
   larvae.count(larva => larva.id == id) + jar.count(larva => larva.id == id) + in_tweezers
 }
 
-// The larvae are numbered from `first_id`, which also picks their names.
-pub fn Tray.new(
-  take sand: Sand,
-  seed: Int,
-  first_id: Size = 0,
-  take jar: List<Larva> = [],
-) -> Tray {
-  require jar.size <= most_larvae
-  proved require every larva in jar { larva.travels.is_up_to_date() }
+// A first tray. Laying it is none of the keeper's doing, so it has had no changes.
+pub fn Tray.new(take plan: Plan, seed: Int) -> Tray {
+  var tray = Tray { sand: take plan.sand, rng: random.new(seed), brood: seed, next_id: 0 }
+  tray.populate(plan.doors, plan.arrivals)
+  tray
+}
 
-  Tray { sand, jar, rng: random.new(seed), brood: seed, next_id: first_id }
+// The tray that takes the place of this one, which counts as one change. Its larvae get new names,
+// and there are only as many as the jar leaves room for.
+pub fn Tray.successor(self, take plan: Plan, seed: Int) -> Tray {
+  claim result.edits == @edits + 1
+
+  var tray = Tray {
+    sand: take plan.sand,
+    jar: @survivors(),
+    edits: @edits + 1,
+    rng: random.new(seed),
+    brood: seed,
+    next_id: @next_id,
+  }
+
+  tray.populate(plan.doors, plan.arrivals)
+  tray
+}
+
+fn Tray.populate(edit self, doors: [Vector], arrivals: [Arrival]) {
+  claim @edits == old @edits and identical(@jar, old @jar) and identical(@held, old @held)
+
+  for door in doors { @colony.toggle_door(door) }
+  for arrival in arrivals {
+    _ = @admit_larva(arrival.place)
+    for _ in 0..arrival.seconds * ticks_per_second { @tick() }
+  }
 }
 
 // All of a tray that outlasts a visit.
@@ -158,10 +184,13 @@ pub fn Tray.larva(self, id: Int) -> read Larva? {
 
 // Returns the new larva's id, or none if the tray is full.
 pub fn Tray.add_larva(edit self, at: Vector) -> ignorable Int? {
-  claim @is_counted_from(old self)
-
-  if @population() >= most_larvae { return none }
+  id = try @admit_larva(at)
   @edits += 1
+  id
+}
+
+fn Tray.admit_larva(edit self, at: Vector) -> Int? {
+  if @population() >= most_larvae { return none }
   id = @next_id
   position = grid.inside(at, wall_margin)
   @larvae.push(Larva(id, name_for(id), position, tau * @rng.float(), brood: @brood))
@@ -177,17 +206,13 @@ pub fn Tray.sweep(edit self, spout: Spout, flow: Flow, from: Vector, to: Vector)
 }
 
 // Returns false if there are too many doors to open another.
-pub fn Tray.toggle_door(edit self, near: Vector) -> Bool {
-  claim @is_counted_from(old self)
-
+pub fn Tray.toggle_door(edit self, near: Vector) -> ignorable Bool {
   if not @colony.toggle_door(near) { return false }
   @edits += 1
   true
 }
 
 pub fn Tray.set_traffic(edit self, traffic: Traffic) {
-  claim @is_counted_from(old self)
-
   if traffic == @colony.traffic { return }
   @edits += 1
   @colony.traffic = traffic
@@ -195,7 +220,6 @@ pub fn Tray.set_traffic(edit self, traffic: Traffic) {
 
 // The larvae aren't told. Each finds its pit filled in when it next measures it.
 pub fn Tray.shake(edit self) {
-  claim @is_counted_from(old self)
   claim identical(self, Tray { ..old self, sand: @sand, journal: @journal, edits: @edits })
   claim @sand.is_level()
     and every column in @sand.bed.columns { is_fair_share(column, @sand.stock) }
@@ -220,7 +244,6 @@ pub fn Tray.target(self, aim: Vector) -> Target? { nearest_target(@larvae, @colo
 
 // Lifts the nearest animal, unless that can't be lifted or the tweezers are full.
 pub fn Tray.lift(edit self, aim: Vector) {
-  claim @is_counted_from(old self)
   claim @colony.has_same_tally(old @colony)
   claim match if old @is_holding() { none } else { old @target(aim) } {
     some(:larva(index)) if old @larvae[index].stage is not :eating(..) | :cocooned(_) => identical(
@@ -250,7 +273,6 @@ pub fn Tray.lift(edit self, aim: Vector) {
 }
 
 pub fn Tray.set_down(edit self, at: Vector) {
-  claim @is_counted_from(old self)
   claim @colony.has_same_tally(old @colony) and not @is_holding() and identical(@jar, old @jar)
 
   if not @is_holding() { return }
@@ -262,7 +284,6 @@ pub fn Tray.set_down(edit self, at: Vector) {
 }
 
 pub fn Tray.put_back(edit self) {
-  claim @is_counted_from(old self)
   claim @colony.has_same_tally(old @colony) and not @is_holding()
   claim identical(@larvae, old @residents()) and identical(@jar, old @jarred())
 
@@ -275,7 +296,6 @@ pub fn Tray.put_back(edit self) {
 
 // An ant stays held.
 pub fn Tray.put_in_jar(edit self) {
-  claim @is_counted_from(old self)
   claim identical(self, Tray { ..old self, jar: old @survivors(), held: none, edits: @edits })
 
   held = @held.take() else return
@@ -284,7 +304,6 @@ pub fn Tray.put_in_jar(edit self) {
 }
 
 pub fn Tray.take_from_jar(edit self, id: Int) {
-  claim @is_counted_from(old self)
   claim identical(self, Tray { ..old self, jar: @jar, held: @held, edits: @edits })
 
   if @is_holding() { return }
@@ -302,8 +321,7 @@ pub fn Tray.let_sand_fall(edit self) {
 }
 
 pub fn Tray.tick(edit self) -> ignorable List<Report> {
-  // Nothing that the animals do makes or destroys a grain, and the slopes get their turn to fall.
-  claim @sand.stock == old @sand.stock
+  // The slopes get their turn to fall.
   claim any Sand.advance(advanced) returned _ { identical(advanced, @sand) }
 
   // Each larva lives through just one tick. None dies: it leaves the tray only by emerging, and

@@ -1,4 +1,4 @@
-import ../samples { at, jar_up, moss_in_wait, pass }
+import ../samples { at, jar_up, moss_in_wait, pass, tray_of }
 import ../sand/grains { Grains }
 import ../sand/landscape
 import ../sand/measures { count_grains, is_at_rest, is_level_at, steepest_degrees }
@@ -7,9 +7,9 @@ import ./pace { ticks_per_second }
 import ./setup { Setup }
 
 fn crowded(seed: Int) -> Tray {
-  var tray = Tray(
+  var tray = tray_of(
     landscape.lay(point => Grains { fine: 900, coarse: (point.x / 16.0).to_int_clamped(0, 12) }),
-    seed,
+    seed: seed,
   )
   for i in 0..most_larvae { tray.add_larva(at(50 + 30 * (i % 4), 40 + 24 * (i / 4))) }
   tray
@@ -17,8 +17,8 @@ fn crowded(seed: Int) -> Tray {
 
 test "a busy tray keeps every grain, and its slopes come to rest once the animals stop" {
   var tray = crowded(each(1, 2))
-  tray.colony.traffic = :swarm
-  tray.colony.toggle_door(at(0, 60))
+  tray.set_traffic(:swarm)
+  tray.toggle_door(at(0, 60))
   before = count_grains(tray.sand)
   for _ in 0..12 {
     pass(edit tray, 5)
@@ -33,7 +33,7 @@ test "a busy tray keeps every grain, and its slopes come to rest once the animal
 test "a heap up to the brim, or a hole down to the boards, comes to rest in twenty seconds" {
   set_time_limit(120s)
   (depth, flow) = each((0, Flow.fine), (0, Flow.coarse), (2400, Flow.out))
-  var tray = Tray(landscape.level(depth), 1)
+  var tray = tray_of(landscape.level(depth))
   for _ in 0..10 * ticks_per_second {
     tray.sweep(:bucket, flow, grid.middle, grid.middle)
     tray.tick()
@@ -50,7 +50,7 @@ fn count_driven_out(take tray: Tray) -> Int {
 
 test "neighbors' sand drives larvae out of a crowd, and never troubles one that's alone" {
   seed = each(1, 2)
-  var alone = Tray(landscape.level(1100), seed)
+  var alone = tray_of(landscape.level(1100), seed: seed)
   alone.add_larva(grid.middle)
   expect count_driven_out(alone) == 0
   expect count_driven_out(crowded(seed)) >= 3
@@ -58,14 +58,14 @@ test "neighbors' sand drives larvae out of a crowd, and never troubles one that'
 
 // Counts the meals of a larva on the ants' path, with or without others between it and the door.
 fn meals_downstream(seed: Int, has_rivals: Bool) -> Int {
-  var tray = Tray(landscape.level(1100), seed)
+  var tray = tray_of(landscape.level(1100), seed: seed)
   tray.add_larva(grid.middle)
   if has_rivals {
     for i in 0..6 { tray.add_larva(at(25 + 25 * (i % 2), 44 + 20 * (i / 2))) }
   }
 
   pass(edit tray, 25)
-  tray.colony.toggle_door(at(0, 64))
+  tray.toggle_door(at(0, 64))
   pass(edit tray, 50).count(report => report.news == :caught and report.larva.id == 0)
 }
 
@@ -76,10 +76,10 @@ test "pits near the door intercept the meals of a pit behind them" {
 }
 
 test "a larva that's well fed emerges once, and leaves the tray" {
-  var tray = Tray(landscape.level(1100), 1)
+  var tray = tray_of(landscape.level(1100))
   tray.add_larva(grid.middle)
-  tray.colony.traffic = :swarm
-  tray.colony.toggle_door(at(96, 0))
+  tray.set_traffic(:swarm)
+  tray.toggle_door(at(96, 0))
   var reports = List<Report>()
   while not tray.larvae.is_empty() { reports.append(tray.tick()) }
   expect tray.fliers.size == 1 and tray.ticks < 300 * ticks_per_second
@@ -92,8 +92,8 @@ test "a larva that's well fed emerges once, and leaves the tray" {
 test "nobody in a full tray gets stuck: each larva eats six ants, and emerges once" {
   set_time_limit(120s)
   var tray = crowded(1), reports = List<Report>()
-  tray.colony.traffic = :swarm
-  for door in [at(0, 64), at(96, 0)] { tray.colony.toggle_door(door) }
+  tray.set_traffic(:swarm)
+  for door in [at(0, 64), at(96, 0)] { tray.toggle_door(door) }
   while not tray.larvae.is_empty() {
     reports.append(tray.tick())
     expect tray.ticks < 20 * 60 * ticks_per_second
@@ -106,7 +106,7 @@ test "nobody in a full tray gets stuck: each larva eats six ants, and emerges on
 }
 
 test "a newcomer digs close to where it was set down" {
-  var tray = Tray(landscape.level(1100), each(0..20))
+  var tray = tray_of(landscape.level(1100), seed: each(0..20))
   tray.add_larva(grid.middle)
   [report] = pass(edit tray, 12) else panic("it settles once")
   expect report.larva.travels.homes[0].pit.center.distance_to(grid.middle) < 11.0
@@ -144,8 +144,8 @@ test "a larva repairs a pit that a shake has filled, and tires of it in about si
 test "a busy tray that's shaken again and again keeps every grain, and its larvae all fly" {
   set_time_limit(120s)
   var tray = crowded(1)
-  tray.colony.traffic = :swarm
-  for door in [at(0, 64), at(96, 0)] { tray.colony.toggle_door(door) }
+  tray.set_traffic(:swarm)
+  for door in [at(0, 64), at(96, 0)] { tray.toggle_door(door) }
   grains = count_grains(tray.sand)
   for seconds in 3..15 {
     pass(edit tray, seconds)
@@ -164,7 +164,7 @@ test "pouring, scooping or brushing counts as a change exactly when it moves a g
     Setup.bare.make(1),
     Setup.level.make(1),
     Setup.riverbank.make(1),
-    Tray(landscape.level(brim), 1),
+    tray_of(landscape.level(brim)),
   )
   for spout in Spout.all {
     for flow in [Flow.level, :fine, :coarse, :out] {
