@@ -13,7 +13,7 @@ pub const wall_margin = 3.0
 
 // The path is a chain of arcs. `curl` is the present one's turn in radians for each cell, and
 // `arc_left` is how much of it is still to come. `landing` is where the tweezers set it down, if
-// that's how this doodle began.
+// that's how this doodle began. It's saved, so a new larva's stays none (see `Larva.landing`).
 pub type Doodle {
   pub readonly position: Vector,
   pub readonly heading: F64,
@@ -34,7 +34,7 @@ pub fn Doodle.from_landing(position: Vector, heading: F64) -> Doodle {
 
 pub fn Doodle.distance(self) -> F64 { F64(@ticks) * stride }
 
-// `lure` is where it has felt footsteps, if it has.
+// Between loops it bears toward `lure`, which is a newcomer's goal or an ant's footsteps.
 pub fn Doodle.advance(edit self, pits: [Pit], lure: Vector?, edit rng: Rng) {
   @ticks += 1
   @arc_left -= stride
@@ -46,8 +46,8 @@ pub fn Doodle.advance(edit self, pits: [Pit], lure: Vector?, edit rng: Rng) {
 
     // It keeps turning the same way for a little, or it would skirt the obstacle in a dull line.
     (@curl, @arc_left, @is_looping) = (0.7 * turn, 4.0, true)
-  } else if lure is some(footsteps) and not @is_looping {
-    turn += 0.09 * turn_between(@heading, (footsteps - @position).angle())
+  } else if lure is some(place) and not @is_looping {
+    turn += 0.09 * turn_between(@heading, (place - @position).angle())
   }
 
   @heading += turn * stride

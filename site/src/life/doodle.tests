@@ -28,7 +28,7 @@ test "a doodle keeps away from a neighbor's jaws, even with food behind them" {
   expect steps.all(step => step.position.distance_to(pit.center) > 5.0)
 }
 
-test "a doodle drifts toward footsteps" {
+test "a doodle drifts toward its lure" {
   lure = Vector { x: 30.0, y: 30.0 }
   expect wander(each(0..10), [], lure, 1500).any(step => step.position.distance_to(lure) < 12.0)
 }

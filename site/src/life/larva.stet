@@ -9,7 +9,7 @@ import ./doodle { Doodle }
 import ./memory { Grievance, Memory }
 import ./pace { ticks_per_second }
 import ./pit { Pit }
-import ./site { Surroundings, is_deep_enough, is_level_enough, nearest_allowed }
+import ./site { Search, Surroundings, is_deep_enough }
 import ./spiral { Spiral }
 import ./travels { Travels }
 
@@ -20,8 +20,6 @@ pub const cocoon_ticks = 15 * ticks_per_second
 
 pub const first_pit_radius = 9.5
 
-const newcomer_ticks = 12 * ticks_per_second
-const newcomer_ticks_by_wall = 60 * ticks_per_second
 const jaw_reach = 2.0
 const ticks_per_repair = 9
 const clods_per_repair = 4
@@ -287,9 +285,9 @@ fn Larva.roam(
   edit sand: Sand,
   edit rng: Rng,
 ) -> News? {
-  goal = @newcomer_goal(doodle, around, sand)
-  lure = if goal is none { around.nearest_ant(@position, 45.0) } else { goal }
-  doodle.advance(around.pits, lure, edit rng)
+  // The search counts this tick, which the doodle doesn't until it has advanced.
+  search = Search(doodle.ticks + 1, @landing(doodle), @pit_radius(), around, sand)
+  doodle.advance(around.pits, search.lure(@position, around), edit rng)
   doodle.plow(edit sand, edit rng)
   @move_to(doodle.position, doodle.heading + pi)
   @stage = :roaming(doodle)
@@ -298,43 +296,17 @@ fn Larva.roam(
   turn = if rng.chance(0.5) { 1.0 } else { -1.0 }
   inward = doodle.heading + turn * tau / 4.0
   pit = Pit { center: @position + Vector.polar(inward, @pit_radius()), radius: @pit_radius() }
-  if not would_settle_for(pit, doodle.ticks, goal, around) { return none }
-  if not around.has_room_for(pit, sand) or not is_level_enough(pit, sand) { return none }
+  if not search.accepts(pit, around, sand) { return none }
   @stage = :digging(Spiral(pit, inward + pi, turn, sand))
   @travels.move_in(pit)
   :settled
 }
 
-// Where it was set down, by the tweezers or as a new larva, and how many ticks ago. That's none
-// once it has dug.
-fn Larva.landing(self, doodle: Doodle) -> (Vector, Int)? {
-  if doodle.landing is some(place) { return (place, doodle.ticks + 1) }
-  if @travels.pit_count() == 0 { (try @travels.start(), @age) } else { none }
-}
-
-// The place nearest to its landing where a pit is allowed, for as long as it's a newcomer there.
-fn Larva.newcomer_goal(self, doodle: Doodle, around: Surroundings, sand: Sand) -> Vector? {
-  (landing, ticks) = try @landing(doodle)
-  goal = nearest_allowed(landing)
-  if ticks < newcomer_ticks { return goal }
-
-  // A wall rules out most of the pits that it passes, so it keeps trying while there's room and
-  // sand. It doesn't ask for level ground at the goal, which its own furrows can spoil.
-  keeps_trying = goal != landing
-    and ticks < newcomer_ticks_by_wall
-    and around.has_room_for(Pit { center: goal, radius: @pit_radius() }, sand)
-  if keeps_trying { goal } else { none }
-}
-
-// A newcomer tries to dig close to its goal. One that has been let down goes further, and holds out
-// for a place where it can feel footsteps.
-fn would_settle_for(pit: Pit, ticks: Int, goal: Vector?, around: Surroundings) -> Bool {
-  seconds = ticks / ticks_per_second
-  if goal is some(place) {
-    return seconds >= 2 and pit.center.distance_to(place) < F64(min(2 + seconds, 13))
-  }
-
-  seconds >= 26 or (seconds >= 13 and around.nearest_ant(pit.center, 12.0) is not none)
+// Where it was set down, if that's how this doodle began. A new larva's doodle is saved with no
+// landing, and saves keep their form, so its trail's start stands in for one.
+fn Larva.landing(self, doodle: Doodle) -> Vector? {
+  is_new = doodle.landing is none and @travels.pit_count() == 0
+  if is_new { @travels.start() } else { doodle.landing }
 }
 
 // Its memory stands still while it digs, since it can't catch anything then. Work that's left when
