@@ -22,17 +22,17 @@ data Stroke { grip: Grip, flow: Flow, last: Vector }
 
 // A press of the tweezers. Letting go sets down what they hold, unless it ends the click that
 // lifted it. That click becomes a drag once it strays more than `slack` cells from where it began.
-data Pinch { grip: Grip, from: Vector, slack: F64, sets_down: Bool }
+data Squeeze { grip: Grip, from: Vector, slack: F64, sets_down: Bool }
 
 pub var tool = Tool.larva
 pub var spout = Spout.cup
 pub var aim: Vector? = none
 var last_aim = grid.middle
 var stroke: Stroke? = none
-var pinch: Pinch? = none
+var squeeze: Squeeze? = none
 
 pub live is_flowing = @stroke is not none
-live pressed_by = if @stroke is some(held) { some(held.grip) } else { @pinch?.grip }
+live pressed_by = if @stroke is some(stroke) { some(stroke.grip) } else { @squeeze?.grip }
 
 // What's in the tweezers stays in sight when the pointer or the focus goes elsewhere.
 pub live place = if keeper.tray.is_holding() { @last_aim } else { @aim else grid.middle }
@@ -44,7 +44,7 @@ pub fn pick_up(chosen: Tool) {
 }
 
 pub fn put_back() {
-  @pinch = none
+  @squeeze = none
   keeper.put_back()
 }
 
@@ -54,7 +54,9 @@ pub fn move(grip: Grip, to: Vector) {
   if @pressed_by is some(other) and other != grip { return }
   @last_aim = grid.inside(to, 0.0)
   @aim = @last_aim
-  if edit @pinch is some(held) and held.from.distance_to(to) > held.slack { held.sets_down = true }
+  if edit @squeeze is some(squeeze) and squeeze.from.distance_to(to) > squeeze.slack {
+    squeeze.sets_down = true
+  }
 }
 
 pub fn press(grip: Grip, at: Vector, slack: F64 = 0.0) {
@@ -73,17 +75,17 @@ pub fn press(grip: Grip, at: Vector, slack: F64 = 0.0) {
   if @tool == :tweezers {
     was_holding = keeper.tray.is_holding()
     if not was_holding { keeper.lift(point) }
-    @pinch = Pinch { grip, from: at, slack, sets_down: was_holding }
+    @squeeze = Squeeze { grip, from: at, slack, sets_down: was_holding }
   }
 }
 
 pub fn release(grip: Grip, is_over_jar: Bool = false) {
-  if @pinch is some(held) and held.grip == grip {
-    if held.sets_down {
+  if @squeeze is some(squeeze) and squeeze.grip == grip {
+    if squeeze.sets_down {
       if is_over_jar { keeper.put_in_jar() } else { keeper.set_down(@last_aim) }
     }
 
-    @pinch = none
+    @squeeze = none
   }
 
   if @stroke?.grip != grip { return }
@@ -95,17 +97,17 @@ pub fn release(grip: Grip, is_over_jar: Bool = false) {
 
 // The pointer or the focus has gone elsewhere. The tweezers keep what they hold.
 pub fn withdraw(grip: Grip) {
-  if @pinch?.grip == grip { @pinch = none }
+  if @squeeze?.grip == grip { @squeeze = none }
   release(grip)
   if @pressed_by is none { @aim = none }
 }
 
 // Lets the sand flow for one tick.
 pub fn work() {
-  held = copy @stroke else return
+  so_far = copy @stroke else return
   to = @aim else return
-  keeper.sweep(@spout, held.flow, held.last, to)
-  @stroke = Stroke { ..held, last: to }
+  keeper.sweep(@spout, so_far.flow, so_far.last, to)
+  @stroke = Stroke { ..so_far, last: to }
 }
 
 // A button or a key that's let go in another window is never reported.
@@ -113,6 +115,6 @@ task let_go_when_away {
   loop {
     await Window.wait_for(["blur"])
     @stroke = none
-    @pinch = none
+    @squeeze = none
   }
 }

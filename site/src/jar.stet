@@ -26,7 +26,12 @@ pub view Jar() {
     .map(larva => Label { id: larva.id, name: larva.name, meals: larva.meals })
     .sorted_by(label => label.id)
 
-  <section id="jar" class="jar" class.ready={keeper.tray.held is not none} aria-label="The jar">
+  <section
+    id="jar"
+    class="jar"
+    class.ready={keeper.tray.held_larva is not none}
+    aria-label="The jar"
+  >
     <button class="plain lid" aria-label="Put in the jar" on.click={keeper.put_in_jar()}>
       <svg viewBox="0 0 24 24" aria-hidden="true">
         <path d="M7 2h10v3H7zM8 5Q5 7 5 10v9q0 3 3 3h8q3 0 3-3v-9q0-3-3-5M5 16h14"/>

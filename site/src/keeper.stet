@@ -70,7 +70,7 @@ pub fn lift(aim: Vector) {
 
 // An ant gets no notes.
 fn note_held_larva(event: Event) {
-  if @tray.held is some(held) { @tray.note(held.larva.name, event) }
+  if @tray.held_larva is some(held) { @tray.note(held.larva.name, event) }
 }
 
 pub fn set_down(at: Vector) {
@@ -84,10 +84,14 @@ pub fn put_back() {
 }
 
 pub fn put_in_jar() {
-  if not @tray.is_holding() { return }
-  if @tray.held is none { return toasts.show("The jar is only for larvae.") }
-  note_held_larva(:put_in_jar)
-  @tray.put_in_jar()
+  match @tray.held() {
+    some(:larva(_)) => {
+      note_held_larva(:put_in_jar)
+      @tray.put_in_jar()
+    }
+    some(:ant(_)) => toasts.show("The jar is only for larvae.")
+    none => {}
+  }
 }
 
 pub fn take_from_jar(id: Int) {

@@ -6,19 +6,19 @@ import ./life/tray { most_larvae }
 import ./wording
 
 pub view Roster() {
-  live roll = keeper.tray.roll()
+  live ids = keeper.tray.ids_outside_jar()
 
   <section class="roster" aria-label="Larvae">
     <h2>"Larvae " <small>"{keeper.tray.population()} of {most_larvae}"</small></h2>
-    if @roll.is_empty() and not keeper.tray.jar.is_empty() {
+    if @ids.is_empty() and not keeper.tray.jar.is_empty() {
       <p class="muted">"Everybody is in the jar. Click one to take it up."</p>
-    } else if @roll.is_empty() {
+    } else if @ids.is_empty() {
       <p class="muted">"Nobody lives here. Pick the Larva tool, and click the sand."</p>
     } else {
       <p class="muted">"A larva moves when either bar fills. Pick one to see where it has been."</p>
     }
     <ul tabindex="-1">
-      for id in @roll {
+      for id in @ids {
         larva = keeper.tray.larva(id) else continue
         <li><Row larva={larva}/></li>
       }
@@ -35,7 +35,7 @@ view Row(larva: Larva) {
   >
     <strong>{larva.name}</strong>
     <span class="activity">
-      if keeper.tray.held?.larva.id == larva.id {
+      if keeper.tray.held_larva?.larva.id == larva.id {
         "In the tweezers"
       } else {
         {wording.activity(larva, keeper.tray.sand)}

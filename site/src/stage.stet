@@ -54,7 +54,7 @@ fn animate(canvas: HTMLCanvasElement) {
 }
 
 fn paint_hand(pen: Pen, seconds: F64) {
-  if keeper.tray.is_holding() { return cursor.paint_held(pen, keeper.tray, hand.place) }
+  if keeper.tray.held() is some(held) { return cursor.paint_held(pen, held, hand.place) }
   aim = hand.aim else return
   match hand.tool {
     :larva => cursor.paint_ring(pen, aim, first_pit_radius)

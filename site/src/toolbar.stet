@@ -67,9 +67,12 @@ table hint(tool: Tool) -> Str {
 }
 
 fn advice(tool: Tool, tray: Tray) -> Text {
-  if not tray.is_holding() { return hint(tool) }
-  name = tray.held?.larva.name else "an ant"
-  places = if tray.held is none { "the sand" } else { "the sand or the jar" }
+  (name, places) = match tray.held() {
+    some(:larva(larva)) => (larva.name, "the sand or the jar")
+    some(:ant(_)) => ("an ant", "the sand")
+    none => return hint(tool)
+  }
+
   "You're holding {name}. Click {places} to set it down. Escape or another tool puts it back."
 }
 

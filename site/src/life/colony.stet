@@ -21,7 +21,8 @@ pub table Traffic | label: Str | seconds: Int {
 
 pub Traffic is Json
 
-// `held` is the ant that's in the keeper's tweezers.
+// `held` is the ant that's in the keeper's tweezers. It's part of a saved tray's form, so it keeps
+// that name and its place here. To learn what the tweezers hold, ask `Tray.held`.
 pub type Colony {
   pub traffic: Traffic = :steady,
   pub readonly doors: List<Door> = [],

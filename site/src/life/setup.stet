@@ -16,13 +16,13 @@ pub table Setup | title: Str      | description: Str {
 }
 
 pub fn Setup.make(self, seed: Int) -> Tray {
-  claim result.jar.is_empty() and result.held is none and result.edits == 0
+  claim result.jar.is_empty() and result.held_larva is none and result.edits == 0
 
   Tray(@plan(), seed)
 }
 
 pub fn Setup.replace(self, previous: Tray, seed: Int) -> Tray {
-  claim identical(result.jar, previous.survivors()) and result.held is none
+  claim identical(result.jar, previous.jar_with_held_larva()) and result.held_larva is none
 
   previous.successor(@plan(), seed)
 }

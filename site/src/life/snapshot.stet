@@ -40,11 +40,11 @@ pub fn Snapshot.progress(self) -> Progress { Progress { edits: @edits, ticks: @t
 spec fn Snapshot.holds(self, tray: Tray) -> Bool {
   fine = @columns.sum(fine_in) + @air.sum(clod => clod.grains.fine)
   coarse = @columns.sum(coarse_in) + @air.sum(clod => clod.grains.coarse)
-  everyone = tray.residents() + tray.jarred()
+  everyone = tray.larvae_once_put_back() + tray.jar_once_put_back()
   fine == tray.sand.stock.fine
     and coarse == tray.sand.stock.coarse
     and @larvae.size == everyone.size
-    and @in_jar == tray.jarred().size
+    and @in_jar == tray.jar_once_put_back().size
     and (every i, larva in everyone { larva.is_restored_from(@larvae[i]) })
     and @ticks == tray.ticks
     and @edits == tray.edits
@@ -53,7 +53,8 @@ spec fn Snapshot.holds(self, tray: Tray) -> Bool {
 
 // What's in the tweezers is saved where it came from.
 pub fn Snapshot.of_tray(tray: Tray) -> Snapshot {
-  claim result.holds(tray) and identical(result.larvae, tray.residents() + tray.jarred())
+  claim result.holds(tray)
+    and identical(result.larvae, tray.larvae_once_put_back() + tray.jar_once_put_back())
   claim result.colony.is_put_back_from(tray.colony)
 
   // However long a tray has run, it can be saved. A cell's depth doesn't grow with age.
@@ -61,17 +62,17 @@ pub fn Snapshot.of_tray(tray: Tray) -> Snapshot {
 
   var colony = tray.colony
   colony.put_back()
-  jarred = tray.jarred()
+  jar = tray.jar_once_put_back()
   Snapshot {
     columns: tray.sand.bed.columns.map(layers_of),
     air: tray.sand.air,
     colony,
-    larvae: tray.residents() + jarred,
+    larvae: tray.larvae_once_put_back() + jar,
     ticks: tray.ticks,
     next_id: tray.next_id,
     edits: tray.edits,
     journal: tray.journal,
-    in_jar: jarred.size,
+    in_jar: jar.size,
   }
 }
 
@@ -81,7 +82,7 @@ fn layers_of(column: Column) -> Layers {
 }
 
 pub fn Snapshot.restore(self, seed: Int) -> Tray {
-  claim @holds(result) and identical(result.colony, @colony) and result.held is none
+  claim @holds(result) and identical(result.colony, @colony) and result.held_larva is none
 
   var bed = Bed()
   for cell, layers in @columns {

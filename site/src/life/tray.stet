@@ -6,6 +6,7 @@ import ../sand/grid
 import ../sand/sand { Sand }
 import ../sand/spout { Flow, Spout }
 import ../sand/vector { Vector }
+import ./ant { Ant }
 import ./colony { Colony, Traffic }
 import ./doodle { wall_margin }
 import ./flier { Flier }
@@ -23,8 +24,11 @@ pub const most_larvae = 12
 // Something that has happened to a larva, with the larva as it was just afterward.
 pub data Report { larva: Larva, news: News }
 
-// The larva that's in the tweezers.
-pub data Held { larva: Larva, is_from_jar: Bool = false }
+// What the tweezers hold.
+pub type Held = larva(read Larva) | ant(read Ant)
+
+// A larva that's in the tweezers, and where it goes if it's put back.
+pub data HeldLarva { larva: Larva, is_from_jar: Bool = false }
 
 // `edits` counts the keeper's changes, to this tray and to those that it replaced. `brood` is the
 // seed that it was laid or restored with, and is given to the larvae that are set down. `larvae`
@@ -34,7 +38,7 @@ pub type Tray {
   pub readonly colony: Colony = Colony(),
   pub readonly larvae: List<Larva> = [],
   pub readonly jar: List<Larva> = [],
-  pub readonly held: Held? = none,
+  pub readonly held_larva: HeldLarva? = none,
   pub readonly fliers: List<Flier> = [],
   pub readonly ticks: Size = 0,
   pub readonly edits: Int = 0,
@@ -43,11 +47,11 @@ pub type Tray {
   brood: Int,
   pub readonly next_id: Size,
 }
-  claim @larvae.size + @jar.size + (if @held is none { 0 } else { 1 }) <= most_larvae
+  claim @larvae.size + @jar.size + (if @held_larva is none { 0 } else { 1 }) <= most_larvae
   // However long it runs, no larva's travels outgrow their limits.
   claim every larva in @larvae { larva.travels.is_up_to_date() }
   claim every larva in @jar { larva.travels.is_up_to_date() }
-  claim if @held is some(held) { held.larva.travels.is_up_to_date() }
+  claim if @held_larva is some(held) { held.larva.travels.is_up_to_date() }
   // The keeper's acts count as a change exactly when they make one. Time and notes never count.
   claim every pub method except [sweep, note, tick, let_sand_fall] { @is_counted_from(old self) }
   // Only the keeper's tools add sand or take it away.
@@ -57,7 +61,8 @@ pub type Tray {
   // The tweezers and the jar never lose a larva, or double one.
   claim every pub method except [add_larva, tick] {
     every id: Int {
-      copies_of(id, @larvae, @jar, @held) == copies_of(id, old @larvae, old @jar, old @held)
+      copies_of(id, @larvae, @jar, @held_larva)
+        == copies_of(id, old @larvae, old @jar, old @held_larva)
     }
   }
   // Between ticks, nothing happens to a larva that's on the sand unless it's lifted.
@@ -66,10 +71,10 @@ pub type Tray {
   }
   // Time stands still in the jar and in the tweezers.
   claim every pub method except [lift, set_down, put_back, put_in_jar, take_from_jar] {
-    identical(@jar, old @jar) and identical(@held, old @held)
+    identical(@jar, old @jar) and identical(@held_larva, old @held_larva)
   }
 
-spec fn copies_of(id: Int, larvae: [Larva], jar: [Larva], held: Held?) -> Int {
+spec fn copies_of(id: Int, larvae: [Larva], jar: [Larva], held: HeldLarva?) -> Int {
   in_tweezers = if held is some(it) and it.larva.id == id { 1 } else { 0 }
   larvae.count(larva => larva.id == id) + jar.count(larva => larva.id == id) + in_tweezers
 }
@@ -88,7 +93,7 @@ pub fn Tray.successor(self, take plan: Plan, seed: Int) -> Tray {
 
   var tray = Tray {
     sand: take plan.sand,
-    jar: @survivors(),
+    jar: @jar_with_held_larva(),
     edits: @edits + 1,
     rng: random.new(seed),
     brood: seed,
@@ -100,7 +105,9 @@ pub fn Tray.successor(self, take plan: Plan, seed: Int) -> Tray {
 }
 
 fn Tray.populate(edit self, doors: [Vector], arrivals: [Arrival]) {
-  claim @edits == old @edits and identical(@jar, old @jar) and identical(@held, old @held)
+  claim @edits == old @edits
+    and identical(@jar, old @jar)
+    and identical(@held_larva, old @held_larva)
 
   for door in doors { @colony.toggle_door(door) }
   for arrival in arrivals {
@@ -141,44 +148,44 @@ spec fn Tray.is_counted_from(self, before: Tray) -> Bool {
 }
 
 pub fn Tray.population(self) -> Int {
-  @larvae.size + @jar.size + (if @held is none { 0 } else { 1 })
+  @larvae.size + @jar.size + (if @held_larva is none { 0 } else { 1 })
 }
 
 // Who would be on the sand, and who in the jar, if what's held were put back.
-pub fn Tray.residents(self) -> List<Larva> {
-  if @held is some(held) and not held.is_from_jar { @larvae + [held.larva] } else { @larvae }
+pub fn Tray.larvae_once_put_back(self) -> List<Larva> {
+  if @held_larva is some(held) and not held.is_from_jar { @larvae + [held.larva] } else { @larvae }
 }
 
-pub fn Tray.jarred(self) -> List<Larva> {
-  if @held is some(held) and held.is_from_jar { @jar + [held.larva] } else { @jar }
+pub fn Tray.jar_once_put_back(self) -> List<Larva> {
+  if @held_larva is some(held) and held.is_from_jar { @jar + [held.larva] } else { @jar }
 }
 
 // Those two lists are what's saved, so a reload loses nobody, and doubles nobody.
 pub proof fn nobody_is_left_out(tray: Tray, id: Int) {
-  claim copies_of(id, tray.residents(), tray.jarred(), none)
-    == copies_of(id, tray.larvae, tray.jar, tray.held)
+  claim copies_of(id, tray.larvae_once_put_back(), tray.jar_once_put_back(), none)
+    == copies_of(id, tray.larvae, tray.jar, tray.held_larva)
 }
 
-// Who goes in the jar of a new tray.
-pub fn Tray.survivors(self) -> List<Larva> {
-  claim identical(result, if @held is some(held) { @jar + [held.larva] } else { @jar })
+// The jar with any held larva put in it, wherever that came from. A new tray gets this jar.
+pub fn Tray.jar_with_held_larva(self) -> List<Larva> {
+  claim identical(result, if @held_larva is some(held) { @jar + [held.larva] } else { @jar })
   claim every id: Int {
-    copies_of(id, [], result, none) == copies_of(id, [], @jar, @held)
+    copies_of(id, [], result, none) == copies_of(id, [], @jar, @held_larva)
   }
 
-  if @held is some(held) { @jar + [held.larva] } else { @jar }
+  if @held_larva is some(held) { @jar + [held.larva] } else { @jar }
 }
 
 // The ids of the larvae that are on the sand or in the tweezers, with the oldest first.
-pub fn Tray.roll(self) -> List<Int> {
+pub fn Tray.ids_outside_jar(self) -> List<Int> {
   var ids = @larvae.map(larva => larva.id)
-  if @held is some(held) { ids.push(held.larva.id) }
+  if @held_larva is some(held) { ids.push(held.larva.id) }
   ids.sorted()
 }
 
 // The larva with this id, if it's on the sand or in the tweezers.
 pub fn Tray.larva(self, id: Int) -> read Larva? {
-  if @held is some(held) and held.larva.id == id { return held.larva }
+  if @held_larva is some(held) and held.larva.id == id { return held.larva }
   @larvae.first_where(larva => larva.id == id)
 }
 
@@ -238,7 +245,12 @@ pub fn Tray.note(edit self, name: Str, event: Event) {
 
 pub fn Tray.ticks_since_shake(self) -> Int? { @ticks - try @journal.shaken_at }
 
-pub fn Tray.is_holding(self) -> Bool { @held is not none or @colony.held is not none }
+pub fn Tray.held(self) -> Held? {
+  if @held_larva is some(held) { return :larva(held.larva) }
+  if @colony.held is some(ant) { :ant(ant) } else { none }
+}
+
+pub fn Tray.is_holding(self) -> Bool { @held() is not none }
 
 pub fn Tray.target(self, aim: Vector) -> Target? { nearest_target(@larvae, @colony.ants, aim) }
 
@@ -250,7 +262,7 @@ pub fn Tray.lift(edit self, aim: Vector) {
       @larvae,
       old @larvae[..index] + old @larvae[index + 1..],
     )
-      and @held is some(held)
+      and @held_larva is some(held)
       and not held.is_from_jar
       and held.larva.is_lifted_from(old @larvae[index])
     some(:ant(index)) =>
@@ -263,7 +275,7 @@ pub fn Tray.lift(edit self, aim: Vector) {
     some(:larva(index)) => if @larvae[index].can_be_lifted() {
       var larva = @larvae.remove(index)
       larva.lift()
-      @held = Held { larva }
+      @held_larva = HeldLarva { larva }
     }
     some(:ant(index)) => @colony.lift(index)
     none => {}
@@ -278,38 +290,44 @@ pub fn Tray.set_down(edit self, at: Vector) {
   if not @is_holding() { return }
   @edits += 1
   @colony.set_down(at)
-  var held = @held.take() else return
+  var held = @held_larva.take() else return
   held.larva.carry_to(grid.inside(at, wall_margin))
   @larvae.push(held.larva)
 }
 
 pub fn Tray.put_back(edit self) {
   claim @colony.has_same_tally(old @colony) and not @is_holding()
-  claim identical(@larvae, old @residents()) and identical(@jar, old @jarred())
+  claim identical(@larvae, old @larvae_once_put_back())
+    and identical(@jar, old @jar_once_put_back())
 
   if not @is_holding() { return }
   @edits += 1
   @colony.put_back()
-  held = @held.take() else return
+  held = @held_larva.take() else return
   if held.is_from_jar { @jar.push(held.larva) } else { @larvae.push(held.larva) }
 }
 
 // An ant stays held.
 pub fn Tray.put_in_jar(edit self) {
-  claim identical(self, Tray { ..old self, jar: old @survivors(), held: none, edits: @edits })
+  claim identical(self, Tray {
+    ..old self,
+    jar: old @jar_with_held_larva(),
+    held_larva: none,
+    edits: @edits,
+  })
 
-  held = @held.take() else return
+  held = @held_larva.take() else return
   @edits += 1
   @jar.push(held.larva)
 }
 
 pub fn Tray.take_from_jar(edit self, id: Int) {
-  claim identical(self, Tray { ..old self, jar: @jar, held: @held, edits: @edits })
+  claim identical(self, Tray { ..old self, jar: @jar, held_larva: @held_larva, edits: @edits })
 
   if @is_holding() { return }
   index = @jar.find_where(larva => larva.id == id) else return
   @edits += 1
-  @held = Held { larva: @jar.remove(index), is_from_jar: true }
+  @held_larva = HeldLarva { larva: @jar.remove(index), is_from_jar: true }
 }
 
 // A tick for the sand alone, while the animals are paused.

@@ -10,12 +10,10 @@ type Lifted = nothing | larva | ant
 
 fn lifted(take tray: Tray, aim: Vector) -> Lifted {
   tray.lift(aim)
-  if tray.held is not none {
-    :larva
-  } else if tray.colony.held is not none {
-    :ant
-  } else {
-    :nothing
+  match tray.held() {
+    some(:larva(_)) => :larva
+    some(:ant(_)) => :ant
+    none => :nothing
   }
 }
 
@@ -48,7 +46,7 @@ test "a larva is carried without moving a grain, and its time stands still meanw
   var tray = moss_in_wait(0)
   before = copy tray
   tray.lift(tray.larvae[0].position)
-  held = copy tray.held
+  held = copy tray.held_larva
   expect tray.larvae.is_empty() and tray.population() == 1
 
   var paused = copy tray
@@ -56,7 +54,7 @@ test "a larva is carried without moving a grain, and its time stands still meanw
   expect paused.sand == before.sand and paused.larvae.map(it => it.position) == [at(140, 64)]
 
   pass(edit tray, 60)
-  expect tray.held == held and held?.larva.age == before.larvae[0].age
+  expect tray.held_larva == held and held?.larva.age == before.larvae[0].age
 }
 
 test "a held ant isn't caught, and is counted once when it is" {
@@ -103,7 +101,9 @@ test "what's put back, or saved while it's held, is where it was, and a larva ha
 test "a held larva counts toward the twelve, and full tweezers lift nothing more" {
   var tray = Setup.crowd.make(1)
   for _ in 0..2 { tray.lift(tray.larvae[0].position) }
-  expect tray.held?.larva.id == 0 and tray.larvae.size == 11 and tray.add_larva(at(20, 20)) is none
+  expect tray.held_larva?.larva.id == 0
+    and tray.larvae.size == 11
+    and tray.add_larva(at(20, 20)) is none
 }
 
 test "a new tray gets only as many larvae as the jar and the tweezers leave room for" {
@@ -187,7 +187,7 @@ type Deeds = List<Deed> where it.size <= 24
 
 fn names_in(tray: Tray) -> List<Text> {
   var names = (tray.larvae + tray.jar).map(larva => larva.name)
-  if tray.held is some(held) { names.push(held.larva.name) }
+  if tray.held_larva is some(held) { names.push(held.larva.name) }
   names.sorted()
 }
 

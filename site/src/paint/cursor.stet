@@ -4,7 +4,7 @@ import math { tau }
 import random
 import ../life/colony { Colony }
 import ../life/door { Door }
-import ../life/tray { Tray }
+import ../life/tray { Held, Tray }
 import ../sand/grid
 import ../sand/spout { Flow }
 import ../sand/vector { Vector }
@@ -82,14 +82,11 @@ pub fn paint_target(pen: Pen, tray: Tray, aim: Vector) {
 }
 
 // The animal's shadow falls well to one side, to show that it's off the sand.
-pub fn paint_held(pen: Pen, tray: Tray, aim: Vector) {
+pub fn paint_held(pen: Pen, held: Held, aim: Vector) {
   fill_oval(pen, aim.x + 2.0, aim.y + 2.8, 2.0, 1.6, "rgb(50 28 8 / 0.25)")
-  if tray.held is some(held) {
-    posed(pen, aim - held.larva.position, 0.0, 1.0, () => paint_larva(pen, held.larva))
-  }
-
-  if tray.colony.held is some(ant) {
-    posed(pen, aim - ant.position, 0.0, 1.0, () => paint_ant(pen, ant))
+  match held {
+    :larva(larva) => posed(pen, aim - larva.position, 0.0, 1.0, () => paint_larva(pen, larva))
+    :ant(ant) => posed(pen, aim - ant.position, 0.0, 1.0, () => paint_ant(pen, ant))
   }
 
   paint_tweezers(pen, aim, 0.7)
