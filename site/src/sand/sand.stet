@@ -36,17 +36,20 @@ pub fn Sand.of_parts(take bed: Bed, take air: List<Clod>) -> Sand {
 
 pub fn Sand.column_under(self, point: Vector) -> read Column { @bed.columns[cell_under(point)] }
 
-pub fn Sand.pour(edit self, at: Vector, grains: Grains) {
+// Returns how many grains it added.
+pub fn Sand.pour(edit self, at: Vector, grains: Grains) -> ignorable Int {
   spec has_room = old @column_under(at).height < 2400
   claim @stock.fine == old @stock.fine + (if has_room { grains.fine } else { 0 })
   claim @stock.coarse == old @stock.coarse + (if has_room { grains.coarse } else { 0 })
 
-  if @column_under(at).height >= brim { return }
+  if @column_under(at).height >= brim { return 0 }
   @bed.add(cell_under(at), grains)
   @stock.add(grains)
+  grains.total()
 }
 
-pub fn Sand.scoop(edit self, at: Vector, wanted: Count) {
+// Returns how many grains it took.
+pub fn Sand.scoop(edit self, at: Vector, wanted: Count) -> ignorable Int {
   spec taken = min(wanted, old @column_under(at).height)
   claim @stock.fine + @stock.coarse == old @stock.fine + old @stock.coarse - taken
   claim @stock.fine <= old @stock.fine and @stock.coarse <= old @stock.coarse
@@ -54,6 +57,7 @@ pub fn Sand.scoop(edit self, at: Vector, wanted: Count) {
   removed = @bed.remove(cell_under(at), wanted)
   @stock.fine -= removed.fine
   @stock.coarse -= removed.coarse
+  removed.total()
 }
 
 // Pushes sand along the ground, as a plowing larva or a scrambling ant does.

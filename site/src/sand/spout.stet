@@ -16,6 +16,11 @@ pub spec fn Flow.allows(self, before: Grains, after: Grains) -> Bool {
   }
 }
 
+// How many grains more or fewer there are.
+spec fn grains_between(before: Grains, after: Grains) -> Int {
+  (after.fine + after.coarse - before.fine - before.coarse).abs()
+}
+
 // `rate` is how many grains a tick reach the cell in the middle.
 pub table Spout | label: Str | radius: F64 | rate: F64 {
   pinch         | "Pinch"    | 3.0         | 48.0
@@ -31,19 +36,21 @@ pub fn Spout.sweep(self, flow: Flow, from: Vector, to: Vector, edit sand: Sand) 
 
   stops = (from.distance_to(to) / (0.5 * @radius)).ceil().to_int_clamped(1, 200)
   rate = max(@rate / F64(stops), 0.5 * @rate)
-  stock = copy sand.stock
-  var has_smoothed = false
+  var grains = 0
   for stop in 1..=stops {
     center = from + (to - from) * (F64(stop) / F64(stops))
-    if @hold(flow, center, rate, edit sand) { has_smoothed = true }
+    grains += @hold(flow, center, rate, edit sand)
   }
 
-  if flow == :level { has_smoothed } else { sand.stock != stock }
+  grains > 0
 }
 
-// Returns whether it smoothed any sand.
-fn Spout.hold(self, flow: Flow, center: Vector, rate: F64, edit sand: Sand) -> Bool {
-  var has_smoothed = false
+// Returns how many grains it added, took or moved.
+fn Spout.hold(self, flow: Flow, center: Vector, rate: F64, edit sand: Sand) -> Int {
+  claim flow.allows(old sand.stock, sand.stock)
+  claim if flow != :level { result == grains_between(old sand.stock, sand.stock) }
+
+  var grains = 0
   first = grid.cell_under(center - Vector { x: @radius, y: @radius })
   last = grid.cell_under(center + Vector { x: @radius, y: @radius })
   for y in grid.y_of(first)..=grid.y_of(last) {
@@ -52,23 +59,23 @@ fn Spout.hold(self, flow: Flow, center: Vector, rate: F64, edit sand: Sand) -> B
       nearness = 1.0 - (point.distance_to(center) / @radius).powi(2)
       if nearness <= 0.0 { continue }
       count: Count = (rate * nearness * nearness).round().to_int_clamped(0, 1000)
-      match flow {
+      grains += match flow {
         :fine => sand.pour(point, Grains { fine: count })
         :coarse => sand.pour(point, Grains { coarse: count })
         :out => sand.scoop(point, count)
-        :level => if smooth(point, @radius, nearness, edit sand) { has_smoothed = true }
+        :level => smooth(point, @radius, nearness, edit sand)
       }
     }
   }
 
-  has_smoothed
+  grains
 }
 
-// Pushes sand to lower ground, both near at hand and further off. Returns whether any moved.
-fn smooth(point: Vector, radius: F64, strength: F64, edit sand: Sand) -> Bool {
+// Pushes sand to lower ground, both near at hand and further off. Returns how many grains moved.
+fn smooth(point: Vector, radius: F64, strength: F64, edit sand: Sand) -> Int {
   claim sand.stock == old sand.stock
 
-  var has_moved = false
+  var moved = 0
   for reach in [(0.5 * radius).round(), (0.2 * radius).ceil(), 1.0] {
     for step in [
       Vector { x: reach },
@@ -80,11 +87,11 @@ fn smooth(point: Vector, radius: F64, strength: F64, edit sand: Sand) -> Bool {
       count = (0.12 * strength * F64(drop)).round().to_int_clamped(0, 100)
       if count == 0 { continue }
       sand.shove(point, point + step, count)
-      has_moved = true
+      moved += count
     }
   }
 
-  has_moved
+  moved
 }
 
 test "a quick stroke leaves an unbroken line, no wider than the spout" {
