@@ -57,8 +57,8 @@ h1 { font-size: 1.75rem }
 
 /* Chromium moves a touch that just misses the tray onto it, unless it lands on something else that
    answers to touch. Having an :active style is enough for that. */
-.stage { display: grid }
-.stage > * { grid-area: 1 / 1 }
+.tray-canvas { display: grid }
+.tray-canvas > * { grid-area: 1 / 1 }
 .verge { margin: -0.45rem -0.6rem; -webkit-tap-highlight-color: transparent }
 .verge:active { cursor: default }
 

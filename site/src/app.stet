@@ -10,14 +10,14 @@ import ./jar { Jar }
 import ./life/larva { Larva }
 import ./life/tray { Tray }
 import ./new_tray { NewTray }
-import ./roster { Journal, Roster }
+import ./roster { FieldNotes, Roster }
 import ./sand/landscape
 import ./sand/sand { Sand }
 import ./saving  // Importing this starts its tasks.
 import ./shake { ShakeLevel }
 import ./shelf
-import ./stage { Stage }
 import ./toolbar { Caption, Toolbar }
+import ./tray_canvas { TrayCanvas }
 
 // Nothing on the page adds sand or takes it away but the keeper's hand, and laying a new tray.
 claim never uses Sand.pour except [hand.work, landscape.lay]
@@ -46,11 +46,11 @@ view Page() {
     </header>
     <section class="bench" aria-label="The tray">
       <Toolbar/>
-      <Stage/>
+      <TrayCanvas/>
       <Jar/>
       <Caption/>
     </section>
-    <aside class="ledger"><Roster/><Journal/></aside>
+    <aside class="ledger"><Roster/><FieldNotes/></aside>
     <Album/>
     <dialog.ConfirmDialog/>
     <toasts.ToastList/>

@@ -4,7 +4,7 @@ import ./hand
 import ./keeper
 import ./roster { Meals }
 
-data Label { key id: Int, name: Text, meals: Int }
+data Occupant { key id: Int, name: Text, meals: Int }
 
 // Whether a pointer that's being dragged from the tray is over the jar.
 pub fn is_under(event: PointerEvent) -> Bool {
@@ -22,9 +22,9 @@ fn click_larva(id: Int) {
 
 pub view Jar() {
   live is_holding = keeper.tray.is_holding()
-  live labels = keeper.tray.jar
-    .map(larva => Label { id: larva.id, name: larva.name, meals: larva.meals })
-    .sorted_by(label => label.id)
+  live occupants = keeper.tray.jar
+    .map(larva => Occupant { id: larva.id, name: larva.name, meals: larva.meals })
+    .sorted_by(occupant => occupant.id)
 
   <section
     id="jar"
@@ -38,21 +38,21 @@ pub view Jar() {
       </svg>
       "Jar"
     </button>
-    if @labels.is_empty() {
+    if @occupants.is_empty() {
       <p class="muted">"Empty. Bring a larva here with the tweezers, and its time stands still."</p>
     } else {
       <ul>
-        for label in @labels {
+        for occupant in @occupants {
           <li>
             <button
               class="plain"
               aria-label={
-                if @is_holding { "Put in with {label.name}" } else { "Take up {label.name}" }
+                if @is_holding { "Put in with {occupant.name}" } else { "Take up {occupant.name}" }
               }
-              on.click={click_larva(label.id)}
+              on.click={click_larva(occupant.id)}
             >
-              <strong>{label.name}</strong>
-              <Meals eaten={label.meals}/>
+              <strong>{occupant.name}</strong>
+              <Meals eaten={occupant.meals}/>
             </button>
           </li>
         }

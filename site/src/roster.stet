@@ -68,7 +68,7 @@ view Gauge(label: Str, percent: Int) {
   </span>
 }
 
-pub view Journal() {
+pub view FieldNotes() {
   <section class="journal" aria-label="Field notes">
     <h2>"Field notes"</h2>
     if keeper.tray.journal.notes.is_empty() { <p class="muted">"No news yet."</p> }

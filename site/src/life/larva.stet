@@ -24,6 +24,7 @@ const jaw_reach = 2.0
 const ticks_per_repair = 9
 const clods_per_repair = 4
 
+// Saved trays have these cases' names, so they can't be changed.
 pub type Stage =
   | roaming(Doodle)
   | digging(Spiral)

@@ -3,9 +3,9 @@ import browser
 import ../life/tray { Tray }
 import ../sand/grid
 import ../sand/sand { Sand }
+import ./annotations { paint_names, paint_trail }
 import ./ants { paint_ant, paint_door }
 import ./fliers { paint_flier }
-import ./labels { paint_names, paint_trail }
 import ./larvae { paint_larva, paint_wake }
 import ./spray { paint_spray }
 import ./frame { Pen, border, lip, outer_height, outer_width, paint_frame }

@@ -7,7 +7,7 @@ import ../sand/vector { Vector }
 import ./ants { paint_ant_body }
 import ./fliers { paint_adult }
 import ./frame { Pen }
-import ./labels { paint_line }
+import ./annotations { paint_line }
 import ./lettering { Label, Mark, Sheet }
 import ./shapes { fill_oval, follow, posed, stroke, stroke_circle, stroke_dashes, walks }
 

@@ -95,8 +95,8 @@ fn press_key(event: KeyEvent) {
   event.prevent_default()
 }
 
-pub view Stage() {
-  <div class="stage">
+pub view TrayCanvas() {
+  <div class="tray-canvas">
     <div class="verge"></div>
     <canvas
       id="tray"
