@@ -5,7 +5,7 @@ import ../life/larva { Larva }
 import ../sand/grid
 import ../sand/vector { Vector }
 import ./frame { Pen, lip, outer_width }
-import ./lettering { Label, Mark, Sheet }
+import ./labels { Mark, Sheet, paint_line }
 import ./shapes { follow, posed, stroke, stroke_circle, stroke_dashes, walks }
 
 const red_ink = "rgb(168 44 20 / 0.85)"
@@ -51,14 +51,6 @@ pub fn paint_names(pen: Pen, larvae: [Larva], followed: Int?, edit choices: Map<
   }
 
   pen.restore()
-}
-
-// The line from a label to its owner, if it needs one.
-pub fn paint_line(pen: Pen, label: Label, width: F64, ink: Str, edging: Str) {
-  if not label.has_line() { return }
-  follow(pen, [label.nearest_to(label.owner), label.owner])
-  stroke(pen, 3.0 * width, edging)
-  stroke(pen, width, ink)
 }
 
 pub fn paint_trail(pen: Pen, larva: Larva) {

@@ -7,8 +7,7 @@ import ../sand/vector { Vector }
 import ./ants { paint_ant_body }
 import ./fliers { paint_adult }
 import ./frame { Pen }
-import ./annotations { paint_line }
-import ./lettering { Label, Mark, Sheet }
+import ./labels { Label, Mark, Sheet, paint_line }
 import ./shapes { fill_oval, follow, posed, stroke, stroke_circle, stroke_dashes, walks }
 
 // The plate's own units. The drawing is above the caption.

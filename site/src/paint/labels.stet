@@ -1,6 +1,8 @@
 // Where to write labels so that none overlaps another, and it's plain whose each is.
 import math { tau }
 import ../sand/vector { Vector }
+import ./frame { Pen }
+import ./shapes { follow, stroke }
 
 // Places are tried in rings round a point, each a label's height further out than the last.
 const directions = 16
@@ -115,4 +117,12 @@ fn choice_for(attempt: Int, last_choice: Int) -> Int {
   } else {
     attempt
   }
+}
+
+// The line from a label to its owner, if it needs one.
+pub fn paint_line(pen: Pen, label: Label, width: F64, ink: Str, edging: Str) {
+  if not label.has_line() { return }
+  follow(pen, [label.nearest_to(label.owner), label.owner])
+  stroke(pen, 3.0 * width, edging)
+  stroke(pen, width, ink)
 }
