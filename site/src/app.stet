@@ -4,9 +4,10 @@ import widgets/toasts
 import ./album { Album }
 import ./clock { ClockControls }
 import ./double_click
-import ./guide { Guide, press_shortcut }
+import ./guide { Guide }
 import ./hand
 import ./jar { Jar }
+import ./keys
 import ./life/larva { Larva }
 import ./life/tray { Tray }
 import ./new_tray { NewTray }
@@ -36,7 +37,7 @@ claim never uses Larva.carry_to except [Tray.set_down]
 claim never uses Storage.set except [shelf.save, Storage.set_file, clock.remember]
 
 view Page() {
-  <main class="desk dark" on.mount={double_click.guard()} on.keydown={press_shortcut(event)}>
+  <main class="desk dark" on.mount={double_click.guard()} on.keydown={keys.press(event)}>
     <header>
       <hgroup>
         <h1>"The Antlion Sand Tray"</h1>

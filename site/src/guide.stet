@@ -1,40 +1,15 @@
-// The field guide, and the keyboard's shortcuts.
+// The field guide.
 import icons { Icon }
 import widgets/dialog
-import widgets/shortcuts { Command }
-import ./clock
-import ./hand { Tool }
+import widgets/shortcuts
+import ./keys
 
-type Shortcut = pick_up(Tool) | put_back | pause | help
-
-live commands: List<Command<Shortcut>> = [
-  Command { id: :pick_up(:larva), label: "Larva", keys: "1" },
-  Command { id: :pick_up(:door), label: "Ant door", keys: "2" },
-  Command { id: :pick_up(:fine), label: "Fine sand", keys: "3" },
-  Command { id: :pick_up(:coarse), label: "Coarse sand", keys: "4" },
-  Command { id: :pick_up(:scoop), label: "Scoop", keys: "5" },
-  Command { id: :pick_up(:brush), label: "Brush", keys: "6" },
-  Command { id: :pick_up(:tweezers), label: "Tweezers", keys: "7" },
-  Command { id: :put_back, label: "Put back what's held", keys: "escape" },
-  Command { id: :pause, label: "Pause or resume", keys: "p" },
-  Command { id: :help, label: "This guide", keys: "?" },
-]
-
-var listener = shortcuts.Listener()
 var is_open = false
 
-pub fn press_shortcut(event: KeyEvent) {
-  match @listener.press(event, @commands) {
-    some(:pick_up(tool)) => hand.pick_up(tool)
-    some(:put_back) => hand.put_back()
-    some(:pause) => clock.toggle_pause()
-    some(:help) => @is_open = true
-    none => {}
-  }
-}
+pub fn open() { @is_open = true }
 
 pub view Guide() {
-  <button on.click={@is_open = true}><Icon name={icons.book_open}/>"Guide"</button>
+  <button on.click={open()}><Icon name={icons.book_open}/>"Guide"</button>
   if @is_open {
     <dialog.Dialog class="guide" aria-label="Field guide" on.close={@is_open = false}>
       <header>
@@ -99,7 +74,7 @@ pub view Guide() {
             "for."
           </p>
           <h3>"Keys"</h3>
-          <shortcuts.Sheet commands={@commands}/>
+          <shortcuts.Sheet commands={keys.commands}/>
           <p>
             "On the tray, the arrow keys aim, and Enter uses the tool. An arrow key moves the aim "
             "four cells, or one cell with Shift held. Tab goes on from the tray to the jar."

@@ -3,17 +3,6 @@ import ./visit { open_page }
 
 with test_tabs
 
-test "the number keys pick up the tools in order, and P pauses" {
-  tab = open_page()
-  for i, label in ["Larva", "Ant door", "Fine sand", "Coarse sand", "Scoop", "Brush", "Tweezers"] {
-    tab.press("{i + 1}")
-    expect tab.texts(css(".tools [aria-pressed=true]")) == [label]
-  }
-
-  tab.press("p")
-  expect tab.is_visible("Resume")
-}
-
 test "the guide opens by its button or its key, and closes" {
   tab = open_page()
   if each(true, false) { tab.click("Guide") } else { tab.press("?") }
@@ -24,4 +13,13 @@ test "the guide opens by its button or its key, and closes" {
   expect tab.has_text(css(".guide"), "A shake levels the whole tray at once")
   tab.click("Close")
   expect not tab.is_visible("Keeping antlions")
+}
+
+test "the guide lists every shortcut" {
+  tab = open_page()
+  tab.click("Guide")
+  expect tab.texts(css(".guide dt")) == [
+    "Larva", "Ant door", "Fine sand", "Coarse sand", "Scoop", "Brush", "Tweezers",
+    "Put back what's held", "Pause or resume", "This guide",
+  ]
 }
