@@ -18,7 +18,8 @@ spec fn fine_in(layers: Layers) -> Int { Int(layers.0) + layers.2 }
 spec fn coarse_in(layers: Layers) -> Int { Int(layers.1) + layers.3 }
 
 // The last `in_jar` of the larvae are in the jar. They share one list so that a page from before
-// there was a jar, which may still be open, finds them in its tray and doesn't lose them.
+// there was a jar, which may still be open, finds them in its tray and doesn't lose them. The
+// fields' names are those in the saved text, which is why `edits` and `ticks` aren't one Progress.
 pub data Snapshot {
   columns: List<Layers>,
   air: List<Clod>,

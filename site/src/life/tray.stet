@@ -52,7 +52,8 @@ pub type Tray {
   claim every larva in @larvae { larva.travels.is_up_to_date() }
   claim every larva in @jar { larva.travels.is_up_to_date() }
   claim if @held_larva is some(held) { held.larva.travels.is_up_to_date() }
-  // The keeper's acts count as a change exactly when they make one. Time and notes never count.
+  // The keeper's acts count as a change exactly when they make one. The methods that are left
+  // out each have a claim of their own about that.
   claim every pub method except [sweep, note, tick, let_sand_fall] { @is_counted_from(old self) }
   // Only the keeper's tools add sand or take it away.
   claim every pub method except [sweep] { @sand.stock == old @sand.stock }
